@@ -1,5 +1,6 @@
 // Builds signed values for tests, which may sign in any name.
 import ./history { History, Request, Vote }
+import ./messages { Order, SignedOrder, View, primary_of }
 import ./signing { Key, Signed }
 
 pub fn signed<Signer: Copy, Content: Copy>(
@@ -16,3 +17,12 @@ pub fn request(letter: u8) -> Request {
 }
 
 pub fn spelled(letters: Str) -> History { letters.bytes.map(request) }
+
+pub fn order(view: View, letters: Str) -> SignedOrder {
+  signed(primary_of(view), Order { view, history: spelled(letters) })
+}
+
+// The inverse of `spelled`.
+pub fn spelling(history: [Request]) -> Text {
+  history.map(request => "{Char(u8('a' + request.signer))}").join("")
+}

@@ -1,0 +1,47 @@
+import ./fixtures { order, request, signed, spelled, spelling }
+
+// Delivers a message, and describes what the replica sends in return.
+fn Replica.hear(edit self, message: ToReplica) -> List<Text> {
+  var outbox = Outbox {}
+  @receive(message, edit outbox)
+  outbox.envelopes.map(envelope => match envelope {
+    :to_replica(to, :request(_)) => "request to {to}"
+    :to_replica(to, :order(sent)) => "order {spelling(sent.content.history)} to {to}"
+    :to_client(_, :reply(sent)) => {
+      reply = sent.content
+      "{spelling([reply.request])} is {reply.outcome.name} in {reply.view}:{spelling(reply.history)}"
+    }
+  })
+}
+
+test "the primary orders a request once, and answers it at once" {
+  var primary = Replica.new(0)
+  expect primary.hear(:request(request('a')))
+    == ["order a to 1", "order a to 2", "order a to 3", "a is needs_second in 0:a"]
+  expect primary.hear(:request(request('a'))).is_empty()
+}
+
+test "a backup orders nothing" {
+  var backup = Replica.new(1)
+  expect backup.hear(:request(request('a'))).is_empty()
+}
+
+test "a later order makes up for one that's lost or late" {
+  var backup = Replica.new(1)
+  expect backup.hear(:order(order(0, "ab")))
+    == ["a is needs_second in 0:a", "b is approved in 0:ab"]
+  expect backup.hear(:order(order(0, "a"))).is_empty()
+  expect spelling(backup.witness.history) == "ab"
+}
+
+test "a primary can't rewrite what it has ordered" {
+  var backup = Replica.new(1)
+  _ = backup.hear(:order(order(0, "ab")))
+  _ = backup.hear(:order(order(0, "bac")))
+  expect spelling(backup.witness.history) == "ab"
+}
+
+test "only the primary's orders count" {
+  var backup = Replica.new(1)
+  expect backup.hear(:order(signed(2, Order { view: 0, history: spelled("a") }))).is_empty()
+}
