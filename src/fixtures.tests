@@ -1,6 +1,6 @@
 // Builds signed values for tests, which may sign in any name.
 import ./history { History, Request, Vote }
-import ./messages { Order, SignedOrder, View, primary_of }
+import ./messages { Order, Reply, SignedOrder, View, primary_of }
 import ./signing { Key, Signed }
 
 pub fn signed<Signer: Copy, Content: Copy>(
@@ -25,4 +25,9 @@ pub fn order(view: View, letters: Str) -> SignedOrder {
 // The inverse of `spelled`.
 pub fn spelling(history: [Request]) -> Text {
   history.map(request => "{Char(u8('a' + request.signer))}").join("")
+}
+
+// A reply to request 'a'.
+pub fn reply(view: View, letters: Str) -> Reply {
+  Reply { view, history: spelled(letters), request: request('a'), outcome: :needs_second }
 }

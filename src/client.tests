@@ -1,0 +1,57 @@
+import ./fixtures { reply, request, signed }
+import ./messages { ReplicaId }
+
+// A client that has sent request 'a'.
+fn waiting_client() -> Client {
+  var client = Client.new(0), outbox = Outbox {}
+  client.submit(0, :approve, edit outbox)
+  client
+}
+
+// Delivers the same reply from each of these replicas, and returns whether the client finished.
+fn Client.hear_replies(edit self, signers: [ReplicaId], content: Reply) -> Bool {
+  for signer in signers { _ = @receive(:reply(signed(signer, content))) }
+  not @is_waiting()
+}
+
+// Each differs from `reply(0, "bca")` in one way. The first has the same result, size and ending.
+fn near_misses() -> List<Reply> {
+  [
+    reply(0, "cba"),
+    reply(0, "bcad"),
+    reply(1, "bca"),
+    Reply { ..reply(0, "bca"), outcome: :rejected },
+  ]
+}
+
+test "four matching replies finish a request" {
+  var client = waiting_client()
+  expect not client.hear_replies([0, 1, 2], reply(0, "ba"))
+  expect client.receive(:reply(signed(3, reply(0, "ba"))))?.reply == reply(0, "ba")
+  expect not client.is_waiting()
+}
+
+test "replies match only if their results and entire histories do" {
+  var client = waiting_client()
+  expect not client.hear_replies([0, 1, 2], reply(0, "bca"))
+  expect not client.hear_replies([3], each(near_misses()))
+  expect client.hear_replies([3], reply(0, "bca"))
+}
+
+test "a replica that repeats itself counts once" {
+  var client = waiting_client()
+  expect not client.hear_replies([0, 1, 2, 2, 1], reply(0, "a"))
+}
+
+test "replies to another request are ignored" {
+  var client = waiting_client()
+  expect not client.hear_replies([0, 1, 2, 3], Reply { ..reply(0, "ab"), request: request('b') })
+}
+
+test "the next request goes to the primary of the view that answered" {
+  var client = waiting_client(), outbox = Outbox {}
+  expect client.hear_replies([0, 1, 2, 3], reply(6, "a"))
+  client.submit(1, :reject, edit outbox)
+  expect outbox.envelopes
+    == [:to_replica(2, :request(signed(0, Vote { number: 1, document: 1, verdict: :reject })))]
+}
