@@ -1,0 +1,46 @@
+// A simulated network and clock. It delays, reorders and loses messages, as its seed decides.
+import random
+import ./messages { Envelope }
+
+pub type Milliseconds = Size
+pub type MaxDelay = u32 where it >= 1, "must be at least 1"
+pub type Percent = Int where 0 <= it <= 100
+
+pub type Event = delivery(Envelope)
+
+// `sequence` breaks ties, so that a seed always gives the same run.
+type Scheduled { at: Milliseconds, sequence: Size, event: Event }
+
+fn is_earlier(a: Scheduled, b: Scheduled) -> Bool { (a.at, a.sequence) < (b.at, b.sequence) }
+
+pub type Network {
+  max_delay: MaxDelay,
+  loss: Percent,
+  rng: random.Rng,
+  pub readonly now: Milliseconds = 0,
+  pub readonly sent: Size = 0,
+  scheduled_count: Size = 0,
+  queue: Heap<Scheduled> = Heap(),
+}
+
+pub fn Network.new(max_delay: MaxDelay, loss: Percent, rng: random.Rng) -> Network {
+  Network { max_delay, loss, rng }
+}
+
+pub fn Network.send(edit self, take envelope: Envelope) {
+  @sent += 1
+  if @rng.below(100) < @loss { return }
+  @schedule(@rng.between(1, @max_delay), :delivery(envelope))
+}
+
+pub fn Network.schedule(edit self, delay: Milliseconds, take event: Event) {
+  @queue.push(Scheduled { at: @now + delay, sequence: @scheduled_count, event }, is_earlier)
+  @scheduled_count += 1
+}
+
+// Moves the clock to the next event, and returns it.
+pub fn Network.next(edit self) -> Event? {
+  scheduled = try @queue.pop(is_earlier)
+  @now = scheduled.at
+  scheduled.event
+}

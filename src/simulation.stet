@@ -1,0 +1,81 @@
+// Runs four replicas and their clients on the simulated network, and counts what happens.
+import random
+import ./client { Client }
+import ./history { ClientId, Verdict }
+import ./messages { Outbox, ReplicaId, ToClient, ToReplica, replica_count }
+import ./network { MaxDelay, Milliseconds, Network, Percent }
+import ./replica { Replica }
+import ./stats { Stats }
+
+pub type Count = u32 where it >= 1, "must be at least 1"
+
+// Each client votes once on each document, and waits for one vote to complete before the next.
+pub data Scenario { clients: Count, documents: Count, max_delay: MaxDelay, loss: Percent }
+
+const share_of_rejections = 0.2
+
+// A client, and the person who uses it. Each has a generator of its own, so a seed gives the same
+// votes whatever the replicas and the network do.
+type Reviewer { client: Client, rng: random.Rng, submitted_at: Milliseconds = 0 }
+
+type Simulation {
+  scenario: Scenario,
+  network: Network,
+  replicas: List<Replica>,
+  reviewers: List<Reviewer>,
+  stats: Stats,
+}
+
+pub fn run(scenario: Scenario, seed: i128) -> Stats {
+  var simulation = Simulation.new(scenario, seed)
+  for id in 0..simulation.reviewers.size { simulation.submit_next(id) }
+  while simulation.network.next() is some(event) {
+    match take event {
+      :delivery(:to_replica(id, message)) => simulation.deliver_to_replica(id, message)
+      :delivery(:to_client(id, message)) => simulation.deliver_to_client(id, message)
+    }
+  }
+
+  Stats { ..simulation.stats, messages: simulation.network.sent }
+}
+
+fn Simulation.new(scenario: Scenario, seed: i128) -> Simulation {
+  Simulation {
+    scenario,
+    network: Network.new(scenario.max_delay, scenario.loss, random.stream(seed, 0)),
+    replicas: List.filled_by(replica_count, id => Replica.new(id)),
+    reviewers: List.filled_by(scenario.clients, id => Reviewer {
+      client: Client.new(id),
+      rng: random.stream(seed, 1 + id),
+    }),
+    stats: Stats { requests: Int(scenario.clients) * scenario.documents },
+  }
+}
+
+fn Simulation.post(edit self, take outbox: Outbox) {
+  for envelope in take outbox.envelopes { @network.send(envelope) }
+}
+
+fn Simulation.submit_next(edit self, id: ClientId) {
+  edit reviewer = @reviewers[id]
+  document = reviewer.client.submitted
+  if document == @scenario.documents { return }
+
+  var outbox = Outbox {}
+  verdict: Verdict = if reviewer.rng.chance(share_of_rejections) { :reject } else { :approve }
+  reviewer.client.submit(document, verdict, edit outbox)
+  reviewer.submitted_at = @network.now
+  @post(outbox)
+}
+
+fn Simulation.deliver_to_replica(edit self, id: ReplicaId, message: ToReplica) {
+  var outbox = Outbox {}
+  @replicas[id].receive(message, edit outbox)
+  @post(outbox)
+}
+
+fn Simulation.deliver_to_client(edit self, id: ClientId, take message: ToClient) {
+  if @reviewers[id].client.receive(message) is none { return }
+  @stats.fast.record(@network.now - @reviewers[id].submitted_at)
+  @submit_next(id)
+}

@@ -1,0 +1,15 @@
+// What a run cost.
+import ./network { Milliseconds }
+
+// A group of completed requests, and how long their clients waited.
+pub data Waits { count: Size = 0, total: Milliseconds = 0, longest: Milliseconds = 0 }
+
+pub fn Waits.record(edit self, wait: Milliseconds) {
+  @count += 1
+  @total += wait
+  @longest = max(@longest, wait)
+}
+
+pub data Stats { requests: Size = 0, fast: Waits = Waits {}, messages: Size = 0 }
+
+pub fn Stats.completed(self) -> Size { @fast.count }
