@@ -1,11 +1,19 @@
 // The rules that each client follows. It's the client that compares the replicas' answers.
 import ./completion { Completion }
 import ./history { ClientId, Request, Verdict, Vote }
-import ./messages { Outbox, Reply, SignedReply, ToClient, View, primary_of }
-import ./quorum { Tally }
+import ./messages {
+  Acknowledgment, Certificate, Outbox, Reply, SignedAcknowledgment, SignedReply, ToClient, View,
+  primary_of,
+}
+import ./quorum { Tally, quorum_size }
 import ./signing { Key }
 
-type OpenRequest { request: Request, replies: Tally<Reply> = Tally.new() }
+type OpenRequest {
+  request: Request,
+  replies: Tally<Reply> = Tally.new(),
+  certificate: Certificate? = none,
+  acknowledgments: Tally<Acknowledgment> = Tally.new(),
+}
 
 pub type Client {
   key: Key<ClientId, Vote>,
@@ -33,6 +41,7 @@ pub fn Client.receive(edit self, take message: ToClient) -> Completion? {
   edit open = try @open
   completion = try match take message {
     :reply(reply) => open.on_reply(reply)
+    :acknowledgment(acknowledgment) => open.on_acknowledgment(acknowledgment)
   }
 
   @view = completion.reply.view
@@ -40,8 +49,32 @@ pub fn Client.receive(edit self, take message: ToClient) -> Completion? {
   completion
 }
 
+// Called each time that the client has waited long enough for every reply to have come.
+pub fn Client.on_timeout(edit self, edit outbox: Outbox) {
+  edit open = @open else return
+  if open.three_matching() is some(certificate) { open.certificate = certificate }
+  if open.certificate is some(certificate) { outbox.broadcast(:certificate(certificate)) }
+}
+
 fn OpenRequest.on_reply(edit self, take reply: SignedReply) -> Completion? {
   if reply.content.request != @request { return none }
   @replies.put(reply)
   Completion.of(reply.content, :four_replies(@replies.messages))
+}
+
+fn OpenRequest.three_matching(self) -> Certificate? {
+  for reply in @replies.messages {
+    replies = @replies.matching(reply.content)
+    if replies.size == quorum_size { return Certificate { reply: reply.content, replies } }
+  }
+
+  none
+}
+
+fn OpenRequest.on_acknowledgment(edit self, take signed: SignedAcknowledgment) -> Completion? {
+  certificate = try @certificate
+  if signed.content != certificate.acknowledgment() { return none }
+  @acknowledgments.put(signed)
+  acknowledgments = @acknowledgments.matching(signed.content)
+  Completion.of(certificate.reply, :certificate(certificate, acknowledgments))
 }

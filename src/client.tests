@@ -1,5 +1,6 @@
-import ./fixtures { reply, request, signed }
-import ./messages { ReplicaId }
+import ./fixtures { certificate, reply, request, signed }
+import ./messages { ToReplica }
+import ./quorum { ReplicaId }
 
 // A client that has sent request 'a'.
 fn waiting_client() -> Client {
@@ -12,6 +13,21 @@ fn waiting_client() -> Client {
 fn Client.hear_replies(edit self, signers: [ReplicaId], content: Reply) -> Bool {
   for signer in signers { _ = @receive(:reply(signed(signer, content))) }
   not @is_waiting()
+}
+
+fn Client.hear_acknowledgments(edit self, signers: [ReplicaId], of: Certificate) -> Bool {
+  for signer in signers {
+    _ = @receive(:acknowledgment(signed(signer, of.acknowledgment())))
+  }
+
+  not @is_waiting()
+}
+
+// Returns what the client then sends to replica 3.
+fn Client.time_out(edit self) -> List<ToReplica> {
+  var outbox = Outbox {}
+  @on_timeout(edit outbox)
+  outbox.envelopes.filter_map(sent => if sent is :to_replica(3, message) { message } else { none })
 }
 
 // Each differs from `reply(0, "bca")` in one way. The first has the same result, size and ending.
@@ -54,4 +70,21 @@ test "the next request goes to the primary of the view that answered" {
   client.submit(1, :reject, edit outbox)
   expect outbox.envelopes
     == [:to_replica(2, :request(signed(0, Vote { number: 1, document: 1, verdict: :reject })))]
+}
+
+test "three matching replies need three acknowledgments of their certificate" {
+  var client = waiting_client()
+  expect not client.hear_replies([0, 1, 2], reply(0, "ba"))
+  expect client.time_out() == [:certificate(certificate(0, "ba"))]
+  expect not client.hear_acknowledgments([0, 1, 1], certificate(0, "ba"))
+  expect not client.hear_acknowledgments([2], each(certificate(0, "ca"), certificate(1, "ba")))
+  expect client.hear_acknowledgments([3], certificate(0, "ba"))
+}
+
+test "two matching replies and a near miss make no certificate" {
+  var client = waiting_client()
+  _ = client.hear_replies([0, 1], reply(0, "bca"))
+  _ = client.hear_replies([2], each(near_misses()))
+  expect not client.time_out().any(message => message is :certificate(_))
+  expect not client.hear_acknowledgments([0, 1, 2, 3], certificate(0, "bca"))
 }

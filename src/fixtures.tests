@@ -1,6 +1,7 @@
 // Builds signed values for tests, which may sign in any name.
 import ./history { History, Request, Vote }
-import ./messages { Order, Reply, SignedOrder, View, primary_of }
+import ./messages { Certificate, Order, Reply, SignedOrder, View, primary_of }
+import ./quorum { ReplicaId }
 import ./signing { Key, Signed }
 
 pub fn signed<Signer: Copy, Content: Copy>(
@@ -30,4 +31,9 @@ pub fn spelling(history: [Request]) -> Text {
 // A reply to request 'a'.
 pub fn reply(view: View, letters: Str) -> Reply {
   Reply { view, history: spelled(letters), request: request('a'), outcome: :needs_second }
+}
+
+pub fn certificate(view: View, letters: Str, signers: [ReplicaId] = [0, 1, 2]) -> Certificate {
+  content = reply(view, letters)
+  Certificate { reply: content, replies: signers.map(signer => signed(signer, content)) }
 }

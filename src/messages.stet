@@ -1,11 +1,8 @@
 // What nodes say to each other.
 import ./approvals { Outcome }
 import ./history { ClientId, History, Request }
+import ./quorum { ReplicaId, all_signed, quorum_size, replica_count }
 import ./signing { Signed }
-
-pub const replica_count = 4
-
-pub type ReplicaId = Size where it < replica_count
 
 // A view is one replica's turn as the primary.
 pub type View = Size
@@ -19,16 +16,29 @@ pub data Order { view: View, history: History }
 // outcome. Replies match only if they're equal in every field.
 pub data Reply { view: View, history: History, request: Request, outcome: Outcome }
 
+// Three matching replies. No conflicting history can have one in the same view.
+pub data Certificate { reply: Reply, replies: List<SignedReply> }
+
+// A replica's promise to bring a certificate for this history to every later leader change.
+pub data Acknowledgment { view: View, history: History }
+
 pub type SignedOrder = Signed<ReplicaId, Order>
 pub type SignedReply = Signed<ReplicaId, Reply>
+pub type SignedAcknowledgment = Signed<ReplicaId, Acknowledgment>
 
 pub fn is_from_primary(order: SignedOrder) -> Bool {
   order.signer == primary_of(order.content.view)
 }
 
-pub type ToReplica = request(Request) | order(SignedOrder)
+pub fn Certificate.is_valid(self) -> Bool { all_signed(@replies, quorum_size, @reply) }
 
-pub type ToClient = | reply(SignedReply)
+pub fn Certificate.acknowledgment(self) -> Acknowledgment {
+  Acknowledgment { view: @reply.view, history: @reply.history }
+}
+
+pub type ToReplica = request(Request) | order(SignedOrder) | certificate(Certificate)
+
+pub type ToClient = reply(SignedReply) | acknowledgment(SignedAcknowledgment)
 
 // An envelope names no sender, since a node trusts only signatures.
 pub type Envelope = to_replica(ReplicaId, ToReplica) | to_client(ClientId, ToClient)

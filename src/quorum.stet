@@ -1,6 +1,12 @@
 // Counts replicas, and not messages, so that one replica can't pass for several.
-import ./messages { ReplicaId }
 import ./signing { Signed }
+
+pub const replica_count = 4
+
+// Any two quorums share two replicas, so they share an honest one.
+pub const quorum_size = 3
+
+pub type ReplicaId = Size where it < replica_count
 
 // True if there are exactly `count` messages, each from a different replica.
 pub fn has_signers<T>(messages: [Signed<ReplicaId, T>], count: Size) -> Bool {
@@ -22,4 +28,9 @@ pub fn Tally.new() -> Tally<T> { Tally { messages: [] } }
 pub fn Tally.put(edit self, take message: Signed<ReplicaId, T>) {
   @messages.retain(earlier => earlier.signer != message.signer)
   @messages.push(message)
+}
+
+// Returns the messages that say this.
+pub fn Tally.matching(self, content: T) -> List<Signed<ReplicaId, T>> {
+  @messages.filter(message => message.content == content)
 }

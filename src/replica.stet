@@ -2,7 +2,10 @@
 // and puts what it wants sent in an outbox.
 import ./approvals { Answer, Approvals }
 import ./history { Request }
-import ./messages { Order, Outbox, ReplicaId, SignedOrder, ToReplica, is_from_primary, primary_of }
+import ./messages {
+  Certificate, Order, Outbox, SignedOrder, ToReplica, is_from_primary, primary_of,
+}
+import ./quorum { ReplicaId }
 import ./signing { Key }
 import ./witness { Witness }
 
@@ -20,6 +23,7 @@ pub fn Replica.receive(edit self, message: ToReplica, edit outbox: Outbox) {
   match message {
     :request(request) => @on_request(request, edit outbox)
     :order(order) => @on_order(order, edit outbox)
+    :certificate(certificate) => @on_certificate(certificate, edit outbox)
   }
 }
 
@@ -43,4 +47,9 @@ fn Replica.on_order(edit self, order: SignedOrder, edit outbox: Outbox) {
 
 fn Replica.reply(edit self, answer: Answer, edit outbox: Outbox) {
   outbox.send_to_client(answer.request.signer, :reply(@witness.reply(answer)))
+}
+
+fn Replica.on_certificate(edit self, certificate: Certificate, edit outbox: Outbox) {
+  acknowledgment = @witness.acknowledge(certificate) else return
+  outbox.send_to_client(certificate.reply.request.signer, :acknowledgment(acknowledgment))
 }

@@ -1,4 +1,4 @@
-import ./fixtures { order, request, signed, spelled, spelling }
+import ./fixtures { certificate, order, reply, request, signed, spelled, spelling }
 
 // Delivers a message, and describes what the replica sends in return.
 fn Replica.hear(edit self, message: ToReplica) -> List<Text> {
@@ -7,9 +7,11 @@ fn Replica.hear(edit self, message: ToReplica) -> List<Text> {
   outbox.envelopes.map(envelope => match envelope {
     :to_replica(to, :request(_)) => "request to {to}"
     :to_replica(to, :order(sent)) => "order {spelling(sent.content.history)} to {to}"
+    :to_replica(to, :certificate(_)) => "certificate to {to}"
+    :to_client(_, :acknowledgment(sent)) => "acknowledge {spelling(sent.content.history)}"
     :to_client(_, :reply(sent)) => {
-      reply = sent.content
-      "{spelling([reply.request])} is {reply.outcome.name} in {reply.view}:{spelling(reply.history)}"
+      said = sent.content
+      "{spelling([said.request])} is {said.outcome.name} in {said.view}:{spelling(said.history)}"
     }
   })
 }
@@ -44,4 +46,25 @@ test "a primary can't rewrite what it has ordered" {
 test "only the primary's orders count" {
   var backup = Replica.new(1)
   expect backup.hear(:order(signed(2, Order { view: 0, history: spelled("a") }))).is_empty()
+}
+
+// Backup 3, once it has run this history in view 0.
+fn backup_with(letters: Str) -> Replica {
+  var backup = Replica.new(3)
+  _ = backup.hear(:order(order(0, letters)))
+  backup
+}
+
+test "a certificate is acknowledged only for a history that the replica ran in that view" {
+  var backup = backup_with("bac")
+  expect backup.hear(:certificate(certificate(0, "ba"))) == ["acknowledge ba"]
+  expect backup.hear(:certificate(certificate(0, each("a", "bacd")))).is_empty()
+  expect backup.hear(:certificate(certificate(1, "ba"))).is_empty()
+}
+
+test "a certificate needs three replicas that said the same" {
+  var backup = backup_with("ba"), mixed = certificate(0, "ba")
+  mixed.replies[2] = signed(2, reply(0, "ca"))
+  bad = each(mixed, certificate(0, "ba", [0, 1]), certificate(0, "ba", [0, 1, 0]))
+  expect backup.hear(:certificate(bad)).is_empty()
 }

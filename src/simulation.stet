@@ -2,8 +2,9 @@
 import random
 import ./client { Client }
 import ./history { ClientId, Verdict }
-import ./messages { Outbox, ReplicaId, ToClient, ToReplica, replica_count }
+import ./messages { Outbox, ToClient, ToReplica }
 import ./network { MaxDelay, Milliseconds, Network, Percent }
+import ./quorum { ReplicaId, replica_count }
 import ./replica { Replica }
 import ./stats { Stats }
 
