@@ -10,6 +10,7 @@ import ./signing { Key }
 
 type OpenRequest {
   request: Request,
+  has_retried: Bool = false,
   replies: Tally<Reply> = Tally.new(),
   certificate: Certificate? = none,
   acknowledgments: Tally<Acknowledgment> = Tally.new(),
@@ -26,6 +27,8 @@ pub type Client {
 pub fn Client.new(id: ClientId) -> Client { Client { key: Key.new(id) } }
 
 pub fn Client.is_waiting(self) -> Bool { @open is not none }
+
+pub fn Client.has_retried(self) -> Bool { @open is some(open) and open.has_retried }
 
 pub fn Client.submit(edit self, document: Size, verdict: Verdict, edit outbox: Outbox) {
   require not @is_waiting()
@@ -52,7 +55,13 @@ pub fn Client.receive(edit self, take message: ToClient) -> Completion? {
 // Called each time that the client has waited long enough for every reply to have come.
 pub fn Client.on_timeout(edit self, edit outbox: Outbox) {
   edit open = @open else return
-  if open.three_matching() is some(certificate) { open.certificate = certificate }
+  if open.three_matching() is some(certificate) and certificate.reply != open.certificate?.reply {
+    open.certificate = certificate
+  } else {
+    open.has_retried = true
+    outbox.broadcast(:retry(open.request))
+  }
+
   if open.certificate is some(certificate) { outbox.broadcast(:certificate(certificate)) }
 }
 

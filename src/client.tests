@@ -88,3 +88,11 @@ test "two matching replies and a near miss make no certificate" {
   expect not client.time_out().any(message => message is :certificate(_))
   expect not client.hear_acknowledgments([0, 1, 2, 3], certificate(0, "bca"))
 }
+
+test "a client that's getting nowhere retries, and repeats any certificate" {
+  var client = waiting_client()
+  expect client.time_out() == [:retry(request('a'))]
+  _ = client.hear_replies([0, 1, 2], reply(0, "a"))
+  expect client.time_out() == [:certificate(certificate(0, "a"))]
+  expect client.time_out() == [:retry(request('a')), :certificate(certificate(0, "a"))]
+}

@@ -36,7 +36,11 @@ pub fn Certificate.acknowledgment(self) -> Acknowledgment {
   Acknowledgment { view: @reply.view, history: @reply.history }
 }
 
-pub type ToReplica = request(Request) | order(SignedOrder) | certificate(Certificate)
+pub type ToReplica =
+  | request(Request)
+  | retry(Request)  // A client sends this to every replica when it's getting nowhere.
+  | order(SignedOrder)
+  | certificate(Certificate)
 
 pub type ToClient = reply(SignedReply) | acknowledgment(SignedAcknowledgment)
 

@@ -1,12 +1,13 @@
 // A simulated network and clock. It delays, reorders and loses messages, as its seed decides.
 import random
+import ./history { ClientId }
 import ./messages { Envelope }
 
 pub type Milliseconds = Size
 pub type MaxDelay = u32 where it >= 1, "must be at least 1"
 pub type Percent = Int where 0 <= it <= 100
 
-pub type Event = delivery(Envelope)
+pub type Event = delivery(Envelope) | timeout(client: ClientId, request_count: Size)
 
 // `sequence` breaks ties, so that a seed always gives the same run.
 type Scheduled { at: Milliseconds, sequence: Size, event: Event }

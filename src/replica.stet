@@ -13,6 +13,7 @@ pub type Replica {
   pub readonly witness: Witness,
   approvals: Approvals = Approvals.after([]),
   order_key: Key<ReplicaId, Order>,
+  latest_order: SignedOrder? = none,
 }
 
 pub fn Replica.new(id: ReplicaId) -> Replica {
@@ -22,6 +23,7 @@ pub fn Replica.new(id: ReplicaId) -> Replica {
 pub fn Replica.receive(edit self, message: ToReplica, edit outbox: Outbox) {
   match message {
     :request(request) => @on_request(request, edit outbox)
+    :retry(request) => @on_retry(request, edit outbox)
     :order(order) => @on_order(order, edit outbox)
     :certificate(certificate) => @on_certificate(certificate, edit outbox)
   }
@@ -36,10 +38,26 @@ fn Replica.on_request(edit self, request: Request, edit outbox: Outbox) {
   @on_order(order, edit outbox)
 }
 
+// Repeats whatever may have been lost.
+fn Replica.on_retry(edit self, request: Request, edit outbox: Outbox) {
+  if @approvals.answers.get(request.signer) is some(answer) and answer.request == request {
+    @reply(answer, edit outbox)
+  }
+
+  if not @is_primary() {
+    outbox.send(primary_of(@witness.view), :request(request))
+  } else if not @approvals.has_passed(request) {
+    @on_request(request, edit outbox)
+  } else if @latest_order is some(order) {
+    outbox.broadcast(:order(order), sender: @witness.id)
+  }
+}
+
 // Executes the order at once, without asking what the other replicas were told.
 fn Replica.on_order(edit self, order: SignedOrder, edit outbox: Outbox) {
   if not is_from_primary(order) or order.content.view != @witness.view { return }
-  @witness.extend(order.content.history)
+  if not @witness.extend(order.content.history) { return }
+  @latest_order = order
   while @witness.history.get(@approvals.history_size) is some(request) {
     if @approvals.execute(request) is some(answer) { @reply(answer, edit outbox) }
   }

@@ -6,6 +6,7 @@ fn Replica.hear(edit self, message: ToReplica) -> List<Text> {
   @receive(message, edit outbox)
   outbox.envelopes.map(envelope => match envelope {
     :to_replica(to, :request(_)) => "request to {to}"
+    :to_replica(to, :retry(_)) => "retry to {to}"
     :to_replica(to, :order(sent)) => "order {spelling(sent.content.history)} to {to}"
     :to_replica(to, :certificate(_)) => "certificate to {to}"
     :to_client(_, :acknowledgment(sent)) => "acknowledge {spelling(sent.content.history)}"
@@ -67,4 +68,14 @@ test "a certificate needs three replicas that said the same" {
   mixed.replies[2] = signed(2, reply(0, "ca"))
   bad = each(mixed, certificate(0, "ba", [0, 1]), certificate(0, "ba", [0, 1, 0]))
   expect backup.hear(:certificate(bad)).is_empty()
+}
+
+test "a retry gets the same reply again, and reaches the primary" {
+  var backup = backup_with("ab"), primary = Replica.new(0)
+  expect backup.hear(:retry(request('a'))) == ["a is needs_second in 0:a", "request to 0"]
+  expect backup.hear(:retry(request('c'))) == ["request to 0"]
+
+  orders: List<Text> = ["order a to 1", "order a to 2", "order a to 3"]
+  expect primary.hear(:retry(request('a'))) == orders + ["a is needs_second in 0:a"]
+  expect primary.hear(:retry(request('a'))) == ["a is needs_second in 0:a"] + orders
 }

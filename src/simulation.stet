@@ -15,6 +15,12 @@ pub data Scenario { clients: Count, documents: Count, max_delay: MaxDelay, loss:
 
 const share_of_rejections = 0.2
 
+// A run is given up when this many timeouts go by with no completion.
+pub const timeouts_before_giving_up = 1000
+
+// A request, its order and a reply make three hops.
+pub fn Scenario.timeout(self) -> Milliseconds { 3 * Int(@max_delay) + 1 }
+
 // A client, and the person who uses it. Each has a generator of its own, so a seed gives the same
 // votes whatever the replicas and the network do.
 type Reviewer { client: Client, rng: random.Rng, submitted_at: Milliseconds = 0 }
@@ -25,15 +31,17 @@ type Simulation {
   replicas: List<Replica>,
   reviewers: List<Reviewer>,
   stats: Stats,
+  last_completion: Milliseconds = 0,
 }
 
 pub fn run(scenario: Scenario, seed: i128) -> Stats {
   var simulation = Simulation.new(scenario, seed)
   for id in 0..simulation.reviewers.size { simulation.submit_next(id) }
-  while simulation.network.next() is some(event) {
+  while simulation.network.next() is some(event) and not simulation.is_stalled() {
     match take event {
       :delivery(:to_replica(id, message)) => simulation.deliver_to_replica(id, message)
       :delivery(:to_client(id, message)) => simulation.deliver_to_client(id, message)
+      :timeout(id, request_count) => simulation.time_out(id, request_count)
     }
   }
 
@@ -53,6 +61,10 @@ fn Simulation.new(scenario: Scenario, seed: i128) -> Simulation {
   }
 }
 
+fn Simulation.is_stalled(self) -> Bool {
+  @network.now - @last_completion > timeouts_before_giving_up * @scenario.timeout()
+}
+
 fn Simulation.post(edit self, take outbox: Outbox) {
   for envelope in take outbox.envelopes { @network.send(envelope) }
 }
@@ -67,6 +79,21 @@ fn Simulation.submit_next(edit self, id: ClientId) {
   reviewer.client.submit(document, verdict, edit outbox)
   reviewer.submitted_at = @network.now
   @post(outbox)
+  @start_timer(id)
+}
+
+fn Simulation.start_timer(edit self, id: ClientId) {
+  @network.schedule(@scenario.timeout(), :timeout(id, @reviewers[id].client.submitted))
+}
+
+fn Simulation.time_out(edit self, id: ClientId, request_count: Size) {
+  edit client = @reviewers[id].client
+  if client.submitted != request_count or not client.is_waiting() { return }
+
+  var outbox = Outbox {}
+  client.on_timeout(edit outbox)
+  @post(outbox)
+  @start_timer(id)
 }
 
 fn Simulation.deliver_to_replica(edit self, id: ReplicaId, message: ToReplica) {
@@ -76,7 +103,17 @@ fn Simulation.deliver_to_replica(edit self, id: ReplicaId, message: ToReplica) {
 }
 
 fn Simulation.deliver_to_client(edit self, id: ClientId, take message: ToClient) {
-  if @reviewers[id].client.receive(message) is none { return }
-  @stats.fast.record(@network.now - @reviewers[id].submitted_at)
+  edit reviewer = @reviewers[id]
+  has_retried = reviewer.client.has_retried()
+  completion = reviewer.client.receive(message) else return
+
+  wait = @network.now - reviewer.submitted_at
+  match completion.grounds {
+    :four_replies(_) => @stats.fast.record(wait)
+    :certificate(_, _) => @stats.certified.record(wait)
+  }
+
+  if has_retried { @stats.retried += 1 }
+  @last_completion = @network.now
   @submit_next(id)
 }

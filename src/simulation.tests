@@ -11,3 +11,11 @@ test "with nothing wrong, every request is fast and takes three hops" (seed: u32
 test "a seed repeats its run" (seed: u32) {
   expect run(Scenario { ..calm, loss: 10 }, seed) == run(Scenario { ..calm, loss: 10 }, seed)
 }
+
+test "every request completes though messages are lost" (seed: u32) {
+  expect run(Scenario { ..calm, loss: 30 }, seed).completed() == 15
+}
+
+test "a run in which nothing gets through is given up" {
+  expect run(Scenario { ..calm, loss: 100 }, 1).completed() == 0
+}

@@ -10,6 +10,12 @@ pub fn Waits.record(edit self, wait: Milliseconds) {
   @longest = max(@longest, wait)
 }
 
-pub data Stats { requests: Size = 0, fast: Waits = Waits {}, messages: Size = 0 }
+pub data Stats {
+  requests: Size = 0,
+  fast: Waits = Waits {},
+  certified: Waits = Waits {},
+  retried: Size = 0,
+  messages: Size = 0,
+}
 
-pub fn Stats.completed(self) -> Size { @fast.count }
+pub fn Stats.completed(self) -> Size { @fast.count + @certified.count }

@@ -20,9 +20,11 @@ pub fn Witness.new(id: ReplicaId) -> Witness {
   Witness { id, reply_key: Key.new(id), acknowledgment_key: Key.new(id) }
 }
 
-// Takes on a longer history. Within a view, nothing is ever taken back.
-pub fn Witness.extend(edit self, history: [Request]) {
-  if extends(history, @history) { @history.extend(history[@history.size..]) }
+// Takes on a history that extends its own, or returns false. Within a view, nothing is taken back.
+pub fn Witness.extend(edit self, history: [Request]) -> Bool {
+  if not extends(history, @history) { return false }
+  @history.extend(history[@history.size..])
+  true
 }
 
 pub fn Witness.reply(edit self, answer: Answer) -> SignedReply {
