@@ -5,9 +5,13 @@ import ./network { Milliseconds }
 pub data Waits { count: Size = 0, total: Milliseconds = 0, longest: Milliseconds = 0 }
 
 pub fn Waits.record(edit self, wait: Milliseconds) {
-  @count += 1
-  @total += wait
-  @longest = max(@longest, wait)
+  @add(Waits { count: 1, total: wait, longest: wait })
+}
+
+fn Waits.add(edit self, other: Waits) {
+  @count += other.count
+  @total += other.total
+  @longest = max(@longest, other.longest)
 }
 
 pub data Stats {
@@ -19,3 +23,11 @@ pub data Stats {
 }
 
 pub fn Stats.completed(self) -> Size { @fast.count + @certified.count }
+
+pub fn Stats.add(edit self, other: Stats) {
+  @requests += other.requests
+  @fast.add(other.fast)
+  @certified.add(other.certified)
+  @retried += other.retried
+  @messages += other.messages
+}

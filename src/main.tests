@@ -1,0 +1,40 @@
+// These tests run the real main on a simulated machine.
+import server/scenarios { CommandResult, run_command }
+
+fn with_tool(scene: fn()) { scenarios.run(main, autostart: false, scene) }
+
+// Returns the cells of the table's row that has this label.
+fn cells(result: CommandResult, label: Str) -> List<Text> {
+  result.stdout.lines()
+    .filter_map(line => line.trim().strip_prefix(label))
+    .flat_map(rest => rest.words().map(word => "{word}"))
+}
+
+test "with 1 ms hops, a fast request takes 3 ms and eight messages" with scenarios {
+  with_tool(() => {
+    result = run_command("--delay 1 --clients 2 --documents 5 --runs 3")
+    expect result.exit_code == 0
+    expect cells(result, "requests completed") == ["30/30"]
+    expect cells(result, "fast, on four replies") == ["30"]
+    expect cells(result, "mean wait, fast (ms)") == ["3.0"]
+    expect cells(result, "mean wait, certificate (ms)") == ["-"]
+    expect cells(result, "messages per completion") == ["8.0"]
+  })
+}
+
+test "a run that's given up says so, and exits with 1" with scenarios {
+  with_tool(() => {
+    result = run_command("--loss 100 --clients 1")
+    expect result.exit_code == 1 and cells(result, "requests completed") == ["0/20"]
+    expect result.stderr == "speculate: gave up after 1000 timeouts with no completion\n"
+  })
+}
+
+test "a number out of range is refused" with scenarios {
+  with_tool(() => {
+    for option in ["--clients 0", "--documents 0", "--delay 0", "--loss 101", "--runs 0"] {
+      result = run_command(option)
+      expect result.exit_code == 2 and result.stdout == ""
+    }
+  })
+}

@@ -1,0 +1,50 @@
+// Lays out what runs cost as a table.
+import unicode
+import ./stats { Stats }
+
+pub data Column { title: Text, stats: Stats }
+
+table Row        | label: Str {
+  completed      | "requests completed"
+  fast           | "  fast, on four replies"
+  certified      | "  on a certificate"
+  retried        | "requests retried"
+  fast_wait      | "mean wait, fast (ms)"
+  certified_wait | "mean wait, certificate (ms)"
+  longest_wait   | "longest wait (ms)"
+  messages       | "messages per completion"
+}
+
+fn Row.cell(self, stats: Stats) -> Text {
+  match self {
+    :completed => "{stats.completed()}/{stats.requests}"
+    :fast => "{stats.fast.count}"
+    :certified => "{stats.certified.count}"
+    :retried => "{stats.retried}"
+    :fast_wait => mean(stats.fast.total, stats.fast.count)
+    :certified_wait => mean(stats.certified.total, stats.certified.count)
+    :longest_wait => {
+      if stats.completed() == 0 {
+        "-"
+      } else {
+        "{max(stats.fast.longest, stats.certified.longest)}"
+      }
+    }
+    :messages => mean(stats.messages, stats.completed())
+  }
+}
+
+fn mean(total: Size, count: Size) -> Text {
+  if count == 0 { "-" } else { (F64(total) / F64(count)).to_fixed(1) }
+}
+
+pub fn comparison(columns: [Column]) -> Text {
+  var rows = List<List<Text>>(), alignments: List<unicode.Align> = [:left]
+  rows.push(["first primary"] + columns.map(column => column.title))
+  for row in Row.all {
+    rows.push(["{row.label}"] + columns.map(column => row.cell(column.stats)))
+  }
+
+  alignments.grow_by(columns.size, :right)
+  unicode.format_table(rows, alignments)
+}
