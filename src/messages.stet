@@ -22,9 +22,14 @@ pub data Certificate { reply: Reply, replies: List<SignedReply> }
 // A replica's promise to bring a certificate for this history to every later leader change.
 pub data Acknowledgment { view: View, history: History }
 
+// What a replica tells the primary of `view`, once it has stopped taking part in earlier ones.
+// `history_view` is the last view whose orders it followed.
+pub data Report { view: View, history_view: View, history: History, certificate: Certificate? }
+
 pub type SignedOrder = Signed<ReplicaId, Order>
 pub type SignedReply = Signed<ReplicaId, Reply>
 pub type SignedAcknowledgment = Signed<ReplicaId, Acknowledgment>
+pub type SignedReport = Signed<ReplicaId, Report>
 
 pub fn is_from_primary(order: SignedOrder) -> Bool {
   order.signer == primary_of(order.content.view)
@@ -34,6 +39,14 @@ pub fn Certificate.is_valid(self) -> Bool { all_signed(@replies, quorum_size, @r
 
 pub fn Certificate.acknowledgment(self) -> Acknowledgment {
   Acknowledgment { view: @reply.view, history: @reply.history }
+}
+
+pub fn Report.is_valid(self) -> Bool {
+  if @certificate is some(kept) and not (kept.is_valid() and kept.reply.view < @view) {
+    return false
+  }
+
+  @history_view < @view
 }
 
 pub type ToReplica =

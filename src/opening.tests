@@ -1,0 +1,63 @@
+import ./fixtures { certificate, signed, spelled, spelling }
+import ./messages { Certificate }
+
+// A report for view 9, by a replica that last followed `history_view`.
+fn ran(history_view: View, letters: Str, kept: Certificate? = none) -> Report {
+  Report { view: 9, history_view, history: spelled(letters), certificate: kept }
+}
+
+// Tries the reports in every order.
+fn opens_with(a: Report, b: Report, c: Report) -> Text? {
+  reports = each([a, b, c], [a, c, b], [b, a, c], [b, c, a], [c, a, b], [c, b, a])
+  opening = try Opening.of(9, [signed(0, reports[0]), signed(1, reports[1]), signed(3, reports[2])])
+  spelling(opening.history)
+}
+
+test "what two replicas ran is kept, and what only one ran is dropped" {
+  expect opens_with(ran(0, "abc"), ran(0, "abd"), ran(0, "ae")) == "ab"
+}
+
+test "with nothing in common, the view opens empty" {
+  expect opens_with(ran(0, "ab"), ran(0, "ba"), ran(0, "")) == ""
+}
+
+test "in one view, a certificate outranks two matching histories" {
+  expect opens_with(ran(2, "ba", certificate(2, "ba")), ran(2, "ab"), ran(2, "ab")) == "ba"
+}
+
+test "matching histories from a later view outrank an earlier certificate" {
+  expect opens_with(ran(0, "ba", certificate(0, "ba")), ran(1, "a"), ran(1, "a")) == "a"
+}
+
+test "a later certificate outranks a longer, earlier one" {
+  earlier = ran(0, "bca", certificate(0, "bca"))
+  expect opens_with(earlier, ran(0, "bca"), ran(1, "a", certificate(1, "a"))) == "a"
+}
+
+test "one replica can't promote old evidence by claiming a later view" {
+  expect opens_with(ran(8, "b"), ran(0, "b"), ran(1, "a", certificate(1, "a"))) == "a"
+}
+
+test "weaker evidence extends stronger evidence that it agrees with" {
+  expect opens_with(ran(1, "abc", certificate(1, "a")), ran(1, "abc"), ran(0, "")) == "abc"
+}
+
+test "a liar can't shorten a certified history by agreeing with part of it" {
+  expect opens_with(ran(2, "bca", certificate(1, "bca")), ran(2, "b"), ran(0, "")) == "bca"
+}
+
+test "a bad report is refused" {
+  bad = each(
+    Report { ..ran(0, "a"), view: 8 },
+    ran(9, "a"),
+    ran(0, "a", certificate(9, "a")),
+    ran(0, "a", certificate(0, "a", [0, 1, 1])),
+  )
+  expect opens_with(ran(0, "a"), ran(0, "a"), bad) is none
+}
+
+test "it takes three different replicas" {
+  report = ran(0, "a")
+  expect Opening.of(9, [signed(0, report), signed(1, report)]) is none
+  expect Opening.of(9, [signed(0, report), signed(1, report), signed(0, report)]) is none
+}
