@@ -2,18 +2,18 @@
 import ./completion { Completion }
 import ./history { ClientId, Request, Verdict, Vote }
 import ./messages {
-  Acknowledgment, Certificate, Outbox, Reply, SignedAcknowledgment, SignedReply, ToClient, View,
-  primary_of,
+  Certificate, Outbox, SignedAcknowledgment, SignedReply, ToClient, View, primary_of,
 }
-import ./quorum { Tally, quorum_size }
+import ./quorum { matching }
 import ./signing { Key }
 
 type OpenRequest {
   request: Request,
   has_retried: Bool = false,
-  replies: Tally<Reply> = Tally.new(),
+  // Every distinct reply is kept, since replies from several views may arrive in any order.
+  replies: List<SignedReply> = [],
   certificate: Certificate? = none,
-  acknowledgments: Tally<Acknowledgment> = Tally.new(),
+  acknowledgments: List<SignedAcknowledgment> = [],
 }
 
 pub type Client {
@@ -67,23 +67,22 @@ pub fn Client.on_timeout(edit self, edit outbox: Outbox) {
 
 fn OpenRequest.on_reply(edit self, take reply: SignedReply) -> Completion? {
   if reply.content.request != @request { return none }
-  @replies.put(reply)
-  Completion.of(reply.content, :four_replies(@replies.messages))
+  @replies.push_unique(reply)
+  Completion.of(reply.content, :four_replies(matching(@replies, reply.content)))
 }
 
+// Returns the latest view's certificate, since replicas that have left a view won't acknowledge it.
 fn OpenRequest.three_matching(self) -> Certificate? {
-  for reply in @replies.messages {
-    replies = @replies.matching(reply.content)
-    if replies.size == quorum_size { return Certificate { reply: reply.content, replies } }
-  }
-
-  none
+  @replies
+    .map(reply => Certificate { reply: reply.content, replies: matching(@replies, reply.content) })
+    .filter(certificate => certificate.is_valid())
+    .max_by(certificate => certificate.reply.view)
 }
 
 fn OpenRequest.on_acknowledgment(edit self, take signed: SignedAcknowledgment) -> Completion? {
   certificate = try @certificate
   if signed.content != certificate.acknowledgment() { return none }
-  @acknowledgments.put(signed)
-  acknowledgments = @acknowledgments.matching(signed.content)
+  @acknowledgments.push_unique(signed)
+  acknowledgments = matching(@acknowledgments, signed.content)
   Completion.of(certificate.reply, :certificate(certificate, acknowledgments))
 }

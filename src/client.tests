@@ -1,5 +1,5 @@
 import ./fixtures { certificate, reply, request, signed }
-import ./messages { ToReplica }
+import ./messages { Reply, ToReplica }
 import ./quorum { ReplicaId }
 
 // A client that has sent request 'a'.
@@ -95,4 +95,15 @@ test "a client that's getting nowhere retries, and repeats any certificate" {
   _ = client.hear_replies([0, 1, 2], reply(0, "a"))
   expect client.time_out() == [:certificate(certificate(0, "a"))]
   expect client.time_out() == [:retry(request('a')), :certificate(certificate(0, "a"))]
+}
+
+test "a later view's certificate replaces an earlier one, whose acknowledgments don't carry over" {
+  var client = waiting_client()
+  _ = client.hear_replies([0, 1, 2], reply(0, "a"))
+  _ = client.time_out()
+  expect not client.hear_acknowledgments([0, 1], certificate(0, "a"))
+  _ = client.hear_replies([0, 1, 2], reply(1, "a"))
+  expect client.time_out() == [:certificate(certificate(1, "a"))]
+  expect not client.hear_acknowledgments([2, 3], certificate(1, "a"))
+  expect client.hear_acknowledgments([0], certificate(1, "a"))
 }

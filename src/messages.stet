@@ -22,6 +22,9 @@ pub data Certificate { reply: Reply, replies: List<SignedReply> }
 // A replica's promise to bring a certificate for this history to every later leader change.
 pub data Acknowledgment { view: View, history: History }
 
+// A replica's wish to be done with this view, and any before it.
+pub data Complaint { view: View }
+
 // What a replica tells the primary of `view`, once it has stopped taking part in earlier ones.
 // `history_view` is the last view whose orders it followed.
 pub data Report { view: View, history_view: View, history: History, certificate: Certificate? }
@@ -29,7 +32,12 @@ pub data Report { view: View, history_view: View, history: History, certificate:
 pub type SignedOrder = Signed<ReplicaId, Order>
 pub type SignedReply = Signed<ReplicaId, Reply>
 pub type SignedAcknowledgment = Signed<ReplicaId, Acknowledgment>
+pub type SignedComplaint = Signed<ReplicaId, Complaint>
 pub type SignedReport = Signed<ReplicaId, Report>
+
+// The reports that a view opened on, of which view 0 has none. They go with each of the view's
+// orders, so any order brings a replica that's behind up to date.
+pub type Basis = Frozen<List<SignedReport>>
 
 pub fn is_from_primary(order: SignedOrder) -> Bool {
   order.signer == primary_of(order.content.view)
@@ -52,8 +60,10 @@ pub fn Report.is_valid(self) -> Bool {
 pub type ToReplica =
   | request(Request)
   | retry(Request)  // A client sends this to every replica when it's getting nowhere.
-  | order(SignedOrder)
+  | order(SignedOrder, Basis)
   | certificate(Certificate)
+  | complaints(List<SignedComplaint>)
+  | report(SignedReport)
 
 pub type ToClient = reply(SignedReply) | acknowledgment(SignedAcknowledgment)
 

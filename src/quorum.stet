@@ -20,17 +20,26 @@ pub fn all_signed<T: Equal>(messages: [Signed<ReplicaId, T>], count: Size, conte
   has_signers(messages, count) and messages.all(message => message.content == content)
 }
 
-// Holds one message from each replica, the latest that it sent.
+// Returns the messages that have this content.
+pub fn matching<T: Copy + Equal>(
+  messages: [Signed<ReplicaId, T>],
+  content: T,
+) -> List<Signed<ReplicaId, T>> {
+  messages.filter(message => message.content == content)
+}
+
+// Holds one message from each replica.
 pub type Tally<T: Copy + Equal> { pub readonly messages: List<Signed<ReplicaId, T>> }
 
 pub fn Tally.new() -> Tally<T> { Tally { messages: [] } }
 
-pub fn Tally.put(edit self, take message: Signed<ReplicaId, T>) {
+// Replaces the signer's message, unless the one that's here is of a later view.
+pub fn Tally.put(edit self, take message: Signed<ReplicaId, T>, view_of: fn(T) -> Size) {
+  view = view_of(message.content)
+  if @messages.any(held => held.signer == message.signer and view_of(held.content) > view) {
+    return
+  }
+
   @messages.retain(earlier => earlier.signer != message.signer)
   @messages.push(message)
-}
-
-// Returns the messages that say this.
-pub fn Tally.matching(self, content: T) -> List<Signed<ReplicaId, T>> {
-  @messages.filter(message => message.content == content)
 }

@@ -1,62 +1,69 @@
 // The rules that each replica follows. A replica has no clock and no network: it takes a message,
 // and puts what it wants sent in an outbox.
 import ./approvals { Answer, Approvals }
-import ./history { Request }
+import ./history { Request, extends }
 import ./messages {
-  Certificate, Order, Outbox, SignedOrder, ToReplica, is_from_primary, primary_of,
+  Basis, Certificate, Complaint, Order, Outbox, Report, SignedComplaint, SignedOrder, SignedReport,
+  ToReplica, is_from_primary, primary_of,
 }
-import ./quorum { ReplicaId }
+import ./opening { Opening }
+import ./quorum { ReplicaId, Tally }
 import ./signing { Key }
 import ./witness { Witness }
+
+// A replica complains once it has heard the same request retried this often in one view.
+const patience = 3
 
 pub type Replica {
   pub readonly witness: Witness,
   approvals: Approvals = Approvals.after([]),
   order_key: Key<ReplicaId, Order>,
+  complaint_key: Key<ReplicaId, Complaint>,
   latest_order: SignedOrder? = none,
+  basis: Basis = Frozen.of([]),
+  retries: Map<Request, Int> = Map(),
+  complaints: Tally<Complaint> = Tally.new(),
+  reports: Tally<Report> = Tally.new(),
 }
 
 pub fn Replica.new(id: ReplicaId) -> Replica {
-  Replica { witness: Witness.new(id), order_key: Key.new(id) }
+  Replica { witness: Witness.new(id), order_key: Key.new(id), complaint_key: Key.new(id) }
 }
 
 pub fn Replica.receive(edit self, message: ToReplica, edit outbox: Outbox) {
   match message {
     :request(request) => @on_request(request, edit outbox)
     :retry(request) => @on_retry(request, edit outbox)
-    :order(order) => @on_order(order, edit outbox)
+    :order(order, basis) => @on_order(order, basis, edit outbox)
     :certificate(certificate) => @on_certificate(certificate, edit outbox)
+    :complaints(complaints) => @on_complaints(complaints, edit outbox)
+    :report(report) => @on_report(report, edit outbox)
   }
 }
 
 fn Replica.is_primary(self) -> Bool { primary_of(@witness.view) == @witness.id }
 
 fn Replica.on_request(edit self, request: Request, edit outbox: Outbox) {
-  if not @is_primary() or @approvals.has_passed(request) { return }
-  order = @order_key.sign(Order { view: @witness.view, history: @witness.history + [request] })
-  outbox.broadcast(:order(order), sender: @witness.id)
-  @on_order(order, edit outbox)
+  if not @is_primary() or not @witness.is_active() or @approvals.has_passed(request) { return }
+  @propose(
+    Order { view: @witness.view, history: @witness.history + [request] },
+    @basis,
+    edit outbox,
+  )
 }
 
-// Repeats whatever may have been lost.
-fn Replica.on_retry(edit self, request: Request, edit outbox: Outbox) {
-  if @approvals.answers.get(request.signer) is some(answer) and answer.request == request {
-    @reply(answer, edit outbox)
-  }
-
-  if not @is_primary() {
-    outbox.send(primary_of(@witness.view), :request(request))
-  } else if not @approvals.has_passed(request) {
-    @on_request(request, edit outbox)
-  } else if @latest_order is some(order) {
-    outbox.broadcast(:order(order), sender: @witness.id)
-  }
+fn Replica.propose(edit self, take order: Order, basis: Basis, edit outbox: Outbox) {
+  signed = @order_key.sign(order)
+  outbox.broadcast(:order(signed, basis), sender: @witness.id)
+  @on_order(signed, basis, edit outbox)
 }
 
 // Executes the order at once, without asking what the other replicas were told.
-fn Replica.on_order(edit self, order: SignedOrder, edit outbox: Outbox) {
-  if not is_from_primary(order) or order.content.view != @witness.view { return }
-  if not @witness.extend(order.content.history) { return }
+fn Replica.on_order(edit self, order: SignedOrder, basis: Basis, edit outbox: Outbox) {
+  if not is_from_primary(order) { return }
+  if @witness.can_enter(order.content.view) { return @enter_view(order, basis, edit outbox) }
+  if order.content.view != @witness.view or not @witness.extend(order.content.history) { return }
+
   @latest_order = order
   while @witness.history.get(@approvals.history_size) is some(request) {
     if @approvals.execute(request) is some(answer) { @reply(answer, edit outbox) }
@@ -70,4 +77,88 @@ fn Replica.reply(edit self, answer: Answer, edit outbox: Outbox) {
 fn Replica.on_certificate(edit self, certificate: Certificate, edit outbox: Outbox) {
   acknowledgment = @witness.acknowledge(certificate) else return
   outbox.send_to_client(certificate.reply.request.signer, :acknowledgment(acknowledgment))
+}
+
+// Repeats whatever may have been lost, and in the end blames the primary.
+fn Replica.on_retry(edit self, request: Request, edit outbox: Outbox) {
+  if @witness.is_active() {
+    @repeat_for(request, edit outbox)
+  } else {
+    @announce_change(edit outbox)
+  }
+
+  @retries.increment(request)
+  if @retries[request] >= patience { @complain(edit outbox) }
+}
+
+fn Replica.repeat_for(edit self, request: Request, edit outbox: Outbox) {
+  if @approvals.answers.get(request.signer) is some(answer) and answer.request == request {
+    @reply(answer, edit outbox)
+  }
+
+  if not @is_primary() {
+    outbox.send(primary_of(@witness.view), :request(request))
+  } else if not @approvals.has_passed(request) {
+    @on_request(request, edit outbox)
+  } else if @latest_order is some(order) {
+    outbox.broadcast(:order(order, @basis), sender: @witness.id)
+  }
+}
+
+// A replica that complains goes on working, since it may be the only one.
+fn Replica.complain(edit self, edit outbox: Outbox) {
+  complaint = @complaint_key.sign(Complaint { view: @witness.view })
+  outbox.broadcast(:complaints([complaint]), sender: @witness.id)
+  @on_complaints([complaint], edit outbox)
+}
+
+// Leaves a view once two replicas have complained of it, since one of them is honest.
+fn Replica.on_complaints(edit self, complaints: [SignedComplaint], edit outbox: Outbox) {
+  for complaint in complaints { @complaints.put(complaint, content => content.view) }
+  views = @complaints.messages.map(complaint => complaint.content.view).sorted()
+  [.., second_latest, _] = views else return
+  if second_latest < @witness.view { return }
+
+  @witness.move_to(second_latest + 1)
+  @retries.clear()
+  @announce_change(edit outbox)
+}
+
+// Passing the complaints on makes the other replicas follow.
+fn Replica.announce_change(edit self, edit outbox: Outbox) {
+  outbox.broadcast(:complaints(@complaints.messages), sender: @witness.id)
+  report = @witness.report()
+  if @is_primary() {
+    @on_report(report, edit outbox)
+  } else {
+    outbox.send(primary_of(@witness.view), :report(report))
+  }
+}
+
+// The new primary opens its view on the first three valid reports.
+fn Replica.on_report(edit self, report: SignedReport, edit outbox: Outbox) {
+  view = report.content.view
+  if primary_of(view) != @witness.id or not @witness.can_enter(view) { return }
+  if not report.content.is_valid() { return }
+
+  @reports.put(report, content => content.view)
+  reports = @reports.messages.filter(each => each.content.view == view)
+  opening = Opening.of(view, reports) else return
+  @propose(Order { view, history: opening.history }, Frozen.of(reports), edit outbox)
+}
+
+// Follows a new primary, if its order begins with the history that the evidence calls for.
+fn Replica.enter_view(edit self, order: SignedOrder, basis: Basis, edit outbox: Outbox) {
+  opening = Opening.of(order.content.view, basis.value) else return
+  if not extends(order.content.history, opening.history) { return }
+
+  @witness.enter(opening)
+  _ = @witness.extend(order.content.history)
+  @approvals = Approvals.after(@witness.history)
+  @latest_order = order
+  @basis = basis
+  @retries.clear()
+
+  // Any of these clients may still be waiting, and replies from different views don't match.
+  for answer in @approvals.answers.values() { @reply(answer, edit outbox) }
 }

@@ -1,4 +1,5 @@
 import ./fixtures { certificate, order, reply, request, signed, spelled, spelling }
+import ./messages { View }
 
 // Delivers a message, and describes what the replica sends in return.
 fn Replica.hear(edit self, message: ToReplica) -> List<Text> {
@@ -7,8 +8,10 @@ fn Replica.hear(edit self, message: ToReplica) -> List<Text> {
   outbox.envelopes.map(envelope => match envelope {
     :to_replica(to, :request(_)) => "request to {to}"
     :to_replica(to, :retry(_)) => "retry to {to}"
-    :to_replica(to, :order(sent)) => "order {spelling(sent.content.history)} to {to}"
+    :to_replica(to, :order(sent, _)) => "order {spelling(sent.content.history)} to {to}"
     :to_replica(to, :certificate(_)) => "certificate to {to}"
+    :to_replica(to, :complaints(_)) => "complaints to {to}"
+    :to_replica(to, :report(sent)) => "report {spelling(sent.content.history)} to {to}"
     :to_client(_, :acknowledgment(sent)) => "acknowledge {spelling(sent.content.history)}"
     :to_client(_, :reply(sent)) => {
       said = sent.content
@@ -16,6 +19,8 @@ fn Replica.hear(edit self, message: ToReplica) -> List<Text> {
     }
   })
 }
+
+fn first_order(letters: Str) -> ToReplica { :order(order(0, letters), Frozen.of([])) }
 
 test "the primary orders a request once, and answers it at once" {
   var primary = Replica.new(0)
@@ -31,28 +36,28 @@ test "a backup orders nothing" {
 
 test "a later order makes up for one that's lost or late" {
   var backup = Replica.new(1)
-  expect backup.hear(:order(order(0, "ab")))
-    == ["a is needs_second in 0:a", "b is approved in 0:ab"]
-  expect backup.hear(:order(order(0, "a"))).is_empty()
+  expect backup.hear(first_order("ab")) == ["a is needs_second in 0:a", "b is approved in 0:ab"]
+  expect backup.hear(first_order("a")).is_empty()
   expect spelling(backup.witness.history) == "ab"
 }
 
 test "a primary can't rewrite what it has ordered" {
   var backup = Replica.new(1)
-  _ = backup.hear(:order(order(0, "ab")))
-  _ = backup.hear(:order(order(0, "bac")))
+  _ = backup.hear(first_order("ab"))
+  _ = backup.hear(first_order("bac"))
   expect spelling(backup.witness.history) == "ab"
 }
 
 test "only the primary's orders count" {
   var backup = Replica.new(1)
-  expect backup.hear(:order(signed(2, Order { view: 0, history: spelled("a") }))).is_empty()
+  expect backup.hear(:order(signed(2, Order { view: 0, history: spelled("a") }), Frozen.of([])))
+    .is_empty()
 }
 
 // Backup 3, once it has run this history in view 0.
 fn backup_with(letters: Str) -> Replica {
   var backup = Replica.new(3)
-  _ = backup.hear(:order(order(0, letters)))
+  _ = backup.hear(first_order(letters))
   backup
 }
 
@@ -78,4 +83,65 @@ test "a retry gets the same reply again, and reaches the primary" {
   orders: List<Text> = ["order a to 1", "order a to 2", "order a to 3"]
   expect primary.hear(:retry(request('a'))) == orders + ["a is needs_second in 0:a"]
   expect primary.hear(:retry(request('a'))) == ["a is needs_second in 0:a"] + orders
+}
+
+fn complaint(signer: ReplicaId, view: View) -> ToReplica {
+  :complaints([signed(signer, Complaint { view })])
+}
+
+// A report for view 1.
+fn report(signer: ReplicaId, letters: Str, kept: Certificate? = none) -> SignedReport {
+  signed(signer, Report { view: 1, history_view: 0, history: spelled(letters), certificate: kept })
+}
+
+// An order of view 1, whose basis calls for "ab".
+fn second_order(letters: Str) -> ToReplica {
+  :order(order(1, letters), Frozen.of([report(0, ""), report(1, "ab"), report(2, "ab")]))
+}
+
+test "a replica complains at the third retry, and goes on working" {
+  var backup = backup_with("")
+  for _ in 0..2 { expect backup.hear(:retry(request('a'))) == ["request to 0"] }
+  expect backup.hear(:retry(request('a'))).has("complaints to 1")
+  expect backup.hear(first_order("a")) == ["a is needs_second in 0:a"]
+}
+
+test "it takes two replicas' complaints to leave a view, which then gets no more help" {
+  var backup = backup_with("a")
+  expect backup.hear(complaint(0, 7)).is_empty() and backup.hear(complaint(0, 8)).is_empty()
+  expect backup.hear(complaint(2, 0))
+    == ["complaints to 0", "complaints to 1", "complaints to 2", "report a to 1"]
+  expect backup.hear(first_order("ab")).is_empty()
+  expect backup.hear(:certificate(certificate(0, "a"))).is_empty()
+}
+
+test "a report has the longest certificate that was acknowledged" {
+  var backup = backup_with("abc"), outbox = Outbox {}
+  for letters in ["a", "abc", "ab"] { _ = backup.hear(:certificate(certificate(0, letters))) }
+  _ = backup.hear(complaint(0, 0))
+  backup.receive(complaint(1, 0), edit outbox)
+  expect outbox.envelopes.has(:to_replica(1, :report(report(3, "abc", certificate(0, "abc")))))
+}
+
+test "a bad report doesn't keep the new primary from opening its view" {
+  var primary = Replica.new(1)
+  for sent in [report(0, "c", certificate(0, "c", [0])), report(2, "a"), report(3, "ab")] {
+    expect primary.hear(:report(sent)).is_empty()
+  }
+
+  _ = primary.hear(complaint(2, 0))
+  expect primary.hear(complaint(3, 0)).has("order a to 2")
+}
+
+test "a new view undoes other work, and its replies cover its whole opening" {
+  var backup = backup_with("cb")
+  expect backup.hear(second_order("abd"))
+    == ["a is needs_second in 1:ab", "b is approved in 1:ab", "d is already_approved in 1:abd"]
+}
+
+test "a new primary can't leave out what the evidence calls for" {
+  var backup = backup_with("ab")
+  expect backup.hear(second_order(each("", "a", "ba"))).is_empty()
+  expect backup.hear(:order(order(1, "ab"), Frozen.of([]))).is_empty()
+  expect backup.witness.view == 0
 }
