@@ -1,6 +1,7 @@
 // The command. It reads the options, runs the simulation and prints what it cost.
 import cli
 import io
+import ./audit { Violation }
 import ./network { MaxDelay, Percent }
 import ./report { Column, comparison }
 import ./simulation { Count, Scenario, run, timeouts_before_giving_up }
@@ -18,6 +19,8 @@ data Options {
 
 Options is cli.Cli
 
+type BrokenRule { violation: Violation, seed: Int }
+
 fn total_of_runs(options: Options) -> Stats {
   scenario = Scenario {
     clients: options.clients,
@@ -27,13 +30,20 @@ fn total_of_runs(options: Options) -> Stats {
   }
 
   var total = Stats {}
-  for index in 0..Int(options.runs) { total.add(run(scenario, options.seed + index)) }
+  for index in 0..Int(options.runs) {
+    seed = options.seed + index
+    total.add(run(scenario, seed) catch violation { fail BrokenRule { violation, seed } })
+  }
+
   total
 }
 
 fn main() -> u8 {
   options = cli.read<Options>("speculate") catch e { return cli.report(e) }
-  columns = [Column { title: "honest", stats: total_of_runs(options) }]
+  columns = ([Column { title: "honest", stats: total_of_runs(options) }]) catch broken {
+    return io.report(3, "speculate: with seed {broken.seed}, {broken.violation.message}")
+  }
+
   Console.print(comparison(columns).trim_end())
 
   if columns.any(column => column.stats.completed() < column.stats.requests) {

@@ -9,6 +9,8 @@ table Row        | label: Str {
   fast           | "  fast, on four replies"
   certified      | "  on a certificate"
   retried        | "requests retried"
+  replacements   | "leader replacements"
+  undone         | "executions undone"
   fast_wait      | "mean wait, fast (ms)"
   certified_wait | "mean wait, certificate (ms)"
   longest_wait   | "longest wait (ms)"
@@ -21,6 +23,8 @@ fn Row.cell(self, stats: Stats) -> Text {
     :fast => "{stats.fast.count}"
     :certified => "{stats.certified.count}"
     :retried => "{stats.retried}"
+    :replacements => "{stats.leader_replacements}"
+    :undone => "{stats.undone}/{stats.executed}"
     :fast_wait => mean(stats.fast.total, stats.fast.count)
     :certified_wait => mean(stats.certified.total, stats.certified.count)
     :longest_wait => {

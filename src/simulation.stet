@@ -1,5 +1,6 @@
 // Runs four replicas and their clients on the simulated network, and counts what happens.
 import random
+import ./audit { Audit }
 import ./client { Client }
 import ./history { ClientId, Verdict }
 import ./messages { Outbox, ToClient, ToReplica }
@@ -31,9 +32,11 @@ type Simulation {
   replicas: List<Replica>,
   reviewers: List<Reviewer>,
   stats: Stats,
+  audit: Audit = Audit.new(),
   last_completion: Milliseconds = 0,
 }
 
+// Fails as soon as the audit sees a rule broken.
 pub fn run(scenario: Scenario, seed: i128) -> Stats {
   var simulation = Simulation.new(scenario, seed)
   for id in 0..simulation.reviewers.size { simulation.submit_next(id) }
@@ -45,7 +48,13 @@ pub fn run(scenario: Scenario, seed: i128) -> Stats {
     }
   }
 
-  Stats { ..simulation.stats, messages: simulation.network.sent }
+  Stats {
+    ..simulation.stats,
+    messages: simulation.network.sent,
+    leader_replacements: simulation.audit.leader_replacements(),
+    executed: simulation.audit.executed,
+    undone: simulation.audit.undone,
+  }
 }
 
 fn Simulation.new(scenario: Scenario, seed: i128) -> Simulation {
@@ -99,6 +108,8 @@ fn Simulation.time_out(edit self, id: ClientId, request_count: Size) {
 fn Simulation.deliver_to_replica(edit self, id: ReplicaId, message: ToReplica) {
   var outbox = Outbox {}
   @replicas[id].receive(message, edit outbox)
+  witness = @replicas[id].witness
+  _ = @audit.see_replica(id, witness.history_view, witness.history)
   @post(outbox)
 }
 
@@ -106,6 +117,7 @@ fn Simulation.deliver_to_client(edit self, id: ClientId, take message: ToClient)
   edit reviewer = @reviewers[id]
   has_retried = reviewer.client.has_retried()
   completion = reviewer.client.receive(message) else return
+  @audit.see_completion(completion.reply)
 
   wait = @network.now - reviewer.submitted_at
   match completion.grounds {

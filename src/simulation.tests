@@ -6,6 +6,7 @@ test "with nothing wrong, every request is fast and takes three hops" (seed: u32
 
   // That's one request, three orders and four replies.
   expect stats.messages == 15 * 8
+  expect (stats.leader_replacements, stats.executed, stats.undone) == (0, 15 * 4, 0)
 }
 
 test "a seed repeats its run" (seed: u32) {

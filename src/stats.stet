@@ -20,6 +20,10 @@ pub data Stats {
   certified: Waits = Waits {},
   retried: Size = 0,
   messages: Size = 0,
+  leader_replacements: Size = 0,
+  // These two are summed over the honest replicas.
+  executed: Size = 0,
+  undone: Size = 0,
 }
 
 pub fn Stats.completed(self) -> Size { @fast.count + @certified.count }
@@ -30,4 +34,7 @@ pub fn Stats.add(edit self, other: Stats) {
   @certified.add(other.certified)
   @retried += other.retried
   @messages += other.messages
+  @leader_replacements += other.leader_replacements
+  @executed += other.executed
+  @undone += other.undone
 }

@@ -1,0 +1,80 @@
+// Watches the honest replicas and the clients from outside. It counts undone work, and stops a run
+// that breaks a rule. No node can see it.
+import ./approvals { Approvals, Outcome }
+import ./history { History, Request, conflict, extends, shared_size }
+import ./messages { Reply, View }
+import ./quorum { ReplicaId }
+
+pub table Violation | message: LogLine {
+  rolled_back       | "a completed request was rolled back"
+  rewritten         | "a replica changed its history without a leader change"
+  conflict          | "two requests completed on conflicting histories"
+  wrong_outcome     | "a request completed with a result that its history doesn't give"
+}
+
+data Sighting { view: View, history: History }
+
+pub type Audit {
+  replicas: Map<ReplicaId, Sighting> = Map(),
+  // The longest history that a request has completed on, and how much of it each view completed.
+  completed: History = [],
+  completed_sizes: Map<View, Size> = Map(),
+  // The results of running that history once, with no speculation.
+  approvals: Approvals = Approvals.after([]),
+  outcomes: Map<Request, Outcome> = Map(),
+  opened_views: Set<View> = Set(),
+  pub readonly executed: Size = 0,
+  pub readonly undone: Size = 0,
+}
+
+pub fn Audit.new() -> Audit { Audit {} }
+
+pub fn Audit.leader_replacements(self) -> Size { @opened_views.size }
+
+// Looks at an honest replica after a step, and returns how many requests it rolled back.
+pub fn Audit.see_replica(edit self, id: ReplicaId, view: View, history: [Request]) -> Size {
+  if not @has_completed_work(view, history) { fail Violation.rolled_back }
+  if view > 0 { @opened_views.add(view) }
+
+  edit seen = @replicas.get_or_insert(id, Sighting { view: 0, history: [] })
+  kept = shared_size(seen.history, history)
+  undone = seen.history.size - kept
+  if view < seen.view or (undone > 0 and view == seen.view) { fail Violation.rewritten }
+
+  @undone += undone
+  @executed += history.size - kept
+  seen.view = view
+  seen.history.truncate(kept)
+  seen.history.extend(history[kept..])
+  undone
+}
+
+pub fn Audit.see_completion(edit self, reply: Reply) {
+  if conflict(reply.history, @completed) { fail Violation.conflict }
+  while reply.history.get(@completed.size) is some(request) {
+    @completed.push(request)
+    if @approvals.execute(request) is some(answer) { @outcomes[request] = answer.outcome }
+  }
+
+  if not reply.history.has(reply.request) or @outcomes.get(reply.request) != reply.outcome {
+    fail Violation.wrong_outcome
+  }
+
+  edit size = @completed_sizes.get_or_insert(reply.view, 0)
+  size = max(size, reply.history.size)
+
+  // Slow replies can complete a request after the replicas have moved on.
+  if not @replicas.all((_, seen) => @has_completed_work(seen.view, seen.history)) {
+    fail Violation.rolled_back
+  }
+}
+
+// True if a history of this view has all that was completed in earlier ones.
+fn Audit.has_completed_work(self, view: View, history: [Request]) -> Bool {
+  var owed: Size = 0
+  for completed_in, size in @completed_sizes {
+    if completed_in < view { owed = max(owed, size) }
+  }
+
+  extends(history, @completed[..owed])
+}

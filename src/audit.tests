@@ -1,0 +1,33 @@
+import ./fixtures { reply, spelled }
+
+test "work that's undone in a later view is counted" {
+  var audit = Audit.new()
+  expect audit.see_replica(1, 0, spelled("abc")) == 0
+  audit.see_completion(reply(0, "a"))
+  expect audit.see_replica(1, 2, spelled("acb")) == 2
+  expect audit.see_replica(2, 2, spelled("a")) == 0
+  expect (audit.executed, audit.undone, audit.leader_replacements()) == (6, 2, 1)
+}
+
+test "a rollback of completed work is caught, whichever comes first" {
+  var early = Audit.new(), late = Audit.new()
+  early.see_completion(reply(0, "a"))
+  expect early.see_replica(1, 1, spelled("ba")) fails :rolled_back
+
+  _ = late.see_replica(1, 1, spelled("ba"))
+  expect late.see_completion(reply(0, "a")) fails :rolled_back
+}
+
+test "a rollback inside a view is caught" {
+  var audit = Audit.new()
+  _ = audit.see_replica(1, 0, spelled("ab"))
+  expect audit.see_replica(1, 0, spelled("a")) fails :rewritten
+}
+
+test "conflicting completions and wrong results are caught" {
+  var audit = Audit.new()
+  audit.see_completion(reply(0, "a"))
+  expect audit.see_completion(reply(1, "ba")) fails :conflict
+  expect audit.see_completion(Reply { ..reply(0, "a"), outcome: :approved }) fails :wrong_outcome
+  expect audit.see_completion(reply(0, "")) fails :wrong_outcome
+}
