@@ -2,6 +2,7 @@
 import cli
 import io
 import ./audit { Violation }
+import ./fault { Behavior }
 import ./network { MaxDelay, Percent }
 import ./report { Column, comparison }
 import ./simulation { Count, Scenario, run, timeouts_before_giving_up }
@@ -9,6 +10,8 @@ import ./stats { Stats }
 
 // Simulates four replicas that answer first and confirm later, and reports what that costs.
 data Options {
+  primary: Behavior?,     // simulate only this kind of first primary, and not all three
+  fault_after: u32 = 0,   // how many requests the primary executes before it goes bad
   clients: Count = 3,     // how many clients vote at the same time
   documents: Count = 20,  // how many documents each client votes on
   delay: MaxDelay = 10,   // the longest that a message takes, in milliseconds
@@ -17,22 +20,24 @@ data Options {
   runs: Count = 1,        // add up this many runs, with consecutive seeds
 }
 
-Options is cli.Cli
+Options is cli.Cli { primary as "--primary" }
 
-type BrokenRule { violation: Violation, seed: Int }
+type BrokenRule { violation: Violation, primary: Behavior, seed: Int }
 
-fn total_of_runs(options: Options) -> Stats {
+fn total_of_runs(options: Options, primary: Behavior) -> Stats {
   scenario = Scenario {
     clients: options.clients,
     documents: options.documents,
     max_delay: options.delay,
     loss: options.loss,
+    primary,
+    fault_after: options.fault_after,
   }
 
   var total = Stats {}
   for index in 0..Int(options.runs) {
     seed = options.seed + index
-    total.add(run(scenario, seed) catch violation { fail BrokenRule { violation, seed } })
+    total.add(run(scenario, seed) catch violation { fail BrokenRule { violation, primary, seed } })
   }
 
   total
@@ -40,8 +45,15 @@ fn total_of_runs(options: Options) -> Stats {
 
 fn main() -> u8 {
   options = cli.read<Options>("speculate") catch e { return cli.report(e) }
-  columns = ([Column { title: "honest", stats: total_of_runs(options) }]) catch broken {
-    return io.report(3, "speculate: with seed {broken.seed}, {broken.violation.message}")
+  primaries = Behavior.all.filter(primary => options.primary is none or options.primary == primary)
+  columns = primaries.map(primary => Column {
+    title: primary.title,
+    stats: total_of_runs(options, primary),
+  }) catch broken {
+    return io.report(
+      3,
+      "speculate: {broken.primary.name}, seed {broken.seed}: {broken.violation.message}",
+    )
   }
 
   Console.print(comparison(columns).trim_end())

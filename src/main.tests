@@ -12,7 +12,7 @@ fn cells(result: CommandResult, label: Str) -> List<Text> {
 
 test "with 1 ms hops, a fast request takes 3 ms and eight messages" with scenarios {
   with_tool(() => {
-    result = run_command("--delay 1 --clients 2 --documents 5 --runs 3")
+    result = run_command("--primary honest --delay 1 --clients 2 --documents 5 --runs 3")
     expect result.exit_code == 0
     expect cells(result, "requests completed") == ["30/30"]
     expect cells(result, "fast, on four replies") == ["30"]
@@ -24,7 +24,7 @@ test "with 1 ms hops, a fast request takes 3 ms and eight messages" with scenari
 
 test "a run that's given up says so, and exits with 1" with scenarios {
   with_tool(() => {
-    result = run_command("--loss 100 --clients 1")
+    result = run_command("--primary honest --loss 100 --clients 1")
     expect result.exit_code == 1 and cells(result, "requests completed") == ["0/20"]
     expect result.stderr == "speculate: gave up after 1000 timeouts with no completion\n"
   })
@@ -36,5 +36,16 @@ test "a number out of range is refused" with scenarios {
       result = run_command(option)
       expect result.exit_code == 2 and result.stdout == ""
     }
+  })
+}
+
+test "by default, the three kinds of primary are compared" with scenarios {
+  with_tool(() => {
+    result = run_command("")
+    expect result.exit_code == 0
+    expect cells(result, "first primary") == ["honest", "silent", "two-faced"]
+    expect cells(result, "requests completed") == ["60/60", "60/60", "60/60"]
+    expect cells(result, "leader replacements") == ["0", "1", "1"]
+    expect cells(run_command("--primary two-faced"), "first primary") == ["two-faced"]
   })
 }

@@ -2,6 +2,7 @@
 import random
 import ./audit { Audit }
 import ./client { Client }
+import ./fault { Behavior, Faulty, Victim, faulty_id }
 import ./history { ClientId, Verdict }
 import ./messages { Outbox, ToClient, ToReplica }
 import ./network { MaxDelay, Milliseconds, Network, Percent }
@@ -12,7 +13,15 @@ import ./stats { Stats }
 pub type Count = u32 where it >= 1, "must be at least 1"
 
 // Each client votes once on each document, and waits for one vote to complete before the next.
-pub data Scenario { clients: Count, documents: Count, max_delay: MaxDelay, loss: Percent }
+pub data Scenario {
+  clients: Count,
+  documents: Count,
+  max_delay: MaxDelay,
+  loss: Percent,
+  primary: Behavior,
+  // How many requests the primary executes before it goes bad.
+  fault_after: u32,
+}
 
 const share_of_rejections = 0.2
 
@@ -30,6 +39,9 @@ type Simulation {
   scenario: Scenario,
   network: Network,
   replicas: List<Replica>,
+  // Once this is set, it takes the place of replica 0.
+  faulty: Faulty? = none,
+  victim: Victim,
   reviewers: List<Reviewer>,
   stats: Stats,
   audit: Audit = Audit.new(),
@@ -58,9 +70,12 @@ pub fn run(scenario: Scenario, seed: i128) -> Stats {
 }
 
 fn Simulation.new(scenario: Scenario, seed: i128) -> Simulation {
+  var rng = random.stream(seed, 0)
+  victim = rng.between(1, replica_count - 1)
   Simulation {
     scenario,
-    network: Network.new(scenario.max_delay, scenario.loss, random.stream(seed, 0)),
+    network: Network.new(scenario.max_delay, scenario.loss, rng),
+    victim,
     replicas: List.filled_by(replica_count, id => Replica.new(id)),
     reviewers: List.filled_by(scenario.clients, id => Reviewer {
       client: Client.new(id),
@@ -107,10 +122,22 @@ fn Simulation.time_out(edit self, id: ClientId, request_count: Size) {
 
 fn Simulation.deliver_to_replica(edit self, id: ReplicaId, message: ToReplica) {
   var outbox = Outbox {}
-  @replicas[id].receive(message, edit outbox)
-  witness = @replicas[id].witness
-  _ = @audit.see_replica(id, witness.history_view, witness.history)
+  if id == faulty_id { @start_fault_if_due() }
+  if id == faulty_id and edit @faulty is some(faulty) {
+    faulty.receive(message, edit outbox)
+  } else {
+    @replicas[id].receive(message, edit outbox)
+    witness = @replicas[id].witness
+    _ = @audit.see_replica(id, witness.history_view, witness.history)
+  }
+
   @post(outbox)
+}
+
+fn Simulation.start_fault_if_due(edit self) {
+  replica = @replicas[faulty_id]
+  if @faulty is not none or replica.witness.history.size < @scenario.fault_after { return }
+  @faulty = Faulty.of(replica, @scenario.primary, @victim)
 }
 
 fn Simulation.deliver_to_client(edit self, id: ClientId, take message: ToClient) {

@@ -1,4 +1,11 @@
-const calm = Scenario { clients: 3, documents: 5, max_delay: 10, loss: 0 }
+const calm = Scenario {
+  clients: 3,
+  documents: 5,
+  max_delay: 10,
+  loss: 0,
+  primary: :honest,
+  fault_after: 0,
+}
 
 test "with nothing wrong, every request is fast and takes three hops" (seed: u32) {
   stats = run(calm, seed)
@@ -19,4 +26,33 @@ test "every request completes though messages are lost" (seed: u32) {
 
 test "a run in which nothing gets through is given up" {
   expect run(Scenario { ..calm, loss: 100 }, 1).completed() == 0
+}
+
+test "a silent primary is replaced once, and then every request needs a certificate" (seed: u32) {
+  stats = run(Scenario { ..calm, primary: :silent }, seed)
+  expect (stats.fast.count, stats.certified.count) == (0, 15)
+  expect (stats.leader_replacements, stats.undone) == (1, 0)
+}
+
+test "a two-faced primary costs certificates, a replacement and undone work" (seed: u32) {
+  stats = run(Scenario { ..calm, primary: :two_faced }, seed)
+  expect stats.completed() == 15 and stats.fast.count > 0 and stats.certified.count > 0
+  expect stats.leader_replacements == 1 and stats.undone > 0
+}
+
+type Few = u32 where 1 <= it <= 5
+type SomeLoss = Int where 0 <= it <= 40
+
+test "whatever the primary does, every request completes and the audit passes" (
+  clients: Few,
+  documents: Few,
+  max_delay: MaxDelay,
+  loss: SomeLoss,
+  fault_after: Few,
+  seed: u32,
+) {
+  for primary in Behavior.all {
+    stats = run(Scenario { clients, documents, max_delay, loss, primary, fault_after }, seed)
+    expect stats.completed() == clients * documents
+  }
 }
