@@ -18,6 +18,7 @@ data Options {
   loss: Percent = 0,      // the percentage of messages that are lost
   seed: u32 = 1,          // the same seed repeats a run exactly
   runs: Count = 1,        // add up this many runs, with consecutive seeds
+  trace: Bool,            // print what happens as it happens
 }
 
 Options is cli.Cli { primary as "--primary" }
@@ -37,7 +38,17 @@ fn total_of_runs(options: Options, primary: Behavior) -> Stats {
   var total = Stats {}
   for index in 0..Int(options.runs) {
     seed = options.seed + index
-    total.add(run(scenario, seed) catch violation { fail BrokenRule { violation, primary, seed } })
+    if options.trace { Console.print("{primary.title} primary, seed {seed}") }
+    stats = run(scenario, seed, (now, news) => {
+      if options.trace {
+        Console.print("{"{now}".pad_start(6)} ms  {news.describe()}")
+      }
+    }) catch violation {
+      fail BrokenRule { violation, primary, seed }
+    }
+
+    if options.trace { Console.print("") }
+    total.add(stats)
   }
 
   total
@@ -52,7 +63,7 @@ fn main() -> u8 {
   }) catch broken {
     return io.report(
       3,
-      "speculate: {broken.primary.name}, seed {broken.seed}: {broken.violation.message}",
+      "speculate: {broken.primary.title}, seed {broken.seed}: {broken.violation.message}",
     )
   }
 

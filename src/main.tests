@@ -49,3 +49,28 @@ test "by default, the three kinds of primary are compared" with scenarios {
     expect cells(run_command("--primary two-faced"), "first primary") == ["two-faced"]
   })
 }
+
+test "a trace tells of the lie, the certificate, the leader change and the rollback"
+    with scenarios {
+  with_tool(() => {
+    result = run_command("--primary two-faced --trace --clients 2 --documents 1 --delay 1")
+    expect result.stdout.starts_with("""
+      two-faced primary, seed 1
+           1 ms  replica 0 turns two-faced, and lies to replica 3
+           4 ms  client 0 has three matching replies, and sends a certificate
+           4 ms  client 1 retries
+           6 ms  client 0 completes on a certificate in 6 ms: approve document 0 -> needs second
+           8 ms  client 1 retries
+          12 ms  client 1 retries
+          14 ms  replica 1 gives up on view 0
+          14 ms  replica 2 gives up on view 0
+          14 ms  replica 3 gives up on view 0
+          15 ms  replica 1 enters view 1 under replica 1
+          16 ms  client 1 retries
+          16 ms  replica 2 enters view 1 under replica 1
+          16 ms  replica 3 enters view 1 under replica 1, and undoes 1 request
+          17 ms  client 1 completes fast in 17 ms: approve document 0 -> approved
+      """)
+    expect cells(result, "executions undone") == ["1/7"]
+  })
+}

@@ -6,6 +6,7 @@ import ./fault { Behavior, Faulty, Victim, faulty_id }
 import ./history { ClientId, Verdict }
 import ./messages { Outbox, ToClient, ToReplica }
 import ./network { MaxDelay, Milliseconds, Network, Percent }
+import ./news { News }
 import ./quorum { ReplicaId, replica_count }
 import ./replica { Replica }
 import ./stats { Stats }
@@ -46,10 +47,12 @@ type Simulation {
   stats: Stats,
   audit: Audit = Audit.new(),
   last_completion: Milliseconds = 0,
+  // What has happened in the current step.
+  news: List<News> = [],
 }
 
 // Fails as soon as the audit sees a rule broken.
-pub fn run(scenario: Scenario, seed: i128) -> Stats {
+pub fn run(scenario: Scenario, seed: i128, tell: fn(Milliseconds, News)) -> Stats {
   var simulation = Simulation.new(scenario, seed)
   for id in 0..simulation.reviewers.size { simulation.submit_next(id) }
   while simulation.network.next() is some(event) and not simulation.is_stalled() {
@@ -58,6 +61,8 @@ pub fn run(scenario: Scenario, seed: i128) -> Stats {
       :delivery(:to_client(id, message)) => simulation.deliver_to_client(id, message)
       :timeout(id, request_count) => simulation.time_out(id, request_count)
     }
+
+    for news in replace(edit simulation.news, []) { tell(simulation.network.now, news) }
   }
 
   Stats {
@@ -116,6 +121,8 @@ fn Simulation.time_out(edit self, id: ClientId, request_count: Size) {
 
   var outbox = Outbox {}
   client.on_timeout(edit outbox)
+  is_retry = outbox.envelopes.any(sent => sent is :to_replica(_, :retry(_)))
+  @news.push(if is_retry { :retried(id) } else { :sent_certificate(id) })
   @post(outbox)
   @start_timer(id)
 }
@@ -126,18 +133,31 @@ fn Simulation.deliver_to_replica(edit self, id: ReplicaId, message: ToReplica) {
   if id == faulty_id and edit @faulty is some(faulty) {
     faulty.receive(message, edit outbox)
   } else {
-    @replicas[id].receive(message, edit outbox)
-    witness = @replicas[id].witness
-    _ = @audit.see_replica(id, witness.history_view, witness.history)
+    @deliver_to_honest(id, message, edit outbox)
   }
 
   @post(outbox)
+}
+
+fn Simulation.deliver_to_honest(edit self, id: ReplicaId, message: ToReplica, edit outbox: Outbox) {
+  edit replica = @replicas[id]
+  (old_view, old_history_view) = (replica.witness.view, replica.witness.history_view)
+  replica.receive(message, edit outbox)
+
+  witness = replica.witness
+  undone = @audit.see_replica(id, witness.history_view, witness.history)
+  if witness.history_view > old_history_view {
+    @news.push(:entered_view(id, witness.history_view, undone))
+  } else if witness.view > old_view {
+    @news.push(:left_view(id, old_view))
+  }
 }
 
 fn Simulation.start_fault_if_due(edit self) {
   replica = @replicas[faulty_id]
   if @faulty is not none or replica.witness.history.size < @scenario.fault_after { return }
   @faulty = Faulty.of(replica, @scenario.primary, @victim)
+  if @faulty is not none { @news.push(:went_bad(@scenario.primary, @victim)) }
 }
 
 fn Simulation.deliver_to_client(edit self, id: ClientId, take message: ToClient) {
@@ -154,5 +174,6 @@ fn Simulation.deliver_to_client(edit self, id: ClientId, take message: ToClient)
 
   if has_retried { @stats.retried += 1 }
   @last_completion = @network.now
+  @news.push(:completed(completion, wait))
   @submit_next(id)
 }

@@ -7,8 +7,12 @@ const calm = Scenario {
   fault_after: 0,
 }
 
+fn run_quietly(scenario: Scenario, seed: i128) -> Stats {
+  run(scenario, seed, (_, _) => {})
+}
+
 test "with nothing wrong, every request is fast and takes three hops" (seed: u32) {
-  stats = run(calm, seed)
+  stats = run_quietly(calm, seed)
   expect stats.fast.count == 15 and stats.fast.longest <= 30
 
   // That's one request, three orders and four replies.
@@ -17,25 +21,26 @@ test "with nothing wrong, every request is fast and takes three hops" (seed: u32
 }
 
 test "a seed repeats its run" (seed: u32) {
-  expect run(Scenario { ..calm, loss: 10 }, seed) == run(Scenario { ..calm, loss: 10 }, seed)
+  expect run_quietly(Scenario { ..calm, loss: 10 }, seed)
+    == run_quietly(Scenario { ..calm, loss: 10 }, seed)
 }
 
 test "every request completes though messages are lost" (seed: u32) {
-  expect run(Scenario { ..calm, loss: 30 }, seed).completed() == 15
+  expect run_quietly(Scenario { ..calm, loss: 30 }, seed).completed() == 15
 }
 
 test "a run in which nothing gets through is given up" {
-  expect run(Scenario { ..calm, loss: 100 }, 1).completed() == 0
+  expect run_quietly(Scenario { ..calm, loss: 100 }, 1).completed() == 0
 }
 
 test "a silent primary is replaced once, and then every request needs a certificate" (seed: u32) {
-  stats = run(Scenario { ..calm, primary: :silent }, seed)
+  stats = run_quietly(Scenario { ..calm, primary: :silent }, seed)
   expect (stats.fast.count, stats.certified.count) == (0, 15)
   expect (stats.leader_replacements, stats.undone) == (1, 0)
 }
 
 test "a two-faced primary costs certificates, a replacement and undone work" (seed: u32) {
-  stats = run(Scenario { ..calm, primary: :two_faced }, seed)
+  stats = run_quietly(Scenario { ..calm, primary: :two_faced }, seed)
   expect stats.completed() == 15 and stats.fast.count > 0 and stats.certified.count > 0
   expect stats.leader_replacements == 1 and stats.undone > 0
 }
@@ -52,7 +57,8 @@ test "whatever the primary does, every request completes and the audit passes" (
   seed: u32,
 ) {
   for primary in Behavior.all {
-    stats = run(Scenario { clients, documents, max_delay, loss, primary, fault_after }, seed)
+    stats =
+      run_quietly(Scenario { clients, documents, max_delay, loss, primary, fault_after }, seed)
     expect stats.completed() == clients * documents
   }
 }
