@@ -1,0 +1,199 @@
+// Sets real replicas and clients against a far worse enemy than the command's. It signs whatever it
+// likes in one replica's name, and decides which messages arrive, when and how often.
+import random
+import ./audit { Audit }
+import ./client { Client }
+import ./fixtures { certificate, order, signed, spelled, spelling }
+import ./history { Request }
+import ./messages {
+  Complaint, Envelope, Order, Outbox, Report, SignedReport, ToReplica, View, primary_of,
+}
+import ./opening { Opening }
+import ./quorum { ReplicaId, replica_count }
+import ./replica { Replica }
+
+const client_count = 3
+
+type Arena {
+  rng: random.Rng,
+  liar: ReplicaId,
+  replicas: List<Replica> = List.filled_by(replica_count, id => Replica.new(id)),
+  clients: List<Client> = List.filled_by(client_count, id => Client.new(id)),
+  audit: Audit = Audit.new(),
+  completions: Size = 0,
+  in_flight: List<Envelope> = [],
+  // All that has ever been sent. The liar has read it, and may deliver any of it again.
+  sent: List<Envelope> = [],
+}
+
+fn Arena.post(edit self, outbox: Outbox) {
+  for envelope in outbox.envelopes {
+    @in_flight.push(envelope)
+    @sent.push(envelope)
+
+    // The liar backs every story, so that each gets as far as it can.
+    match envelope {
+      :to_client(to, :reply(reply)) => {
+        @in_flight.push(:to_client(to, :reply(signed(@liar, reply.content))))
+      }
+      :to_client(to, :acknowledgment(promise)) => {
+        @in_flight.push(:to_client(to, :acknowledgment(signed(@liar, promise.content))))
+      }
+      :to_replica(_, _) => {}
+    }
+  }
+}
+
+fn Arena.deliver(edit self, envelope: Envelope) {
+  var outbox = Outbox {}
+  match envelope {
+    :to_replica(id, message) => if id != @liar {
+      @replicas[id].receive(message, edit outbox)
+      _ = @audit.see_replica(id, @replicas[id].witness.history_view, @replicas[id].witness.history)
+    }
+    :to_client(id, message) => if @clients[id].receive(message) is some(completion) {
+      @audit.see_completion(completion.reply)
+      @completions += 1
+    }
+  }
+
+  @post(outbox)
+}
+
+// Delivers about this share of what's in flight, in any order. The rest is lost, for now.
+fn Arena.flush(edit self, share: F64) {
+  while not @in_flight.is_empty() {
+    envelope = @in_flight.swap_remove(@rng.below(@in_flight.size))
+    if @rng.chance(share) { @deliver(envelope) }
+  }
+}
+
+fn Arena.requests(self) -> List<Request> {
+  @sent.filter_map(sent => if sent is :to_replica(_, :request(request)) { request } else { none })
+}
+
+// Makes up a report from any replica's history, any view and any certificate that it has seen.
+fn Arena.false_report(edit self, view: View) -> SignedReport {
+  history = @replicas[@rng.below(replica_count)].witness.history
+  size = if @rng.chance(0.7) { history.size } else { @rng.between(0, history.size) }
+  certificates = @sent.filter_map(sent => {
+    if sent is :to_replica(_, :certificate(seen)) { seen } else { none }
+  })
+
+  signed(@liar, Report {
+    view,
+    history_view: if @rng.chance(0.5) { view - 1 } else { @rng.below(view) },
+    history: history[..size],
+    certificate: if @rng.chance(0.5) { @rng.choice(certificates) } else { none },
+  })
+}
+
+// Gives each backup an order of its own, which may rest on reports of its own.
+fn Arena.lead_falsely(edit self, view: View) {
+  honest_reports = Set.of(@sent.filter_map(sent => {
+    if sent is :to_replica(_, :report(seen)) and seen.content.view == view { seen } else { none }
+  })).keys()
+
+  var orders = List<ToReplica>()
+  for _ in 0..2 {
+    var reports = @rng.sample(honest_reports, 2)
+    if view > 0 { reports.push(@false_report(view)) }
+    opening = if @rng.chance(0.9) { Opening.of(view, reports)?.history } else { none }
+    history = (opening else []) + @rng.sample(@requests(), @rng.between(0, 3))
+    orders.push(:order(signed(@liar, Order { view, history }), Frozen.of(reports)))
+  }
+
+  for to in 0..replica_count { @in_flight.push(:to_replica(to, orders[@rng.below(2)])) }
+}
+
+// Complaints only hurry the replicas along, so the enemy may even forge those.
+fn complaints_before(view: View) -> ToReplica {
+  complaint = Complaint { view: view - 1 }
+  :complaints([signed(0, complaint), signed(1, complaint)])
+}
+
+fn Arena.force_view(edit self, view: View) {
+  for to in 0..replica_count { @in_flight.push(:to_replica(to, complaints_before(view))) }
+  @in_flight.push(:to_replica(primary_of(view), :report(@false_report(view))))
+  @flush(0.97)
+}
+
+fn Arena.play_view(edit self, view: View) {
+  if view > 0 { @force_view(view) }
+  for _ in 0..@rng.between(1, 3) {
+    var outbox = Outbox {}
+    for edit client in @clients {
+      if @rng.chance(0.3) { continue }
+      if client.is_waiting() {
+        client.on_timeout(edit outbox)
+      } else {
+        client.submit(
+          client.submitted,
+          if @rng.chance(0.3) { :reject } else { :approve },
+          edit outbox,
+        )
+      }
+    }
+
+    @post(outbox)
+    if primary_of(view) == @liar { @lead_falsely(view) }
+    @in_flight.append(@rng.sample(@sent, 3))
+    @flush(0.3 + 0.7 * @rng.float())
+  }
+}
+
+// The audit fails this test if a rule is broken.
+test "no lie and no schedule undoes a completed request" (seed: u32) {
+  set_time_limit(120s)
+  var completions = 0, undone = 0
+  for game in 0..100 {
+    var arena = Arena { rng: random.stream(seed, game), liar: game % replica_count }
+    for view in 0..9 { arena.play_view(view) }
+    completions += arena.completions
+    undone += arena.audit.undone
+  }
+
+  // The games would show nothing if no request completed, or none was at risk.
+  expect completions > 100 and undone > 20
+}
+
+// Changes view on the liar's report and these two replicas', and lets everything through.
+fn Arena.change_view(edit self, take lie: Report, reporters: [ReplicaId]) {
+  @deliver(:to_replica(primary_of(lie.view), :report(signed(@liar, lie))))
+  for id in reporters { @deliver(:to_replica(id, complaints_before(lie.view))) }
+
+  // These would bring in the remaining replica's report.
+  @in_flight.retain(envelope => envelope is not :to_replica(_, :complaints(_)))
+  @flush(1.0)
+}
+
+// The attack on Zyzzyva in Abraham and others' "Revisiting Fast Practical Byzantine Fault
+// Tolerance". It works if a certificate outranks matching histories from a later view.
+test "a hoarded certificate doesn't undo a later fast completion" {
+  var arena = Arena { rng: random.new(1), liar: 0 }, outbox = Outbox {}
+  for id in 0..2 { arena.clients[id].submit(0, :approve, edit outbox) }
+
+  // In view 0, the liar tells replicas 1 and 2 "a", and replica 3 "b". It keeps a's certificate.
+  for id in 1..=3 {
+    arena.deliver(:to_replica(id, :order(order(0, if id == 3 { "b" } else { "a" }), Frozen.of([]))))
+  }
+
+  arena.flush(1.0)
+  hoarded = certificate(0, "a")
+  expect hoarded.replies[1..].all(reply => arena.sent.has(:to_client(0, :reply(reply))))
+
+  // In view 1, it sides with replica 3, and "b" completes.
+  arena.change_view(Report { view: 1, history_view: 0, history: spelled("b"), certificate: none }, [
+    1, 3,
+  ])
+  expect arena.clients[0].is_waiting() and not arena.clients[1].is_waiting()
+
+  // In view 2, it brings out the certificate.
+  arena.change_view(
+    Report { view: 2, history_view: 1, history: spelled("a"), certificate: hoarded },
+    [2, 3],
+  )
+  for replica in arena.replicas[1..] {
+    expect replica.witness.history_view == 2 and spelling(replica.witness.history) == "b"
+  }
+}
