@@ -4,15 +4,17 @@ import ./approvals { Answer, Approvals }
 import ./history { Request, extends }
 import ./messages {
   Basis, Certificate, Complaint, Order, Outbox, Report, SignedComplaint, SignedOrder, SignedReport,
-  ToReplica, is_from_primary, primary_of,
+  ToReplica, View, is_from_primary, primary_of,
 }
 import ./opening { Opening }
 import ./quorum { ReplicaId, Tally }
 import ./signing { Key }
 import ./witness { Witness }
 
-// A replica complains once it has heard the same request retried this often in one view.
-const patience = 3
+// A replica complains once it has heard the same request retried this often in one view. That
+// grows, since on a bad enough network a fixed number would replace every primary before it got
+// anywhere.
+fn patience(view: View) -> Int { 3 + view }
 
 pub type Replica {
   pub readonly witness: Witness,
@@ -88,7 +90,7 @@ fn Replica.on_retry(edit self, request: Request, edit outbox: Outbox) {
   }
 
   @retries.increment(request)
-  if @retries[request] >= patience { @complain(edit outbox) }
+  if @retries[request] >= patience(@witness.view) { @complain(edit outbox) }
 }
 
 fn Replica.repeat_for(edit self, request: Request, edit outbox: Outbox) {

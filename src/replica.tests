@@ -1,5 +1,4 @@
 import ./fixtures { certificate, order, reply, request, signed, spelled, spelling }
-import ./messages { View }
 
 // Delivers a message, and describes what the replica sends in return.
 fn Replica.hear(edit self, message: ToReplica) -> List<Text> {

@@ -62,3 +62,7 @@ test "whatever the primary does, every request completes and the audit passes" (
     expect stats.completed() == clients * documents
   }
 }
+
+test "on a very bad network, primaries are given longer until requests complete" {
+  expect run_quietly(Scenario { ..calm, loss: 80 }, each(1..=5)).completed() == 15
+}
