@@ -14,15 +14,34 @@ pub type Request = Signed<ClientId, Vote>
 pub type History = List<Request>
 
 pub fn extends(history: [Request], prefix: [Request]) -> Bool {
+  claim result == prefix.is_prefix_of(history)
+
   prefix.size <= history.size and history[..prefix.size] == prefix
 }
 
 // Two histories conflict if neither can grow into the other.
 pub fn conflict(a: [Request], b: [Request]) -> Bool { not extends(a, b) and not extends(b, a) }
 
+// True if one history begins with the other.
+pub spec fn agree(a: [Request], b: [Request]) -> Bool { a.is_prefix_of(b) or b.is_prefix_of(a) }
+
+// True if `shared` is the longest history that both begin with.
+pub spec fn is_shared(a: [Request], b: [Request], shared: [Request]) -> Bool {
+  shared.is_prefix_of(a)
+    and shared.is_prefix_of(b)
+    and (shared.size == a.size or shared.size == b.size or a[shared.size] != b[shared.size])
+}
+
 // Returns how many requests the two histories have in common before they part.
 pub fn shared_size(a: [Request], b: [Request]) -> Size {
+  claim result <= a.size and is_shared(a, b, a[..result])
+
   var size: Size = 0
-  while size < a.size and size < b.size and a[size] == b[size] { size += 1 }
+  while size < a.size and size < b.size and a[size] == b[size] {
+    invariant size <= a.size and size <= b.size and a[..size] == b[..size]
+
+    size += 1
+  }
+
   size
 }
