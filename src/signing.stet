@@ -4,11 +4,16 @@
 pub type Signed<Signer, Content> { pub readonly signer: Signer, pub readonly content: Content }
 
 // The right to sign one kind of content in one name.
-pub type Key<Signer: Copy, Content> { pub readonly owner: Signer }
+pub type Key<Signer: Copy, Content> {
+  pub readonly owner: Signer,
+  // All that this key has signed.
+  pub readonly signed: ProofOnly<List<Content>> = proof_only([]),
+}
 
 pub fn Key.new(take owner: Signer) -> Key<Signer, Content> { Key { owner } }
 
 pub fn Key.sign(edit self, take content: Content) -> Signed<Signer, Content> {
+  @signed = proof_only(@signed + [content])
   Signed { signer: @owner, content }
 }
 

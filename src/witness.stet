@@ -1,7 +1,7 @@
 // The part of a replica that safety rests on. It holds the history, and the keys to all that
 // counts as evidence, and it never signs two things that contradict each other.
 import ./approvals { Answer }
-import ./history { History, Request, extends }
+import ./history { History, Request, agree, extends }
 import ./messages {
   Acknowledgment, Certificate, Reply, Report, SignedAcknowledgment, SignedReply, SignedReport, View,
 }
@@ -22,6 +22,67 @@ pub type Witness {
   reply_key: Key<ReplicaId, Reply>,
   acknowledgment_key: Key<ReplicaId, Acknowledgment>,
   report_key: Key<ReplicaId, Report>,
+  // The opening of each view that it has entered.
+  pub readonly openings: ProofOnly<List<Opening>> = proof_only([]),
+}
+  // What it has said so far fits where it stands now.
+  claim @history_view <= @view and @opening_size <= @history.size
+  claim every reply in @replies() { covers(@history_view, @history, reply.view, reply.history) }
+  claim every report in @reports() { report.view <= @view }
+  claim every promise in @acknowledgments() { keeps_promise(@certificate, promise) }
+  claim if @certificate is some(kept) {
+    covers(@history_view, @history, kept.reply.view, kept.reply.history)
+  }
+  // It never replies with two conflicting histories in one view.
+  claim every a in @replies() {
+    every b in @replies() {
+      if a.view == b.view { agree(a.history, b.history) }
+    }
+  }
+  // A report owns up to every reply and acknowledgment of an earlier view.
+  claim every report in @reports() {
+    every reply in @replies() {
+      if reply.view < report.view {
+        covers(report.history_view, report.history, reply.view, reply.history)
+      }
+    }
+  }
+  claim every report in @reports() {
+    every promise in @acknowledgments() {
+      if promise.view < report.view { keeps_promise(report.certificate, promise) }
+    }
+  }
+  // Every history that it holds, replies with or reports begins with its view's opening.
+  claim @opening_size <= @history.size
+    and begins_with_opening(@openings, @history_view, @history[..@opening_size])
+  claim every reply in @replies() { begins_with_opening(@openings, reply.view, reply.history) }
+  claim every report in @reports() {
+    begins_with_opening(@openings, report.history_view, report.history)
+  }
+  // It never goes back to an earlier view, and only rolls back as it enters a later one.
+  claim every method {
+    covers(@history_view, @history, old @history_view, old @history)
+  }
+
+// All that it has ever signed.
+pub spec fn Witness.replies(self) -> [Reply] { @reply_key.signed }
+pub spec fn Witness.acknowledgments(self) -> [Acknowledgment] { @acknowledgment_key.signed }
+pub spec fn Witness.reports(self) -> [Report] { @report_key.signed }
+
+// True if the first history is of a later view than the second, or extends it in the same view.
+pub spec fn covers(view: View, history: [Request], old_view: View, old_history: [Request]) -> Bool {
+  view > old_view or (view == old_view and old_history.is_prefix_of(history))
+}
+
+pub spec fn keeps_promise(certificate: Certificate?, promise: Acknowledgment) -> Bool {
+  certificate is some(kept)
+    and covers(kept.reply.view, kept.reply.history, promise.view, promise.history)
+}
+
+pub spec fn begins_with_opening(openings: [Opening], view: View, history: [Request]) -> Bool {
+  view == 0 or any opening in openings {
+    opening.view == view and opening.history.is_prefix_of(history)
+  }
 }
 
 pub fn Witness.new(id: ReplicaId) -> Witness {
@@ -93,4 +154,5 @@ pub fn Witness.enter(edit self, opening: Opening) {
   @history_view = opening.view
   @history = opening.history
   @opening_size = opening.history.size
+  @openings = proof_only(@openings + [opening])
 }
