@@ -1,0 +1,82 @@
+// The proof that completed requests stay completed. None of this runs.
+//
+// It's about the four replicas at any one moment, after any messages in any order. It uses only
+// what every Witness, Opening and Completion is proved to satisfy, and assumes nothing of one
+// replica.
+part proofs/safety
+
+import ./completion { Completion }
+import ./history { Request, agree, is_shared }
+import ./messages { Reply, SignedAcknowledgment, SignedReply, SignedReport }
+import ./opening { Evidence, Opening, is_agreement_of, is_certificate_of }
+import ./quorum { ReplicaId }
+import ./witness { Witness, covers }
+
+// `witnesses[faulty]` is never looked at.
+pub spec data World { witnesses: List<Witness>, faulty: ReplicaId }
+
+pub spec fn World.is_honest(self, id: Int) -> Bool { 0 <= id < @witnesses.size and id != @faulty }
+
+// The assumption: whatever bears an honest replica's signature was signed by that replica. It's
+// only needed of what the completion rests on, and of the reports that honest replicas opened views
+// on.
+pub spec fn World.is_unforged(self, completion: Completion) -> Bool {
+  @witnesses.size == 4 and @has_real_grounds(completion) and every id in 0..@witnesses.size {
+    id == @faulty or every opening in @witnesses[id].openings { @are_real_reports(opening.reports) }
+  }
+}
+
+spec fn World.has_real_grounds(self, completion: Completion) -> Bool {
+  match completion.grounds {
+    :four_replies(replies) => @are_real_replies(replies)
+    :certificate(certificate, promises) => @are_real_replies(certificate.replies)
+      and every promise in promises {
+        not @is_honest(promise.signer)
+          or @witnesses[promise.signer].acknowledgments().has(promise.content)
+      }
+  }
+}
+
+spec fn World.are_real_replies(self, replies: [SignedReply]) -> Bool {
+  every reply in replies {
+    not @is_honest(reply.signer) or @witnesses[reply.signer].replies().has(reply.content)
+  }
+}
+
+spec fn World.are_real_reports(self, reports: [SignedReport]) -> Bool {
+  every report in reports {
+    (not @is_honest(report.signer) or @witnesses[report.signer].reports().has(report.content))
+      and (if report.content.certificate is some(kept) { @are_real_replies(kept.replies) })
+  }
+}
+
+// A completed request is never rolled back. Its whole history is held by every honest replica that
+// vouched for it, and by every honest replica that has entered a later view.
+pub proof fn completed_is_never_rolled_back(world: World, completion: Completion, id: Int) {
+  require world.is_unforged(completion), world.is_honest(id)
+
+  spec witness = world.witnesses[id]
+  spec completed = completion.reply
+  claim if witness.replies().has(completed) or witness.history_view > completed.view {
+    completed.history.is_prefix_of(witness.history)
+  }
+
+  later_views_keep(world, completion, witness.history_view + 1)
+}
+
+// No two completed requests have conflicting histories, whichever clients completed them.
+pub proof fn completions_agree(world: World, a: Completion, b: Completion) {
+  require world.is_unforged(a), world.is_unforged(b)
+
+  claim agree(a.reply.history, b.reply.history)
+
+  later_views_keep(world, a, b.reply.view + 1)
+  later_views_keep(world, b, a.reply.view + 1)
+  completion_is_vouched_for(world, a)
+  completion_is_vouched_for(world, b)
+  if a.reply.view <= b.reply.view {
+    vouched_agrees(world, a, b.reply, b.reply.view + 1)
+  } else {
+    vouched_agrees(world, b, a.reply, a.reply.view + 1)
+  }
+}
