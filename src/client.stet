@@ -15,6 +15,8 @@ type OpenRequest {
   certificate: Certificate? = none,
   acknowledgments: List<SignedAcknowledgment> = [],
 }
+  claim every reply in @replies { reply.content.request == @request }
+  claim if @certificate is some(certificate) { certificate.reply.request == @request }
 
 pub type Client {
   key: Key<ClientId, Vote>,
@@ -41,6 +43,12 @@ pub fn Client.submit(edit self, document: Size, verdict: Verdict, edit outbox: O
 
 // Returns the completion, if this message finishes the open request.
 pub fn Client.receive(edit self, take message: ToClient) -> Completion? {
+  // A request is only ever closed by a completion of that very request.
+  claim match result {
+    some(completion) => old @open?.request == completion.reply.request and @open is none
+    none => @open?.request == old @open?.request
+  }
+
   edit open = try @open
   completion = try match take message {
     :reply(reply) => open.on_reply(reply)

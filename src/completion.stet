@@ -8,6 +8,36 @@ pub type Grounds =
 
 pub type Completion { pub readonly reply: Reply, pub readonly grounds: Grounds }
   claim is_confirmed(@reply, @grounds)
+  // The same, without the helpers that the code counts with: all four replicas gave this result and
+  // this entire history, or else no two are missing from its certificate or its acknowledgments.
+  claim match @grounds {
+    :four_replies(replies) => every id in 0..4 { has_matching_reply(replies, id, @reply) }
+    :certificate(certificate, promises) => every j in 0..4 {
+      every i in 0..j {
+        (has_matching_reply(certificate.replies, i, @reply)
+            or has_matching_reply(certificate.replies, j, @reply))
+          and (has_acknowledgment(promises, i, @reply) or has_acknowledgment(promises, j, @reply))
+      }
+    }
+  }
+
+spec fn has_matching_reply(replies: [SignedReply], id: Int, reply: Reply) -> Bool {
+  any signed in replies {
+    signed.signer == id
+      and signed.content.outcome == reply.outcome
+      and signed.content.history == reply.history
+      and signed.content.view == reply.view
+      and signed.content.request == reply.request
+  }
+}
+
+spec fn has_acknowledgment(promises: [SignedAcknowledgment], id: Int, reply: Reply) -> Bool {
+  any signed in promises {
+    signed.signer == id
+      and signed.content.history == reply.history
+      and signed.content.view == reply.view
+  }
+}
 
 fn is_confirmed(reply: Reply, grounds: Grounds) -> Bool {
   match grounds {
@@ -19,5 +49,8 @@ fn is_confirmed(reply: Reply, grounds: Grounds) -> Bool {
 }
 
 pub fn Completion.of(reply: Reply, grounds: Grounds) -> Completion? {
+  claim (result is not none) == is_confirmed(reply, grounds)
+  claim if result is some(completion) { completion.reply == reply }
+
   if is_confirmed(reply, grounds) { Completion { reply, grounds } } else { none }
 }

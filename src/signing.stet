@@ -13,6 +13,8 @@ pub type Key<Signer: Copy, Content> {
 pub fn Key.new(take owner: Signer) -> Key<Signer, Content> { Key { owner } }
 
 pub fn Key.sign(edit self, take content: Content) -> Signed<Signer, Content> {
+  claim identical(@signed, old @signed + [result.content]) and identical(result.signer, @owner)
+
   @signed = proof_only(@signed + [content])
   Signed { signer: @owner, content }
 }

@@ -63,6 +63,14 @@ pub type Witness {
   claim every method {
     covers(@history_view, @history, old @history_view, old @history)
   }
+  // It signs only in its own name, and nothing drops out of the record that these claims are about.
+  claim @reply_key.owner == @id and @acknowledgment_key.owner == @id and @report_key.owner == @id
+  claim every method {
+    (old self).replies().is_prefix_of(@replies())
+      and (old self).acknowledgments().is_prefix_of(@acknowledgments())
+      and (old self).reports().is_prefix_of(@reports())
+      and (old @openings).is_prefix_of(@openings)
+  }
 
 // All that it has ever signed.
 pub spec fn Witness.replies(self) -> [Reply] { @reply_key.signed }
