@@ -37,11 +37,7 @@ pub fn shared_size(a: [Request], b: [Request]) -> Size {
   claim result <= a.size and is_shared(a, b, a[..result])
 
   var size: Size = 0
-  while size < a.size and size < b.size and a[size] == b[size] {
-    invariant size <= a.size and size <= b.size and a[..size] == b[..size]
-
-    size += 1
-  }
+  while size < a.size and size < b.size and a[size] == b[size] { size += 1 }
 
   size
 }

@@ -1,12 +1,11 @@
 // The proof that completed requests stay completed. None of this runs.
 //
-// It's about the four replicas at any one moment, after any messages in any order. It uses only
-// what every Witness, Opening and Completion is proved to satisfy, and assumes nothing of one
-// replica.
+// It's about the four replicas at any one moment, after any messages in any order. One of them may
+// have done anything. Of the rest, it uses only what every Witness is proved to satisfy.
 part proofs/safety
 
 import ./completion { Completion }
-import ./history { Request, agree, is_shared }
+import ./history { agree }
 import ./messages { Reply, SignedAcknowledgment, SignedReply, SignedReport }
 import ./opening { Evidence, Opening, is_agreement_of, is_certificate_of }
 import ./quorum { ReplicaId }
@@ -18,8 +17,7 @@ pub spec data World { witnesses: List<Witness>, faulty: ReplicaId }
 pub spec fn World.is_honest(self, id: Int) -> Bool { 0 <= id < @witnesses.size and id != @faulty }
 
 // The assumption: whatever bears an honest replica's signature was signed by that replica. It's
-// only needed of what the completion rests on, and of the reports that honest replicas opened views
-// on.
+// needed of the completion's grounds, and of the reports behind the views that honest ones entered.
 pub spec fn World.is_unforged(self, completion: Completion) -> Bool {
   @witnesses.size == 4 and @has_real_grounds(completion) and every id in 0..@witnesses.size {
     id == @faulty or every opening in @witnesses[id].openings { @are_real_reports(opening.reports) }
@@ -70,13 +68,14 @@ pub proof fn completions_agree(world: World, a: Completion, b: Completion) {
 
   claim agree(a.reply.history, b.reply.history)
 
-  later_views_keep(world, a, b.reply.view + 1)
-  later_views_keep(world, b, a.reply.view + 1)
-  completion_is_vouched_for(world, a)
-  completion_is_vouched_for(world, b)
+  // Two honest replicas vouched for the later one, which therefore agrees with the earlier.
   if a.reply.view <= b.reply.view {
+    later_views_keep(world, a, b.reply.view + 1)
+    completion_is_vouched_for(world, b)
     vouched_agrees(world, a, b.reply, b.reply.view + 1)
   } else {
+    later_views_keep(world, b, a.reply.view + 1)
+    completion_is_vouched_for(world, a)
     vouched_agrees(world, b, a.reply, a.reply.view + 1)
   }
 }

@@ -31,10 +31,6 @@ proof fn quorum_vouches(world: World, replies: [SignedReply], reply: Reply) {
   require every signed in replies { signed.content == reply }
 
   claim world.is_vouched_for(reply)
-
-  prove every i in 0..3 {
-    replies[i].signer == world.faulty or world.has_replied(replies[i].signer, reply)
-  }
 }
 
 proof fn completion_is_vouched_for(world: World, completion: Completion) {
@@ -93,13 +89,7 @@ proof fn honest_report_has_it(world: World, completion: Completion, opening: Ope
 
   spec id = opening.reports[at].signer
   prove world.witnesses[id].reports().has(report)
-  if completion.grounds is :four_replies(replies) {
-    prove replies[0].signer == id
-      or replies[1].signer == id
-      or replies[2].signer == id
-      or replies[3].signer == id
-    prove world.has_replied(id, completed)
-  }
+  if completion.grounds is :four_replies(replies) { prove world.has_replied(id, completed) }
 }
 
 proof fn certificate_agrees(
@@ -172,12 +162,6 @@ spec fn has_trace_of(opening: Opening, completion: Completion) -> Bool {
   }
 }
 
-proof fn shared_is_longest(a: [Request], b: [Request], shared: [Request], prefix: [Request]) {
-  require is_shared(a, b, shared), prefix.is_prefix_of(a), prefix.is_prefix_of(b)
-
-  claim prefix.is_prefix_of(shared)
-}
-
 // All four replicas replied, and two of the three reports are honest.
 proof fn fast_completion_leaves_trace(world: World, completion: Completion, opening: Opening) {
   require world.is_next(completion, opening), completion.grounds is :four_replies(_)
@@ -188,13 +172,6 @@ proof fn fast_completion_leaves_trace(world: World, completion: Completion, open
   spec j = if i == 1 or opening.reports[1].signer == world.faulty { 2 } else { 1 }
   honest_report_has_it(world, completion, opening, i)
   honest_report_has_it(world, completion, opening, j)
-  spec item = opening.evidence[i + j - 1]
-  shared_is_longest(
-    opening.reports[i].content.history,
-    opening.reports[j].content.history,
-    item.history,
-    completion.reply.history,
-  )
 }
 
 spec fn is_bound(world: World, report: SignedReport, promises: [SignedAcknowledgment]) -> Bool {
