@@ -5,3 +5,4 @@ limits src/main.stet
   // A node's keys are made with the node, and stay private to it.
   only src/client, src/replica, src/witness may use src/signing.Key.new
   only src/replica may use src/witness.Witness.new
+  only src/simulation may use src/client.Client.new, src/replica.Replica.new
