@@ -1,0 +1,30 @@
+#!/bin/sh
+# Runs the built program, $PROGRAM, at sizes that the other tests don't reach. It exits with 0 only
+# if every request completed and the audit passed.
+set -eu
+
+expect_row() {
+  tr -s ' ' < out | grep -qxF -- "$1" || { echo "expected '$1' in:"; cat out; exit 1; }
+}
+
+# A long history.
+"$PROGRAM" --documents 700 --fault-after 1000 > out
+expect_row 'requests completed 2100/2100 2100/2100 2100/2100'
+expect_row 'leader replacements 0 1 1'
+
+# Many clients at once.
+"$PROGRAM" --clients 500 --documents 1 > out
+expect_row 'requests completed 500/500 500/500 500/500'
+
+# Many seeds, on a bad network.
+"$PROGRAM" --runs 1000 --documents 3 --fault-after 2 --loss 35 > out
+expect_row 'requests completed 9000/9000 9000/9000 9000/9000'
+
+# The largest delay and seed.
+"$PROGRAM" --delay 4294967295 --seed 4294967295 --runs 2 > out
+expect_row 'requests completed 120/120 120/120 120/120'
+
+# A seed repeats its run.
+"$PROGRAM" --trace --loss 20 --seed 7 > first
+"$PROGRAM" --trace --loss 20 --seed 7 > second
+cmp first second
