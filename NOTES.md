@@ -20,3 +20,22 @@
    result is what running that history gives.
 5. Nobody can speak in another's name, and no vote counts twice, however often it's sent or ordered.
 6. One bad replica can't stop the service: if messages get through, every request completes.
+
+## Other rules
+- Each client votes once on each document, in order, and one vote in five is a rejection.
+- Two different clients approve a document, or one rejects it. Whichever happens first is final.
+- Replies from different views don't match.
+- A reply's history ends at its request, or at the end of what its view opened with if that's later.
+- A client times out after three times `--delay`, plus 1 ms. It sends a certificate only then.
+- At any other timeout, the client retries to all four replicas, and repeats its certificate.
+- A replica complains once it has heard one request retried 3 times in view 0, 4 times in view 1, and
+  so on. Two replicas' complaints end a view. The primary of view v is replica v mod 4.
+- So a primary is replaced for stalling a client, and not for lying as such. A liar whose clients all
+  get certificates stays, as with `--clients 1`, and heavy loss can unseat an honest primary.
+- Only replica 0 goes bad. A two-faced one's second face talks to one backup, which the seed picks,
+  and to the odd-numbered clients. It orders differently whenever it leads.
+- "Fast" counts every completion on four matching replies, even after a retry or a leader change.
+- "Leader replacements" counts the views after 0 that an honest replica entered.
+- "Executions undone" is out of all executions, at replicas that were honest at the time. Rebuilding
+  the state from the history that's kept isn't counted.
+- A run is given up after 1,000 timeouts' worth of simulated time with no completion.

@@ -1,3 +1,66 @@
 # speculate
 
-A simulator of speculative replication among four replicas, one of which may lie.
+Shows what speculative replication costs. Four replicas run document approvals in the primary's order
+at once, and reply with their results and histories. A client finishes on four matching replies. If
+only three match, it sends them out as a certificate and finishes on three acknowledgments. If it's
+stuck, the replicas replace the primary, and roll back work that nobody relied on. The protocol is
+Zyzzyva's, with a leader change that ranks evidence by view first.
+
+## Running it
+Build it with `stet build`, which writes tmp/main.
+
+    $ tmp/main
+    first primary                honest  silent  two-faced
+    requests completed            60/60   60/60      60/60
+      fast, on four replies          60       0         56
+      on a certificate                0      60          4
+    requests retried                  0       3          3
+    leader replacements               0       1          1
+    executions undone             0/240   0/180      2/182
+    mean wait, fast (ms)           18.6       -       21.1
+    mean wait, certificate (ms)       -    51.9       47.5
+    longest wait (ms)                29     172        117
+    messages per completion         8.0    16.1       10.0
+
+Each column is a run with the same votes, in simulated time. A silent primary stops for good. A
+two-faced one tells one backup a different order from the other two.
+
+    tmp/main --loss 10 --runs 100                                    # a lossy network, over 100 seeds
+    tmp/main --primary two-faced --clients 2 --documents 2 --trace   # watch one lie play out
+    tmp/main --help                                                  # every option
+
+It exits with 0 if every request completed, 1 if a run was given up, 2 for a bad option, and 3 if
+the audit saw a rule broken. Messages carry whole histories, so the time grows with the square of a
+run's requests: 3,000 take 2 seconds and 12,000 take 45. Memory grows with clients times requests,
+and 1,000 clients with one request each take 200 MB. For large totals, use `--runs`.
+
+## What's proved
+These two hold for any messages in any order, whatever one replica does. They assume that the other
+three replicas' signatures aren't forged (src/safety.stet).
+- **A completed request is never rolled back.** Its whole history stays with every honest replica
+  that vouched for it, and is held by every honest replica that enters a later view.
+- **No two requests complete on conflicting histories.**
+
+These assume nothing.
+- A client closes a request only on four replicas' matching replies to it, or on three replicas'
+  acknowledgments of three such replies. Matching replies have the same result, view and entire
+  history (src/client.stet, src/completion.stet).
+- A new view opens with all the evidence in three replicas' reports, except what conflicts with kept
+  evidence that ranks at least as high. A later view always ranks higher (src/opening.stet).
+- Counting a vote never changes a decided document, and never approves one on a single client's word.
+
+## What's only checked or tested
+- **Forgery** is ruled out by the compiler, not by a proof or by cryptography. A signature can only
+  be made with a key, and each node's keys are private to it (src/signing.stet, package.stet).
+- **Results.** That a completed request's result is what its history gives is checked on every run by
+  an audit, which also watches the first two rules above (src/audit.stet).
+- **Progress.** That requests do complete is only tested, with each kind of primary and up to 40%
+  loss, and at 80% with an honest one.
+- That a replayed vote counts once, and the figures in the table, are only tested.
+- src/attacks.tests plays a liar that also controls the network, and the published attack on
+  Zyzzyva's own leader change.
+
+## Where things are
+The nodes' rules are in src/client.stet and src/replica.stet. The part of a replica that safety rests
+on is src/witness.stet. The simulator is src/simulation.stet, with src/network.stet and
+src/fault.stet. NOTES.md has the open questions and the smaller rules.
