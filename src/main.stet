@@ -25,6 +25,10 @@ Options is cli.Cli { primary as "--primary" }
 
 type BrokenRule { violation: Violation, primary: Behavior, seed: Int }
 
+fn BrokenRule.report(self) -> u8 {
+  io.report(3, "speculate: {@primary.title}, seed {@seed}: {@violation.message}")
+}
+
 fn total_of_runs(options: Options, primary: Behavior) -> Stats {
   scenario = Scenario {
     clients: options.clients,
@@ -55,16 +59,17 @@ fn total_of_runs(options: Options, primary: Behavior) -> Stats {
 }
 
 fn main() -> u8 {
+  // If a run breaks a rule, the exit code is 3 and there's no table. Nothing else exits with 3.
+  claim (result == 3) == run failed _
+  claim if run failed _ { comparison never called }
+
   options = cli.read<Options>("speculate") catch e { return cli.report(e) }
   primaries = Behavior.all.filter(primary => options.primary is none or options.primary == primary)
   columns = primaries.map(primary => Column {
     title: primary.title,
     stats: total_of_runs(options, primary),
   }) catch broken {
-    return io.report(
-      3,
-      "speculate: {broken.primary.title}, seed {broken.seed}: {broken.violation.message}",
-    )
+    return broken.report()
   }
 
   Console.print(comparison(columns).trim_end())

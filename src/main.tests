@@ -30,6 +30,16 @@ test "a run that's given up says so, and exits with 1" with scenarios {
   })
 }
 
+test "a broken rule is reported with the run that repeats it, and exits with 3" with scenarios {
+  broken = BrokenRule { violation: :rolled_back, primary: :two_faced, seed: 7 }
+  scenarios.run(() => broken.report(), autostart: false, () => {
+    expect run_command("") == CommandResult {
+      exit_code: 3,
+      stderr: "speculate: two-faced, seed 7: a completed request was rolled back\n",
+    }
+  })
+}
+
 test "a number out of range is refused" with scenarios {
   with_tool(() => {
     for option in ["--clients 0", "--documents 0", "--delay 0", "--loss 101", "--runs 0"] {

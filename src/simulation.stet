@@ -53,6 +53,10 @@ type Simulation {
 
 // Fails as soon as the audit sees a rule broken.
 pub fn run(scenario: Scenario, seed: i128, tell: fn(Milliseconds, News)) -> Stats {
+  claim if succeeds {
+    Audit.see_completion never failed and Audit.see_replica never failed
+  }
+
   var simulation = Simulation.new(scenario, seed)
   for id in 0..simulation.reviewers.size { simulation.submit_next(id) }
   while simulation.network.next() is some(event) and not simulation.is_stalled() {
@@ -161,6 +165,11 @@ fn Simulation.start_fault_if_due(edit self) {
 }
 
 fn Simulation.deliver_to_client(edit self, id: ClientId, take message: ToClient) {
+  // The audit sees every completion.
+  claim after Client.receive(_, _) returned some(completion) {
+    Audit.see_completion(reply: completion.reply) called
+  }
+
   edit reviewer = @reviewers[id]
   has_retried = reviewer.client.has_retried()
   completion = reviewer.client.receive(message) else return

@@ -1,3 +1,6 @@
+import ./fixtures { order, reply, signed }
+import ./messages { Reply }
+
 const calm = Scenario {
   clients: 3,
   documents: 5,
@@ -65,4 +68,32 @@ test "whatever the primary does, every request completes and the audit passes" (
 
 test "on a very bad network, primaries are given longer until requests complete" {
   expect run_quietly(Scenario { ..calm, loss: 80 }, each(1..=5)).completed() == 15
+}
+
+// A run whose client 0 is waiting for request 'a'. No real run breaks a rule, so the tests below
+// forge messages to do it.
+fn waiting_simulation() -> Simulation {
+  var simulation = Simulation.new(calm, 1), outbox = Outbox {}
+  simulation.reviewers[0].client.submit(0, :approve, edit outbox)
+  simulation
+}
+
+fn Simulation.forge_completion(edit self, content: Reply) {
+  for id in 0..replica_count { @deliver_to_client(0, :reply(signed(id, content))) }
+}
+
+test "the audit hears of a completion" {
+  var right = waiting_simulation(), wrong = waiting_simulation()
+  expect right.forge_completion(reply(0, "a")) succeeds
+  expect wrong.forge_completion(Reply { ..reply(0, "a"), outcome: :approved }) fails :wrong_outcome
+}
+
+test "the audit hears of each honest replica's steps" {
+  var simulation = waiting_simulation()
+  id = each(0..replica_count)
+  simulation.deliver_to_replica(id, :order(order(0, "a"), Frozen.of([])))
+
+  // The replica forgets what it ran.
+  simulation.replicas[id] = Replica.new(id)
+  expect simulation.deliver_to_replica(id, :order(order(0, "b"), Frozen.of([]))) fails :rewritten
 }
