@@ -84,3 +84,115 @@ test "a trace tells of the lie, the certificate, the leader change and the rollb
     expect cells(result, "executions undone") == ["1/7"]
   })
 }
+
+test "the table for a run that's worked out by hand" with scenarios {
+  // The first request is fast. The second waits for three retries, a leader change and then a
+  // certificate, and the third only for a certificate. The messages are:
+  // - First: the request, 3 orders and 4 replies make 8.
+  // - Second, until the change: the request, 12 retries, 9 of them passed on and 9 complaints make
+  //   31. Then 9 more complaints, 2 reports, 3 orders and 3 replies to the first request make 17.
+  // - Second, after it: 4 retries, 2 passed on, 3 orders, 3 replies, 4 certificates and 3
+  //   acknowledgments make 19.
+  // - Third: the request, 3 orders, 3 replies, 4 certificates and 3 acknowledgments make 14.
+  with_tool(() => {
+    expect run_command("--primary silent --fault-after 1 --delay 1 --clients 1 --documents 3")
+      == CommandResult {
+        exit_code: 0,
+        stdout: """
+          first primary                silent
+          requests completed              3/3
+            fast, on four replies           1
+            on a certificate                2
+          requests retried                  1
+          leader replacements               1
+          executions undone              0/10
+          mean wait, fast (ms)            3.0
+          mean wait, certificate (ms)    14.0
+          longest wait (ms)                22
+          messages per completion        29.7
+
+          """,
+      }
+  })
+}
+
+// The table's figures, counted again from the lines of a trace and nothing else.
+data Recount {
+  fast_waits: List<Int> = [],
+  certified_waits: List<Int> = [],
+  retried: Int = 0,
+  replacements: Int = 0,
+  undone: Int = 0,
+}
+
+fn number(word: Str) -> Int { word.to_int() else panic("the trace has a number here") }
+
+fn Recount.add_run(edit self, trace: Str) {
+  // A client sends its first request at 0 ms, and each other one as the one before completes.
+  var sent_at = Map<Int, Int>(), retrying = Set<Int>(), views = Set<Int>()
+  for line in trace.lines() {
+    match line.words().list() {
+      [_, "ms", "client", client, "retries"] => retrying.add(number(client))
+      [now, "ms", "client", client, "completes", path, ..] => {
+        wait = number(now) - (sent_at.put(number(client), number(now)) else 0)
+        if path == "fast" { @fast_waits.push(wait) } else { @certified_waits.push(wait) }
+        if retrying.swap_remove(number(client)) { @retried += 1 }
+      }
+      [_, "ms", "replica", _, "enters", "view", view, ..] => views.add(number(view))
+      else => {}
+    }
+
+    if line.words().list() is [.., "undoes", count, _] { @undone += number(count) }
+  }
+
+  @replacements += views.size
+}
+
+fn mean_of(waits: [Int]) -> Text {
+  if waits.is_empty() { "-" } else { (F64(waits.sum()) / F64(waits.size)).to_fixed(1) }
+}
+
+// Returns each run's trace, without the table that follows them.
+fn traces(result: CommandResult) -> List<Text> {
+  result.stdout.split_text("\n\n").filter(part => part.contains(", seed ")).map(part => "{part}")
+}
+
+test "the table agrees with a recount of the trace" (seed: u32) with scenarios {
+  set_time_limit(120s)
+  with_tool(
+    () => for primary in Behavior.all {
+      options = "--primary {primary.name.replace("_", "-")} --loss 15 --fault-after 2 --documents 4"
+      result = run_command("{options} --seed {seed} --runs 3 --trace")
+      var recount = Recount {}
+      for trace in traces(result) { recount.add_run(trace) }
+
+      (fast, certified) = (recount.fast_waits, recount.certified_waits)
+      expect cells(result, "requests completed") == ["{fast.size + certified.size}/36"]
+      expect cells(result, "fast, on four replies") == ["{fast.size}"]
+      expect cells(result, "on a certificate") == ["{certified.size}"]
+      expect cells(result, "requests retried") == ["{recount.retried}"]
+      expect cells(result, "leader replacements") == ["{recount.replacements}"]
+      expect cells(result, "executions undone")[0].cut('/').0 == "{recount.undone}"
+      expect cells(result, "mean wait, fast (ms)") == [mean_of(fast)]
+      expect cells(result, "mean wait, certificate (ms)") == [mean_of(certified)]
+      expect cells(result, "longest wait (ms)") == ["{(fast + certified).max() else 0}"]
+    }
+  )
+}
+
+test "--runs adds up the runs of consecutive seeds, which differ" with scenarios {
+  with_tool(() => {
+    options = "--primary two-faced --documents 3 --trace"
+    singles = [5, 6, 7].map(seed => run_command("{options} --seed {seed}"))
+    together = run_command("{options} --seed 5 --runs 3")
+    expect traces(together) == singles.flat_map(traces)
+
+    // The first line only names the seed.
+    expect Set.of(traces(together).map(trace => trace.lines()[1..].join("\n"))).size == 3
+
+    shares = singles.map(single => cells(single, "executions undone")[0].split('/').map(number))
+    expect shares.all(share => share[0] > 0)
+    expect cells(together, "executions undone")
+      == ["{shares.sum(share => share[0])}/{shares.sum(share => share[1])}"]
+  })
+}

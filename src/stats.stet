@@ -5,6 +5,9 @@ import ./network { Milliseconds }
 pub data Waits { count: Size = 0, total: Milliseconds = 0, longest: Milliseconds = 0 }
 
 pub fn Waits.record(edit self, wait: Milliseconds) {
+  claim @count == old @count + 1 and @total == old @total + wait
+  claim @longest == max(old @longest, wait)
+
   @add(Waits { count: 1, total: wait, longest: wait })
 }
 
@@ -28,7 +31,23 @@ pub data Stats {
 
 pub fn Stats.completed(self) -> Size { @fast.count + @certified.count }
 
+spec fn Waits.is_sum_of(self, a: Waits, b: Waits) -> Bool {
+  @count == a.count + b.count
+    and @total == a.total + b.total
+    and @longest == max(a.longest, b.longest)
+}
+
 pub fn Stats.add(edit self, other: Stats) {
+  // Adding a run loses none of its figures, and none of the earlier runs'.
+  claim @fast.is_sum_of(old @fast, other.fast)
+    and @certified.is_sum_of(old @certified, other.certified)
+  claim @requests == old @requests + other.requests
+    and @retried == old @retried + other.retried
+    and @messages == old @messages + other.messages
+    and @leader_replacements == old @leader_replacements + other.leader_replacements
+    and @executed == old @executed + other.executed
+    and @undone == old @undone + other.undone
+
   @requests += other.requests
   @fast.add(other.fast)
   @certified.add(other.certified)
