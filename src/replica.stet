@@ -27,6 +27,8 @@ pub type Replica {
   complaints: Tally<Complaint> = Tally.new(),
   reports: Tally<Report> = Tally.new(),
 }
+  // Its answers come from the history that it holds, and never from one that it has rolled back.
+  claim @approvals.history.is_prefix_of(@witness.history)
 
 pub fn Replica.new(id: ReplicaId) -> Replica {
   Replica { witness: Witness.new(id), order_key: Key.new(id), complaint_key: Key.new(id) }
@@ -73,6 +75,8 @@ fn Replica.on_order(edit self, order: SignedOrder, basis: Basis, edit outbox: Ou
 }
 
 fn Replica.reply(edit self, answer: Answer, edit outbox: Outbox) {
+  proved require answer.is_given_by(@approvals.history)
+
   outbox.send_to_client(answer.request.signer, :reply(@witness.reply(answer)))
 }
 

@@ -9,6 +9,7 @@ import ./history { agree }
 import ./messages { Reply, SignedAcknowledgment, SignedReply, SignedReport }
 import ./opening { Evidence, Opening, is_agreement_of, is_certificate_of }
 import ./quorum { ReplicaId }
+import ./results { document_is_decided_once, gives, result_is_final }
 import ./witness { Witness, covers }
 
 // `witnesses[faulty]` is never looked at.
@@ -78,4 +79,36 @@ pub proof fn completions_agree(world: World, a: Completion, b: Completion) {
     completion_is_vouched_for(world, a)
     vouched_agrees(world, b, a.reply, a.reply.view + 1)
   }
+}
+
+// A completed request's result is the one that running its history gives.
+pub proof fn completed_result_is_right(world: World, completion: Completion) {
+  require world.is_unforged(completion)
+
+  claim gives(completion.reply.history, completion.reply.request, completion.reply.outcome)
+
+  completion_is_vouched_for(world, completion)
+}
+
+// Only one vote on a document completes as its decision. So one client is never told that it
+// approved a document while another is told that it rejected it.
+pub proof fn clients_hear_one_decision(world: World, a: Completion, b: Completion) {
+  require world.is_unforged(a), world.is_unforged(b)
+  require a.reply.request.content.document == b.reply.request.content.document
+  require a.reply.outcome is :approved | :rejected, b.reply.outcome is :approved | :rejected
+
+  claim a.reply.request == b.reply.request and a.reply.outcome == b.reply.outcome
+
+  completions_agree(world, a, b)
+  completed_result_is_right(world, a)
+  completed_result_is_right(world, b)
+  spec longer = if a.reply.history.is_prefix_of(b.reply.history) {
+    b.reply.history
+  } else {
+    a.reply.history
+  }
+
+  result_is_final(a.reply.history, longer, a.reply.request, a.reply.outcome)
+  result_is_final(b.reply.history, longer, b.reply.request, b.reply.outcome)
+  document_is_decided_once(longer, a.reply.request, b.reply.request)
 }

@@ -7,6 +7,7 @@ import ./messages {
 }
 import ./opening { Opening }
 import ./quorum { ReplicaId }
+import ./results { gives }
 import ./signing { Key }
 
 pub type Witness {
@@ -39,6 +40,8 @@ pub type Witness {
       if a.view == b.view { agree(a.history, b.history) }
     }
   }
+  // Each reply has the result that its own history gives.
+  claim every reply in @replies() { gives(reply.history, reply.request, reply.outcome) }
   // A report owns up to every reply and acknowledgment of an earlier view.
   claim every report in @reports() {
     every reply in @replies() {
@@ -112,6 +115,7 @@ pub fn Witness.extend(edit self, history: [Request]) -> Bool {
 // shorter than the opening, its certificate would displace an older one that covers more.
 pub fn Witness.reply(edit self, answer: Answer) -> SignedReply {
   require @is_active()
+  proved require answer.is_given_by(@history)
 
   @reply_key.sign(Reply {
     view: @view,
