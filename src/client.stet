@@ -6,6 +6,7 @@ import ./messages {
 }
 import ./quorum { matching }
 import ./signing { Key }
+import ./statement { Statement }
 
 type OpenRequest {
   request: Request,
@@ -28,12 +29,22 @@ pub type Client {
 
 pub fn Client.new(id: ClientId) -> Client { Client { key: Key.new(id) } }
 
+pub spec fn Client.holds(self, statement: Statement) -> Bool {
+  @open is some(open)
+    and (statement.is_in_replies(open.replies)
+      or statement.is_in_certificate(open.certificate)
+      or statement.is_in_acknowledgments(open.acknowledgments))
+}
+
 pub fn Client.is_waiting(self) -> Bool { @open is not none }
 
 pub fn Client.has_retried(self) -> Bool { @open is some(open) and open.has_retried }
 
 pub fn Client.submit(edit self, document: Size, verdict: Verdict, edit outbox: Outbox) {
   require not @is_waiting()
+  claim every statement: Statement {
+    not @holds(statement) and statement.is_in_outbox(outbox) == statement.is_in_outbox(old outbox)
+  }
 
   request = @key.sign(Vote { number: @submitted, document, verdict })
   @submitted += 1
@@ -49,6 +60,14 @@ pub fn Client.receive(edit self, take message: ToClient) -> Completion? {
     none => @open?.request == old @open?.request
   }
 
+  // It keeps, and completes on, only what it has been sent.
+  claim every statement: Statement {
+    if @holds(statement)
+        or (result is some(completion) and statement.is_in_completion(completion)) {
+      (old self).holds(statement) or statement.is_in_response(message)
+    }
+  }
+
   edit open = try @open
   completion = try match take message {
     :reply(reply) => open.on_reply(reply)
@@ -62,6 +81,13 @@ pub fn Client.receive(edit self, take message: ToClient) -> Completion? {
 
 // Called each time that the client has waited long enough for every reply to have come.
 pub fn Client.on_timeout(edit self, edit outbox: Outbox) {
+  // It sends only what it already held.
+  claim every statement: Statement {
+    if @holds(statement) or statement.is_in_outbox(outbox) {
+      (old self).holds(statement) or statement.is_in_outbox(old outbox)
+    }
+  }
+
   edit open = @open else return
   if open.three_matching() is some(certificate) and certificate.reply != open.certificate?.reply {
     open.certificate = certificate

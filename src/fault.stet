@@ -7,6 +7,7 @@ import ./history { ClientId }
 import ./messages { Envelope, Outbox, ToReplica }
 import ./quorum { ReplicaId }
 import ./replica { Replica }
+import ./statement { Statement }
 
 pub table Behavior | title: Str {
   honest           | "honest"
@@ -36,7 +37,30 @@ pub fn Faulty.of(replica: Replica, behavior: Behavior, victim: Victim) -> Faulty
   }
 }
 
+pub spec fn Faulty.has_only_own_keys(self) -> Bool {
+  if self is :two_faced(faces, _) {
+    every face in faces { face.witness.id == faulty_id }
+  } else {
+    true
+  }
+}
+
+pub spec fn Faulty.holds(self, statement: Statement) -> Bool {
+  self is :two_faced(faces, _) and any face in faces { face.holds(statement) }
+}
+
 pub fn Faulty.receive(edit self, message: ToReplica, edit outbox: Outbox) {
+  // It lies only in its own name.
+  claim if (old self).has_only_own_keys() {
+    @has_only_own_keys() and every statement: Statement {
+      if statement.signer() != faulty_id and (@holds(statement) or statement.is_in_outbox(outbox)) {
+        (old self).holds(statement)
+          or statement.is_in_outbox(old outbox)
+          or statement.is_in_message(message)
+      }
+    }
+  }
+
   :two_faced(faces, victim) = edit self else return
   for side in Side.all {
     if message is :request(request) and side_of_client(request.signer) != side { continue }

@@ -9,6 +9,7 @@ import ./messages {
 import ./opening { Opening }
 import ./quorum { ReplicaId, Tally }
 import ./signing { Key }
+import ./statement { Statement }
 import ./witness { Witness }
 
 // A replica complains once it has heard the same request retried this often in one view. That
@@ -29,12 +30,41 @@ pub type Replica {
 }
   // Its answers come from the history that it holds, and never from one that it has rolled back.
   claim @approvals.history.is_prefix_of(@witness.history)
+  claim every method { @witness.continues(old @witness) }
 
 pub fn Replica.new(id: ReplicaId) -> Replica {
   Replica { witness: Witness.new(id), order_key: Key.new(id), complaint_key: Key.new(id) }
 }
 
+pub spec fn Replica.holds(self, statement: Statement) -> Bool {
+  @witness.holds(statement)
+    or statement.is_in_reports(@basis.value)
+    or statement.is_in_reports(@reports.messages)
+}
+
+// True if all that it now keeps or has put in the outbox was there before, or is in the message
+// that it heard, or else is its own and in its witness's record.
+pub spec fn Replica.forges_nothing(
+  self,
+  outbox: Outbox,
+  earlier: Replica,
+  earlier_outbox: Outbox,
+  heard: ToReplica?,
+) -> Bool {
+  every statement: Statement {
+    if @holds(statement) or statement.is_in_outbox(outbox) {
+      earlier.holds(statement)
+        or statement.is_in_outbox(earlier_outbox)
+        or (heard is some(message) and statement.is_in_message(message))
+        or @witness.has_signed(statement)
+    }
+  }
+}
+
 pub fn Replica.receive(edit self, message: ToReplica, edit outbox: Outbox) {
+  // It speaks in nobody else's name.
+  claim @forges_nothing(outbox, old self, old outbox, message)
+
   match message {
     :request(request) => @on_request(request, edit outbox)
     :retry(request) => @on_retry(request, edit outbox)
@@ -48,6 +78,8 @@ pub fn Replica.receive(edit self, message: ToReplica, edit outbox: Outbox) {
 fn Replica.is_primary(self) -> Bool { primary_of(@witness.view) == @witness.id }
 
 fn Replica.on_request(edit self, request: Request, edit outbox: Outbox) {
+  claim @forges_nothing(outbox, old self, old outbox, none)
+
   if not @is_primary() or not @witness.is_active() or @approvals.has_passed(request) { return }
   @propose(
     Order { view: @witness.view, history: @witness.history + [request] },
@@ -64,29 +96,38 @@ fn Replica.propose(edit self, take order: Order, basis: Basis, edit outbox: Outb
 
 // Executes the order at once, without asking what the other replicas were told.
 fn Replica.on_order(edit self, order: SignedOrder, basis: Basis, edit outbox: Outbox) {
+  claim @forges_nothing(outbox, old self, old outbox, :order(order, basis))
+
   if not is_from_primary(order) { return }
   if @witness.can_enter(order.content.view) { return @enter_view(order, basis, edit outbox) }
   if order.content.view != @witness.view or not @witness.extend(order.content.history) { return }
 
   @latest_order = order
   while @witness.history.get(@approvals.history_size) is some(request) {
+    invariant @forges_nothing(outbox, old self, old outbox, none)
+
     if @approvals.execute(request) is some(answer) { @reply(answer, edit outbox) }
   }
 }
 
 fn Replica.reply(edit self, answer: Answer, edit outbox: Outbox) {
   proved require answer.is_given_by(@approvals.history)
+  claim @forges_nothing(outbox, old self, old outbox, none)
 
   outbox.send_to_client(answer.request.signer, :reply(@witness.reply(answer)))
 }
 
 fn Replica.on_certificate(edit self, certificate: Certificate, edit outbox: Outbox) {
+  claim @forges_nothing(outbox, old self, old outbox, :certificate(certificate))
+
   acknowledgment = @witness.acknowledge(certificate) else return
   outbox.send_to_client(certificate.reply.request.signer, :acknowledgment(acknowledgment))
 }
 
 // Repeats whatever may have been lost, and in the end blames the primary.
 fn Replica.on_retry(edit self, request: Request, edit outbox: Outbox) {
+  claim @forges_nothing(outbox, old self, old outbox, none)
+
   if @witness.is_active() {
     @repeat_for(request, edit outbox)
   } else {
@@ -98,6 +139,8 @@ fn Replica.on_retry(edit self, request: Request, edit outbox: Outbox) {
 }
 
 fn Replica.repeat_for(edit self, request: Request, edit outbox: Outbox) {
+  claim @forges_nothing(outbox, old self, old outbox, none)
+
   if @approvals.answers.get(request.signer) is some(answer) and answer.request == request {
     @reply(answer, edit outbox)
   }
@@ -113,6 +156,8 @@ fn Replica.repeat_for(edit self, request: Request, edit outbox: Outbox) {
 
 // A replica that complains goes on working, since it may be the only one.
 fn Replica.complain(edit self, edit outbox: Outbox) {
+  claim @forges_nothing(outbox, old self, old outbox, none)
+
   complaint = @complaint_key.sign(Complaint { view: @witness.view })
   outbox.broadcast(:complaints([complaint]), sender: @witness.id)
   @on_complaints([complaint], edit outbox)
@@ -120,6 +165,8 @@ fn Replica.complain(edit self, edit outbox: Outbox) {
 
 // Leaves a view once two replicas have complained of it, since one of them is honest.
 fn Replica.on_complaints(edit self, complaints: [SignedComplaint], edit outbox: Outbox) {
+  claim @forges_nothing(outbox, old self, old outbox, none)
+
   for complaint in complaints { @complaints.put(complaint, content => content.view) }
   views = @complaints.messages.map(complaint => complaint.content.view).sorted()
   [.., second_latest, _] = views else return
@@ -132,6 +179,8 @@ fn Replica.on_complaints(edit self, complaints: [SignedComplaint], edit outbox: 
 
 // Passing the complaints on makes the other replicas follow.
 fn Replica.announce_change(edit self, edit outbox: Outbox) {
+  claim @forges_nothing(outbox, old self, old outbox, none)
+
   outbox.broadcast(:complaints(@complaints.messages), sender: @witness.id)
   report = @witness.report()
   if @is_primary() {
@@ -143,6 +192,8 @@ fn Replica.announce_change(edit self, edit outbox: Outbox) {
 
 // The new primary opens its view on the first three valid reports.
 fn Replica.on_report(edit self, report: SignedReport, edit outbox: Outbox) {
+  claim @forges_nothing(outbox, old self, old outbox, :report(report))
+
   view = report.content.view
   if primary_of(view) != @witness.id or not @witness.can_enter(view) { return }
   if not report.content.is_valid() { return }
@@ -155,6 +206,8 @@ fn Replica.on_report(edit self, report: SignedReport, edit outbox: Outbox) {
 
 // Follows a new primary, if its order begins with the history that the evidence calls for.
 fn Replica.enter_view(edit self, order: SignedOrder, basis: Basis, edit outbox: Outbox) {
+  claim @forges_nothing(outbox, old self, old outbox, :order(order, basis))
+
   opening = Opening.of(order.content.view, basis.value) else return
   if not extends(order.content.history, opening.history) { return }
 
@@ -166,5 +219,9 @@ fn Replica.enter_view(edit self, order: SignedOrder, basis: Basis, edit outbox: 
   @retries.clear()
 
   // Any of these clients may still be waiting, and replies from different views don't match.
-  for answer in @approvals.answers.values() { @reply(answer, edit outbox) }
+  for answer in @approvals.answers.values() {
+    invariant @forges_nothing(outbox, old self, old outbox, :order(order, basis))
+
+    @reply(answer, edit outbox)
+  }
 }

@@ -9,6 +9,7 @@ import ./opening { Opening }
 import ./quorum { ReplicaId }
 import ./results { gives }
 import ./signing { Key }
+import ./statement { Statement }
 
 pub type Witness {
   pub readonly id: ReplicaId,
@@ -79,6 +80,26 @@ pub type Witness {
 pub spec fn Witness.replies(self) -> [Reply] { @reply_key.signed }
 pub spec fn Witness.acknowledgments(self) -> [Acknowledgment] { @acknowledgment_key.signed }
 pub spec fn Witness.reports(self) -> [Report] { @report_key.signed }
+
+pub spec fn Witness.has_signed(self, statement: Statement) -> Bool {
+  statement.signer() == @id and match statement {
+    :reply(signed) => @replies().has(signed.content)
+    :acknowledgment(signed) => @acknowledgments().has(signed.content)
+    :report(signed) => @reports().has(signed.content)
+  }
+}
+
+// True if this is the same replica's witness, with all that the earlier one had signed.
+pub spec fn Witness.continues(self, earlier: Witness) -> Bool {
+  @id == earlier.id and every statement: Statement {
+    if earlier.has_signed(statement) { @has_signed(statement) }
+  }
+}
+
+pub spec fn Witness.holds(self, statement: Statement) -> Bool {
+  statement.is_in_certificate(@certificate)
+    or any opening in @openings { statement.is_in_reports(opening.reports) }
+}
 
 // True if the first history is of a later view than the second, or extends it in the same view.
 pub spec fn covers(view: View, history: [Request], old_view: View, old_history: [Request]) -> Bool {
