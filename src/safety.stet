@@ -10,6 +10,7 @@ import ./messages { Reply, SignedAcknowledgment, SignedReply, SignedReport }
 import ./opening { Evidence, Opening, is_agreement_of, is_certificate_of }
 import ./quorum { ReplicaId }
 import ./results { document_is_decided_once, gives, result_is_final }
+import ./statement { Statement }
 import ./witness { Witness, covers }
 
 // `witnesses[faulty]` is never looked at.

@@ -1,7 +1,10 @@
 // Runs four replicas and their clients on the simulated network, and counts what happens.
+part proofs/simulation
+
 import random
 import ./audit { Audit }
 import ./client { Client }
+import ./completion { Completion }
 import ./fault { Behavior, Faulty, Victim, faulty_id }
 import ./history { ClientId, Verdict }
 import ./messages { Outbox, ToClient, ToReplica }
@@ -9,6 +12,8 @@ import ./network { MaxDelay, Milliseconds, Network, Percent }
 import ./news { News }
 import ./quorum { ReplicaId, replica_count }
 import ./replica { Replica }
+import ./safety { World, genuine_is_unforged }
+import ./statement { Statement }
 import ./stats { Stats }
 
 pub type Count = u32 where it >= 1, "must be at least 1"
@@ -49,6 +54,29 @@ type Simulation {
   last_completion: Milliseconds = 0,
   // What has happened in the current step.
   news: List<News> = [],
+  // All that the clients have completed.
+  completions: ProofOnly<List<Completion>> = proof_only([]),
+}
+  claim @replicas.size == 4 and every id, replica in @replicas { replica.witness.id == id }
+  claim if @faulty is some(faulty) { faulty.has_only_own_keys() }
+  // Nothing is forged, whether it's on its way, kept by a node or behind a completion.
+  claim every statement: Statement {
+    if @holds(statement) { @is_genuine(statement) }
+  }
+  claim every method { (old @completions).is_prefix_of(@completions) }
+
+spec fn Simulation.world(self) -> World {
+  World { witnesses: @replicas.map(replica => replica.witness), faulty: faulty_id }
+}
+
+// At every moment of every run, each completion so far meets the one assumption of safety.stet. So
+// all that's proved there holds of the command's runs.
+pub proof fn every_run_is_unforged(simulation: Simulation, completion: Completion) {
+  require simulation.completions.has(completion)
+
+  claim simulation.world().is_unforged(completion)
+
+  genuine_is_unforged(simulation.world(), completion)
 }
 
 // Fails as soon as the audit sees a rule broken.
@@ -60,6 +88,8 @@ pub fn run(scenario: Scenario, seed: i128, tell: fn(Milliseconds, News)) -> Stat
   var simulation = Simulation.new(scenario, seed)
   for id in 0..simulation.reviewers.size { simulation.submit_next(id) }
   while simulation.network.next() is some(event) and not simulation.is_stalled() {
+    invariant Audit.see_completion never failed and Audit.see_replica never failed
+
     match take event {
       :delivery(:to_replica(id, message)) => simulation.deliver_to_replica(id, message)
       :delivery(:to_client(id, message)) => simulation.deliver_to_client(id, message)
@@ -99,6 +129,10 @@ fn Simulation.is_stalled(self) -> Bool {
 }
 
 fn Simulation.post(edit self, take outbox: Outbox) {
+  proved require every statement: Statement {
+    if statement.is_in_outbox(outbox) { @is_genuine(statement) }
+  }
+
   for envelope in take outbox.envelopes { @network.send(envelope) }
 }
 
@@ -132,6 +166,10 @@ fn Simulation.time_out(edit self, id: ClientId, request_count: Size) {
 }
 
 fn Simulation.deliver_to_replica(edit self, id: ReplicaId, message: ToReplica) {
+  proved require every statement: Statement {
+    if statement.is_in_message(message) { @is_genuine(statement) }
+  }
+
   var outbox = Outbox {}
   if id == faulty_id { @start_fault_if_due() }
   if id == faulty_id and edit @faulty is some(faulty) {
@@ -144,6 +182,14 @@ fn Simulation.deliver_to_replica(edit self, id: ReplicaId, message: ToReplica) {
 }
 
 fn Simulation.deliver_to_honest(edit self, id: ReplicaId, message: ToReplica, edit outbox: Outbox) {
+  proved require every statement: Statement {
+    if statement.is_in_message(message) or statement.is_in_outbox(outbox) { @is_genuine(statement) }
+  }
+
+  claim every statement: Statement {
+    if statement.is_in_outbox(outbox) { @is_genuine(statement) }
+  }
+
   edit replica = @replicas[id]
   (old_view, old_history_view) = (replica.witness.view, replica.witness.history_view)
   replica.receive(message, edit outbox)
@@ -165,7 +211,15 @@ fn Simulation.start_fault_if_due(edit self) {
 }
 
 fn Simulation.deliver_to_client(edit self, id: ClientId, take message: ToClient) {
-  // The audit sees every completion.
+  proved require every statement: Statement {
+    if statement.is_in_response(message) { @is_genuine(statement) }
+  }
+
+  // Every completion is recorded for the proof, and shown to the audit.
+  claim every Client.receive(_, _) returned answer {
+    if answer is some(completion) { @completions.has(completion) }
+  }
+
   claim after Client.receive(_, _) returned some(completion) {
     Audit.see_completion(reply: completion.reply) called
   }
@@ -173,6 +227,7 @@ fn Simulation.deliver_to_client(edit self, id: ClientId, take message: ToClient)
   edit reviewer = @reviewers[id]
   has_retried = reviewer.client.has_retried()
   completion = reviewer.client.receive(message) else return
+  @completions = proof_only(@completions + [completion])
   @audit.see_completion(completion.reply)
 
   wait = @network.now - reviewer.submitted_at

@@ -256,3 +256,59 @@ proof fn later_views_keep(world: World, completion: Completion, limit: Int) {
     }
   }
 }
+
+pub spec fn World.is_genuine(self, statement: Statement) -> Bool {
+  not @is_honest(statement.signer()) or @witnesses[statement.signer()].has_signed(statement)
+}
+
+proof fn genuine_replies_are_real(world: World, replies: [SignedReply]) {
+  require every statement: Statement {
+    if statement.is_in_replies(replies) { world.is_genuine(statement) }
+  }
+
+  claim world.are_real_replies(replies)
+
+  prove every reply in replies { world.is_genuine(:reply(reply)) }
+}
+
+proof fn genuine_reports_are_real(world: World, reports: [SignedReport]) {
+  require every statement: Statement {
+    if statement.is_in_reports(reports) { world.is_genuine(statement) }
+  }
+
+  claim world.are_real_reports(reports)
+
+  prove every report in reports { world.is_genuine(:report(report)) }
+  prove every report in reports {
+    if report.content.certificate is some(kept) { world.are_real_replies(kept.replies) }
+  } by {
+    if report.content.certificate is some(kept) { genuine_replies_are_real(world, kept.replies) }
+  }
+}
+
+// Puts the assumption in the terms of the nodes' claims.
+pub proof fn genuine_is_unforged(world: World, completion: Completion) {
+  require world.witnesses.size == 4
+  require every statement: Statement {
+    if statement.is_in_completion(completion)
+        or any witness in world.witnesses { witness.holds(statement) } {
+      world.is_genuine(statement)
+    }
+  }
+
+  claim world.is_unforged(completion)
+
+  match completion.grounds {
+    :four_replies(replies) => genuine_replies_are_real(world, replies)
+    :certificate(certificate, promises) => {
+      genuine_replies_are_real(world, certificate.replies)
+      prove every promise in promises { world.is_genuine(:acknowledgment(promise)) }
+    }
+  }
+
+  prove every witness in world.witnesses {
+    every opening in witness.openings { world.are_real_reports(opening.reports) }
+  } by {
+    genuine_reports_are_real(world, opening.reports)
+  }
+}
