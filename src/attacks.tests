@@ -21,6 +21,7 @@ type Arena {
   clients: List<Client> = List.filled_by(client_count, id => Client.new(id)),
   audit: Audit = Audit.new(),
   completions: Size = 0,
+  is_liar_silent: Bool = false,
   in_flight: List<Envelope> = [],
   // All that has ever been sent. The liar has read it, and may deliver any of it again.
   sent: List<Envelope> = [],
@@ -30,6 +31,8 @@ fn Arena.post(edit self, outbox: Outbox) {
   for envelope in outbox.envelopes {
     @in_flight.push(envelope)
     @sent.push(envelope)
+
+    if @is_liar_silent { continue }
 
     // The liar backs every story, so that each gets as far as it can.
     match envelope {
@@ -155,6 +158,44 @@ test "no lie and no schedule undoes a completed request" (seed: u32) {
 
   // The games would show nothing if no request completed, or none was at risk.
   expect completions > 100 and undone > 20
+}
+
+// Lets one timeout pass on a network that loses nothing. The liar may still lead falsely, complain
+// of a distant view and replay old messages.
+fn Arena.play_calm_round(edit self) {
+  var outbox = Outbox {}
+  for edit client in @clients { client.on_timeout(edit outbox) }
+  @post(outbox)
+
+  if not @is_liar_silent {
+    view = @replicas.map(replica => replica.witness.view).max() else 0
+    if primary_of(view) == @liar { @lead_falsely(view) }
+    complaint = signed(@liar, Complaint { view: view + 1000 })
+    @in_flight.push(:to_replica(@rng.below(replica_count), :complaints([complaint])))
+    @in_flight.append(@rng.sample(@sent, 3))
+  }
+
+  @flush(1.0)
+}
+
+test "whatever state the enemy leaves, every request completes once messages get through" (
+  seed: u32,
+) {
+  set_time_limit(120s)
+  var stranded = 0
+  for game in 0..40 {
+    var arena = Arena { rng: random.stream(seed, game), liar: game % replica_count }
+    last_view = game % 5
+    for view in 0..=last_view { arena.play_view(view) }
+    stranded += arena.clients.count(client => client.is_waiting())
+
+    // That's time to sit out three views: one that's half opened, the liar's, and a good one.
+    arena.is_liar_silent = game >= 20
+    for _ in 0..3 * (last_view + 6) { arena.play_calm_round() }
+    expect not arena.clients.any(client => client.is_waiting())
+  }
+
+  expect stranded > 20
 }
 
 // Changes view on the liar's report and these two replicas', and lets everything through.
