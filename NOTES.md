@@ -35,6 +35,7 @@
 - Only replica 0 goes bad. A two-faced one's second face talks to one backup, which the seed picks,
   and to the odd-numbered clients. It orders differently whenever it leads.
 - "Fast" counts every completion on four matching replies, even after a retry or a leader change.
+- "Requests retried" counts a request once, at its first retry, even if it never completes.
 - "Leader replacements" counts the views after 0 that an honest replica entered.
 - "Executions undone" is out of all executions, at replicas that were honest at the time. Rebuilding
   the state from the history that's kept isn't counted.

@@ -26,6 +26,7 @@ test "a run that's given up says so, and exits with 1" with scenarios {
   with_tool(() => {
     result = run_command("--primary honest --loss 100 --clients 1")
     expect result.exit_code == 1 and cells(result, "requests completed") == ["0/20"]
+    expect cells(result, "requests retried") == ["1"]
     expect result.stderr == "speculate: gave up after 1000 timeouts with no completion\n"
   })
 }

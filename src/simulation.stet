@@ -158,7 +158,10 @@ fn Simulation.time_out(edit self, id: ClientId, request_count: Size) {
   if client.submitted != request_count or not client.is_waiting() { return }
 
   var outbox = Outbox {}
+  had_retried = client.has_retried()
   client.on_timeout(edit outbox)
+  if client.has_retried() and not had_retried { @stats.retried += 1 }
+
   is_retry = outbox.envelopes.any(sent => sent is :to_replica(_, :retry(_)))
   @news.push(if is_retry { :retried(id) } else { :sent_certificate(id) })
   @post(outbox)
@@ -225,7 +228,6 @@ fn Simulation.deliver_to_client(edit self, id: ClientId, take message: ToClient)
   }
 
   edit reviewer = @reviewers[id]
-  has_retried = reviewer.client.has_retried()
   completion = reviewer.client.receive(message) else return
   @completions = proof_only(@completions + [completion])
   @audit.see_completion(completion.reply)
@@ -236,7 +238,6 @@ fn Simulation.deliver_to_client(edit self, id: ClientId, take message: ToClient)
     :certificate(_, _) => @stats.certified.record(wait)
   }
 
-  if has_retried { @stats.retried += 1 }
   @last_completion = @network.now
   @news.push(:completed(completion, wait))
   @submit_next(id)
