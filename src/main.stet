@@ -30,6 +30,9 @@ fn BrokenRule.report(self) -> u8 {
 }
 
 fn total_of_runs(options: Options, primary: Behavior) -> Stats {
+  // A broken rule is reported with the seed that repeats it.
+  claim if fails broken { run(seed: broken.seed) failed _ }
+
   scenario = Scenario {
     clients: options.clients,
     documents: options.documents,

@@ -31,6 +31,17 @@ test "a run that's given up says so, and exits with 1" with scenarios {
   })
 }
 
+test "one request that doesn't complete, in any column, is enough to exit with 1" with scenarios {
+  with_tool(() => {
+    one_column = run_command("--clients 1 --documents 3 --delay 1 --loss 88")
+    expect cells(one_column, "requests completed") == ["3/3", "0/3", "3/3"]
+    partway =
+      run_command("--clients 1 --documents 3 --delay 1 --loss 90 --seed 2 --primary two-faced")
+    expect cells(partway, "requests completed") == ["1/3"]
+    expect one_column.exit_code == 1 and partway.exit_code == 1
+  })
+}
+
 test "a broken rule is reported with the run that repeats it, and exits with 3" with scenarios {
   broken = BrokenRule { violation: :rolled_back, primary: :two_faced, seed: 7 }
   scenarios.run(() => broken.report(), autostart: false, () => {
@@ -83,6 +94,13 @@ test "a trace tells of the lie, the certificate, the leader change and the rollb
           17 ms  client 1 completes fast in 17 ms: approve document 0 -> approved
       """)
     expect cells(result, "executions undone") == ["1/7"]
+  })
+}
+
+test "a trace tells when a primary goes silent" with scenarios {
+  with_tool(() => {
+    result = run_command("--primary silent --fault-after 1 --delay 1 --clients 1 --trace")
+    expect result.stdout.lines()[2].trim() == "4 ms  replica 0 turns silent"
   })
 }
 

@@ -1,4 +1,5 @@
 import ./fixtures { order, reply, signed }
+import ./history { Request }
 import ./messages { Reply }
 
 const calm = Scenario {
@@ -68,6 +69,67 @@ test "whatever the primary does, every request completes and the audit passes" (
 
 test "on a very bad network, primaries are given longer until requests complete" {
   expect run_quietly(Scenario { ..calm, loss: 80 }, each(1..=5)).completed() == 15
+}
+
+test "a client times out after three delays and 1 ms, and is given 1,000 timeouts" {
+  var retried_at = List<Milliseconds>()
+  stats = run(Scenario { ..calm, clients: 1, loss: 100 }, 1, (now, _) => retried_at.push(now))
+  expect retried_at == List.filled_by(1000, index => 31 * (index + 1))
+
+  // Lost messages are counted too: the request, and then each retry to all four replicas.
+  expect stats.messages == 1 + 1000 * 4
+}
+
+test "a completion starts the 1,000 timeouts again" {
+  var simulation = waiting_simulation()
+  simulation.skip(999 * 31)
+  simulation.forge_completion(reply(0, "a"))
+  simulation.skip(999 * 31)
+  expect not simulation.is_stalled()
+  simulation.skip(2 * 31)
+  expect simulation.is_stalled()
+}
+
+// Moves the clock on, and drops whatever was due.
+fn Simulation.skip(edit self, time: Milliseconds) {
+  until = @network.now + time
+  @network.schedule(time, :timeout(0, 0))
+  while @network.now < until { _ = @network.next() }
+}
+
+// Returns the requests that completed, by client and then in the order that it sent them.
+fn votes_cast(scenario: Scenario, seed: i128) -> List<Request> {
+  var votes = List<Request>()
+  _ = run(scenario, seed, (_, news) => {
+    if news is :completed(completion, _) { votes.push(completion.reply.request) }
+  })
+
+  votes.sorted_by(vote => vote.signer)
+}
+
+test "each client votes once on each document, the same way whatever else happens" (seed: u32) {
+  votes = votes_cast(calm, seed)
+  expect votes.map(vote => (Int(vote.signer), Int(vote.content.document)))
+    == List.filled_by(15, index => (index / 5, index % 5))
+  for primary in Behavior.all {
+    expect votes_cast(Scenario { ..calm, primary, loss: 20, max_delay: 7 }, seed) == votes
+  }
+}
+
+test "one vote in five is a rejection, and each seed and client has its own" {
+  var ballots = Set<List<Verdict>>()
+  for seed in 1..=5 {
+    votes = votes_cast(Scenario { ..calm, clients: 4, documents: 50 }, seed)
+    for own in votes.chunks(50) { ballots.add(own.map(vote => vote.content.verdict)) }
+  }
+
+  expect ballots.size == 20
+  expect 160 < ballots.keys().sum(ballot => ballot.count(verdict => verdict == :reject)) < 240
+}
+
+test "the seed picks the victim from all three backups" {
+  expect Set.of(List.filled_by(30, seed => Int(Simulation.new(calm, seed).victim))).keys().sorted()
+    == [1, 2, 3]
 }
 
 // A run whose client 0 is waiting for request 'a'. No real run breaks a rule, so the tests below
