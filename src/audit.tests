@@ -31,3 +31,16 @@ test "conflicting completions and wrong results are caught" {
   expect audit.see_completion(Reply { ..reply(0, "a"), outcome: :approved }) fails :wrong_outcome
   expect audit.see_completion(reply(0, "")) fails :wrong_outcome
 }
+
+test "a return to an earlier view is caught" {
+  var audit = Audit.new()
+  _ = audit.see_replica(1, 2, spelled("a"))
+  expect audit.see_replica(1, 1, spelled("ab")) fails :rewritten
+}
+
+test "a shorter completion that comes later doesn't excuse a rollback of a longer one" {
+  var audit = Audit.new()
+  audit.see_completion(reply(0, "abc"))
+  audit.see_completion(reply(each(0, 1), "a"))
+  expect audit.see_replica(1, 2, spelled("ab")) fails :rolled_back
+}

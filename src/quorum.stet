@@ -30,6 +30,9 @@ pub fn matching<T: Copy + Equal>(
 
 // Holds one message from each replica.
 pub type Tally<T: Copy + Equal> { pub readonly messages: List<Signed<ReplicaId, T>> }
+  claim every j in 0..@messages.size {
+    every i in 0..j { @messages[i].signer != @messages[j].signer }
+  }
 
 pub fn Tally.new() -> Tally<T> { Tally { messages: [] } }
 

@@ -144,3 +144,69 @@ test "a new primary can't leave out what the evidence calls for" {
   expect backup.hear(:order(order(1, "ab"), Frozen.of([]))).is_empty()
   expect backup.witness.view == 0
 }
+
+test "only a view's primary can open it, or order in it" {
+  var backup = backup_with("a")
+  basis: Basis = Frozen.of([report(0, ""), report(1, "ab"), report(2, "ab")])
+  expect backup.hear(:order(signed(2, Order { view: 1, history: spelled("ab") }), basis)).is_empty()
+  for sent in basis.value { expect backup.hear(:report(sent)).is_empty() }
+  expect backup.witness.view == 0
+
+  // A primary that has been replaced can't add to the new view's history.
+  _ = backup.hear(second_order("ab"))
+  expect backup.hear(first_order("abc")).is_empty() and spelling(backup.witness.history) == "ab"
+}
+
+// Returns how many retries it takes to make the replica complain of its view.
+fn Replica.retries_until_complaint(edit self) -> Int? {
+  own = signed(@witness.id, Complaint { view: @witness.view })
+  for count in 1..20 {
+    var outbox = Outbox {}
+    @receive(:retry(request('c')), edit outbox)
+    if outbox.envelopes.has(:to_replica(0, :complaints([own]))) { return count }
+  }
+
+  none
+}
+
+test "each view has one more retry than the last, and earlier views' retries don't count" {
+  var changing = backup_with("")
+  for _ in 0..2 { _ = changing.hear(:retry(request('c'))) }
+  var entered = copy changing
+  _ = entered.hear(second_order("ab"))
+  expect entered.retries_until_complaint() == 4
+
+  for signer in [0, 1] { _ = changing.hear(complaint(signer, 4)) }
+  expect changing.witness.view == 5 and changing.retries_until_complaint() == 8
+}
+
+test "replaying an old complaint doesn't take back a later one" {
+  var backup = backup_with("")
+  for sent in [complaint(0, 4), complaint(0, 0), complaint(1, 4)] { _ = backup.hear(sent) }
+  expect backup.witness.view == 5
+}
+
+test "a report for a distant view doesn't keep the new primary from opening this one" {
+  var primary = Replica.new(1)
+  distant: SignedReport =
+    signed(0, Report { view: 5, history_view: 0, history: [], certificate: none })
+  for sent in [distant, report(2, "a"), report(3, "a")] { _ = primary.hear(:report(sent)) }
+  _ = primary.hear(complaint(2, 0))
+  expect primary.hear(complaint(3, 0)).has("order a to 2")
+}
+
+test "a new primary repeats its opening for a backup that missed it" {
+  var primary = Replica.new(1), outbox = Outbox {}, backup = backup_with("")
+  for signer in [0, 2, 3] { _ = primary.hear(:report(report(signer, "a"))) }
+  primary.receive(:retry(request('a')), edit outbox)
+  for sent in outbox.envelopes {
+    if sent is :to_replica(3, message) { _ = backup.hear(message) }
+  }
+
+  expect backup.witness.history_view == 1 and spelling(backup.witness.history) == "a"
+}
+
+test "a lying primary that orders a vote twice gets one answer to it" {
+  var backup = Replica.new(1)
+  expect backup.hear(first_order("aaba")) == ["a is needs_second in 0:a", "b is approved in 0:aab"]
+}
