@@ -71,12 +71,7 @@ pub fn Approvals.after(history: [Request]) -> Approvals {
   claim result.history == history
 
   var approvals = Approvals {}
-  for at, request in history {
-    invariant approvals.history == history[..at]
-
-    _ = approvals.execute(request)
-  }
-
+  for request in history { _ = approvals.execute(request) }
   approvals
 }
 

@@ -104,6 +104,7 @@ fn Replica.on_order(edit self, order: SignedOrder, basis: Basis, edit outbox: Ou
 
   @latest_order = order
   while @witness.history.get(@approvals.history_size) is some(request) {
+    // The replies are its own, and none of the order's evidence is kept.
     invariant @forges_nothing(outbox, old self, old outbox, none)
 
     if @approvals.execute(request) is some(answer) { @reply(answer, edit outbox) }

@@ -1,4 +1,4 @@
-// The proof that completed requests stay completed. None of this runs.
+// The proof that completed requests stay completed, with the right results. None of this runs.
 //
 // It's about the four replicas at any one moment, after any messages in any order. One of them may
 // have done anything. Of the rest, it uses only what every Witness is proved to satisfy.
@@ -20,6 +20,7 @@ pub spec fn World.is_honest(self, id: Int) -> Bool { 0 <= id < @witnesses.size a
 
 // The assumption: whatever bears an honest replica's signature was signed by that replica. It's
 // needed of the completion's grounds, and of the reports behind the views that honest ones entered.
+// simulation.stet proves that its runs meet it.
 pub spec fn World.is_unforged(self, completion: Completion) -> Bool {
   @witnesses.size == 4 and @has_real_grounds(completion) and every id in 0..@witnesses.size {
     id == @faulty or every opening in @witnesses[id].openings { @are_real_reports(opening.reports) }
@@ -88,6 +89,7 @@ pub proof fn completed_result_is_right(world: World, completion: Completion) {
 
   claim gives(completion.reply.history, completion.reply.request, completion.reply.outcome)
 
+  // An honest replica signed it, and those sign only results that their histories give.
   completion_is_vouched_for(world, completion)
 }
 
@@ -109,7 +111,10 @@ pub proof fn clients_hear_one_decision(world: World, a: Completion, b: Completio
     a.reply.history
   }
 
+  // The longer history gives the first result.
   result_is_final(a.reply.history, longer, a.reply.request, a.reply.outcome)
+
+  // It gives the second too.
   result_is_final(b.reply.history, longer, b.reply.request, b.reply.outcome)
   document_is_decided_once(longer, a.reply.request, b.reply.request)
 }

@@ -89,7 +89,6 @@ proof fn honest_report_has_it(world: World, completion: Completion, opening: Ope
 
   spec id = opening.reports[at].signer
   prove world.witnesses[id].reports().has(report)
-  if completion.grounds is :four_replies(replies) { prove world.has_replied(id, completed) }
 }
 
 proof fn certificate_agrees(
@@ -301,7 +300,6 @@ pub proof fn genuine_is_unforged(world: World, completion: Completion) {
   match completion.grounds {
     :four_replies(replies) => genuine_replies_are_real(world, replies)
     :certificate(certificate, promises) => {
-      genuine_replies_are_real(world, certificate.replies)
       prove every promise in promises { world.is_genuine(:acknowledgment(promise)) }
     }
   }
