@@ -23,6 +23,8 @@
 
 ## Other rules
 - Each client votes once on each document, in order, and one vote in five is a rejection.
+- A vote is ignored, and gets no answer, if the history already has one from its client with that
+  number or a later one.
 - Two different clients approve a document, or one rejects it. Whichever happens first is final.
 - Replies from different views don't match.
 - A reply's history ends at its request, or at the end of what its view opened with if that's later.

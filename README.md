@@ -35,11 +35,17 @@ run's requests: 3,000 take 2 seconds and 12,000 take 45. Memory grows with clien
 and 1,000 clients with one request each take 200 MB. For large totals, use `--runs`.
 
 ## What's proved
-These two hold for any messages in any order, whatever one replica does. They assume that the other
-three replicas' signatures aren't forged (src/safety.stet).
+These hold for any messages in any order, whatever one replica does. They assume that the other three
+replicas' replies, acknowledgments and reports aren't forged (src/safety.stet).
 - **A completed request is never rolled back.** Its whole history stays with every honest replica
   that vouched for it, and is held by every honest replica that enters a later view.
 - **No two requests complete on conflicting histories.**
+- **A completed request has the result that its history gives,** by the rules in src/results.stet,
+  which are written apart from the code. So clients are told of one decision on a document at most.
+
+**Every run of the command meets that assumption,** at every moment and for every completion so far,
+with replica 0 as the one that may lie (src/simulation.stet). No replica, client or two-faced primary,
+and nothing on the network, ever has such a message from one of the other three that it didn't sign.
 
 These assume nothing.
 - A client closes a request only on four replicas' matching replies to it, or on three replicas'
@@ -47,20 +53,34 @@ These assume nothing.
   history (src/client.stet, src/completion.stet).
 - A new view opens with all the evidence in three replicas' reports, except what conflicts with kept
   evidence that ranks at least as high. A later view always ranks higher (src/opening.stet).
-- Counting a vote never changes a decided document, and never approves one on a single client's word.
+- Every reply that an honest replica signs has the result that its history gives, even after a
+  rollback (src/witness.stet).
+- **A vote counts once,** however often it's ordered. A request's result never changes as its history
+  grows, and a document is approved only on two different clients' approvals (src/approvals.stet,
+  src/results.stet).
+- The audit is shown every completion. If it objects to anything, the command exits with 3 and prints
+  no table (src/simulation.stet, src/main.stet).
+- Adding one run's figures to the total loses none of them (src/stats.stet).
+
+The proofs stop there. They don't say that any request completes, or that the program never panics or
+runs out of memory.
 
 ## What's only checked or tested
-- **Forgery** is ruled out by the compiler, not by a proof or by cryptography. A signature can only
-  be made with a key, and each node's keys are private to it (src/signing.stet, package.stet).
-- **Results.** That a completed request's result is what its history gives is checked on every run by
-  an audit, which also watches the first two rules above (src/audit.stet).
-- **Progress.** That requests do complete is only tested, with each kind of primary and up to 40%
-  loss, and at 80% with an honest one.
-- That a replayed vote counts once, and the figures in the table, are only tested.
+- **Forged requests, orders and complaints** are ruled out by the compiler, not by a proof. A signature
+  can only be made with a key, and each node's keys are private to it (src/signing.stet,
+  package.stet). That a node makes those keys in its own name is only tested. There's no cryptography.
+- **The audit** checks rollbacks, conflicts and results again on every run, and covers replica 0 too
+  while it's honest (src/audit.stet). That it notices a broken rule, and that it sees each replica's
+  steps, are only tested.
+- **Progress** is only tested: with each kind of primary and up to 40% loss, at 80% with an honest
+  one, and after any of the four replicas has attacked, once messages get through.
+- **The table's figures** are only tested, against a run that's worked out by hand and against a
+  recount of `--trace`. So are the seeds of `--runs`, the timeouts and the other exit codes.
 - src/attacks.tests plays a liar that also controls the network, and the published attack on
   Zyzzyva's own leader change.
 
 ## Where things are
 The nodes' rules are in src/client.stet and src/replica.stet. The part of a replica that safety rests
 on is src/witness.stet. The simulator is src/simulation.stet, with src/network.stet and
-src/fault.stet. NOTES.md has the open questions and the smaller rules.
+src/fault.stet. Only proofs use src/safety.stet, src/results.stet, src/statement.stet and src/proofs/.
+NOTES.md has the open questions and the smaller rules.
