@@ -41,7 +41,8 @@ replicas' replies, acknowledgments and reports aren't forged (src/safety.stet).
   that vouched for it, and is held by every honest replica that enters a later view.
 - **No two requests complete on conflicting histories.**
 - **A completed request has the result that its history gives,** by the rules in src/results.stet,
-  which are written apart from the code. So clients are told of one decision on a document at most.
+  which are written apart from the code. At most one vote on a document completes as the one that
+  approved or rejected it.
 
 **Every run of the command meets that assumption,** at every moment and for every completion so far,
 with replica 0 as the one that may lie (src/simulation.stet). No replica, client or two-faced primary,
