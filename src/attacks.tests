@@ -198,6 +198,28 @@ test "whatever state the enemy leaves, every request completes once messages get
   expect stranded > 20
 }
 
+test "a backup that echoes one retry can't keep a request from completing" {
+  var arena = Arena { rng: random.new(1), liar: 3, is_liar_silent: true }
+  var lost = Outbox {}, first_retry = Outbox {}
+  arena.clients[0].submit(0, :approve, edit lost)
+  arena.clients[0].on_timeout(edit first_retry)
+  arena.post(first_retry)
+  arena.flush(1.0)
+
+  // Nothing more is lost, but the liar's copies arrive before each thing that the client sends.
+  for _ in 0..10 {
+    var outbox = Outbox {}
+    arena.clients[0].on_timeout(edit outbox)
+    for _ in 0..20 { arena.in_flight.extend(first_retry.envelopes) }
+    arena.flush(1.0)
+    arena.post(outbox)
+    arena.flush(1.0)
+  }
+
+  expect not arena.clients[0].is_waiting()
+  expect arena.replicas.all(replica => replica.witness.view == 0)
+}
+
 // Changes view on the liar's report and these two replicas', and lets everything through.
 fn Arena.change_view(edit self, take lie: Report, reporters: [ReplicaId]) {
   @deliver(:to_replica(primary_of(lie.view), :report(signed(@liar, lie))))
