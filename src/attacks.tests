@@ -160,13 +160,16 @@ test "no lie and no schedule undoes a completed request" (seed: u32) {
   expect completions > 100 and undone > 20
 }
 
-// Lets one timeout pass on a network that loses nothing. The liar may still lead falsely, complain
-// of a distant view and replay old messages.
-fn Arena.play_calm_round(edit self) {
+fn Arena.time_out(edit self) {
   var outbox = Outbox {}
   for edit client in @clients { client.on_timeout(edit outbox) }
   @post(outbox)
+}
 
+// Lets one timeout pass on a network that loses nothing. The liar may still lead falsely, complain
+// of a distant view and replay old messages.
+fn Arena.play_calm_round(edit self) {
+  @time_out()
   if not @is_liar_silent {
     view = @replicas.map(replica => replica.witness.view).max() else 0
     if primary_of(view) == @liar { @lead_falsely(view) }
@@ -196,6 +199,57 @@ test "whatever state the enemy leaves, every request completes once messages get
   }
 
   expect stranded > 20
+}
+
+// Returns the message, and what the liar can make of it without anyone else's key.
+fn Arena.lookalikes(edit self, message: ToReplica) -> List<ToReplica> {
+  var found: List<ToReplica> = [message, :complaints([signed(@liar, Complaint { view: 1000 })])]
+  match message {
+    :request(request) | :retry(request) => found.extend([:request(request), :retry(request)])
+    :order(_, _) | :certificate(_) | :complaints(_) | :report(_) => {}
+  }
+
+  found
+}
+
+// Delivers all that's in flight. The liar is quicker: it first gives the replicas lookalikes of
+// some of those messages and of old ones, many times over.
+fn Arena.play_heckled_hop(edit self) {
+  due = replace(edit @in_flight, [])
+  for envelope in @rng.sample(due, 3) + @rng.sample(@sent, 2) {
+    :to_replica(_, message) = envelope else continue
+    for lookalike in @lookalikes(message) {
+      to = @rng.below(replica_count)
+      for _ in 0..@rng.between(1, 6) { @deliver(:to_replica(to, lookalike)) }
+    }
+  }
+
+  for envelope in @rng.sample(due, due.size) { @deliver(envelope) }
+}
+
+test "on a timely network, a lying backup can't stall an honest primary or unseat it" (seed: u32) {
+  set_time_limit(120s)
+  for game in 0..30 {
+    var arena = Arena { rng: random.stream(seed, game), liar: 2 + game % 2, is_liar_silent: true }
+
+    // View 0 loses messages, so the replicas come to view 1 with different histories.
+    var outbox = Outbox {}
+    for edit client in arena.clients { client.submit(0, :approve, edit outbox) }
+    arena.post(outbox)
+    arena.flush(0.7)
+    arena.time_out()
+    arena.flush(0.3)
+    for to in 0..replica_count { arena.in_flight.push(:to_replica(to, complaints_before(1))) }
+
+    // A timeout lasts three hops. A client needs one to retry, and one to send its certificate.
+    for _ in 0..4 {
+      for _ in 0..3 { arena.play_heckled_hop() }
+      arena.time_out()
+    }
+
+    expect not arena.clients.any(client => client.is_waiting())
+    expect arena.replicas.all(replica => replica.witness.view <= 1)
+  }
 }
 
 test "a backup that echoes one retry can't keep a request from completing" {
