@@ -9,7 +9,8 @@
   outranks two replicas' matching histories, since a request may have completed on that certificate.
 - **Who may be faulty?** We assume one replica at most, and clients that follow the rules. Replicas
   take a client's repeated retries as the sign of a bad primary, so a client that retried without
-  cause could have good primaries replaced. It couldn't undo a completed request.
+  cause could have good primaries replaced. It couldn't undo a completed request. A bad replica can
+  only pass on real retries that another replica missed, and each of those counts once.
 
 ## Rules that must always hold
 1. A request that a client has completed is never rolled back.
@@ -30,6 +31,7 @@
 - A reply's history ends at its request, or at the end of what its view opened with if that's later.
 - A client times out after three times `--delay`, plus 1 ms. It sends a certificate only then.
 - At any other timeout, the client retries to all four replicas, and repeats its certificate.
+- A client signs and numbers its retries. A replica ignores one unless it's the client's latest yet.
 - A replica complains once it has heard one request retried 3 times in view 0, 4 times in view 1, and
   so on. Two replicas' complaints end a view. The primary of view v is replica v mod 4.
 - So a primary is replaced for stalling a client, and not for lying as such. A liar whose clients all

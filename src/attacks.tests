@@ -205,8 +205,8 @@ test "whatever state the enemy leaves, every request completes once messages get
 fn Arena.lookalikes(edit self, message: ToReplica) -> List<ToReplica> {
   var found: List<ToReplica> = [message, :complaints([signed(@liar, Complaint { view: 1000 })])]
   match message {
-    :request(request) | :retry(request) => found.extend([:request(request), :retry(request)])
-    :order(_, _) | :certificate(_) | :complaints(_) | :report(_) => {}
+    :retry(retry) => found.push(:request(retry.content.request))
+    :request(_) | :order(_, _) | :certificate(_) | :complaints(_) | :report(_) => {}
   }
 
   found

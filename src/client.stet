@@ -2,7 +2,7 @@
 import ./completion { Completion }
 import ./history { ClientId, Request, Verdict, Vote }
 import ./messages {
-  Certificate, Outbox, SignedAcknowledgment, SignedReply, ToClient, View, primary_of,
+  Certificate, Outbox, Retry, SignedAcknowledgment, SignedReply, ToClient, View, primary_of,
 }
 import ./quorum { matching }
 import ./signing { Key }
@@ -20,14 +20,18 @@ type OpenRequest {
   claim if @certificate is some(certificate) { certificate.reply.request == @request }
 
 pub type Client {
-  key: Key<ClientId, Vote>,
+  vote_key: Key<ClientId, Vote>,
+  retry_key: Key<ClientId, Retry>,
   pub readonly submitted: Size = 0,
+  retries_sent: Size = 0,
   // The view of the last completion, which says where to send the next request.
   view: View = 0,
   open: OpenRequest? = none,
 }
 
-pub fn Client.new(id: ClientId) -> Client { Client { key: Key.new(id) } }
+pub fn Client.new(id: ClientId) -> Client {
+  Client { vote_key: Key.new(id), retry_key: Key.new(id) }
+}
 
 pub spec fn Client.holds(self, statement: Statement) -> Bool {
   @open is some(open)
@@ -46,7 +50,7 @@ pub fn Client.submit(edit self, document: Size, verdict: Verdict, edit outbox: O
     not @holds(statement) and statement.is_in_outbox(outbox) == statement.is_in_outbox(old outbox)
   }
 
-  request = @key.sign(Vote { number: @submitted, document, verdict })
+  request = @vote_key.sign(Vote { number: @submitted, document, verdict })
   @submitted += 1
   @open = OpenRequest { request }
   outbox.send(primary_of(@view), :request(request))
@@ -93,7 +97,9 @@ pub fn Client.on_timeout(edit self, edit outbox: Outbox) {
     open.certificate = certificate
   } else {
     open.has_retried = true
-    outbox.broadcast(:retry(open.request))
+    retry = @retry_key.sign(Retry { number: @retries_sent, request: open.request })
+    @retries_sent += 1
+    outbox.broadcast(:retry(retry))
   }
 
   if open.certificate is some(certificate) { outbox.broadcast(:certificate(certificate)) }

@@ -1,4 +1,4 @@
-import ./fixtures { certificate, reply, request, signed }
+import ./fixtures { certificate, reply, request, retry, signed }
 import ./messages { Reply, ToReplica }
 import ./quorum { ReplicaId }
 
@@ -91,10 +91,18 @@ test "two matching replies and a near miss make no certificate" {
 
 test "a client that's getting nowhere retries, and repeats any certificate" {
   var client = waiting_client()
-  expect client.time_out() == [:retry(request('a'))]
+  expect client.time_out() == [retry('a', 0)]
   _ = client.hear_replies([0, 1, 2], reply(0, "a"))
   expect client.time_out() == [:certificate(certificate(0, "a"))]
-  expect client.time_out() == [:retry(request('a')), :certificate(certificate(0, "a"))]
+  expect client.time_out() == [retry('a', 1), :certificate(certificate(0, "a"))]
+}
+
+test "a client's retries are numbered on from one request to the next" {
+  var client = waiting_client(), outbox = Outbox {}
+  for _ in 0..2 { _ = client.time_out() }
+  expect client.hear_replies([0, 1, 2, 3], reply(0, "a"))
+  client.submit(1, :approve, edit outbox)
+  expect client.time_out() is [:retry(sent)] and sent.content.number == 2
 }
 
 test "a later view's certificate replaces an earlier one, whose acknowledgments don't carry over" {

@@ -1,4 +1,4 @@
-import ./fixtures { request, spelling }
+import ./fixtures { request, retry, spelling }
 
 // Returns the histories that the replica orders, each with the backup that's told.
 fn Faulty.orders_after(edit self, message: ToReplica) -> List<Text> {
@@ -14,7 +14,7 @@ test "a two-faced primary tells its victim another order" {
   var liar = Faulty.of(Replica.new(0), :two_faced, 2) else panic("it has a fault")
   expect liar.orders_after(:request(request('a'))) == ["a to 1", "a to 3"]
   expect liar.orders_after(:request(request('b'))) == ["b to 2"]
-  expect liar.orders_after(:retry(request('a'))) == ["a to 1", "a to 3", "ba to 2"]
+  expect liar.orders_after(retry('a')) == ["a to 1", "a to 3", "ba to 2"]
 }
 
 test "the second face has the clients with odd numbers" {

@@ -1,6 +1,6 @@
 // Builds signed values for tests, which may sign in any name.
 import ./history { History, Request, Vote }
-import ./messages { Certificate, Order, Reply, SignedOrder, View, primary_of }
+import ./messages { Certificate, Order, Reply, Retry, SignedOrder, ToReplica, View, primary_of }
 import ./quorum { ReplicaId }
 import ./signing { Key, Signed }
 
@@ -15,6 +15,10 @@ pub fn signed<Signer: Copy, Content: Copy>(
 // Request 'a' is client 0's approval of document 0, 'b' is client 1's, and so on.
 pub fn request(letter: u8) -> Request {
   signed(Size(letter - 'a'), Vote { number: 0, document: 0, verdict: :approve })
+}
+
+pub fn retry(letter: u8, number: Size = 0) -> ToReplica {
+  :retry(signed(request(letter).signer, Retry { number, request: request(letter) }))
 }
 
 pub fn spelled(letters: Str) -> History { letters.bytes.map(request) }

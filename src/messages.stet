@@ -9,6 +9,10 @@ pub type View = Size
 
 pub fn primary_of(view: View) -> ReplicaId { view % replica_count }
 
+// A client's word that it's getting nowhere with this request. It numbers all its retries in one
+// rising series, so a replica can tell a new one from a copy.
+pub data Retry { number: Size, request: Request }
+
 // The primary's proposal. It has the whole history, so a later order makes up for a lost one.
 pub data Order { view: View, history: History }
 
@@ -29,6 +33,7 @@ pub data Complaint { view: View }
 // `history_view` is the last view whose orders it followed.
 pub data Report { view: View, history_view: View, history: History, certificate: Certificate? }
 
+pub type SignedRetry = Signed<ClientId, Retry>
 pub type SignedOrder = Signed<ReplicaId, Order>
 pub type SignedReply = Signed<ReplicaId, Reply>
 pub type SignedAcknowledgment = Signed<ReplicaId, Acknowledgment>
@@ -59,7 +64,7 @@ pub fn Report.is_valid(self) -> Bool {
 
 pub type ToReplica =
   | request(Request)
-  | retry(Request)  // A client sends this to every replica when it's getting nowhere.
+  | retry(SignedRetry)
   | order(SignedOrder, Basis)
   | certificate(Certificate)
   | complaints(List<SignedComplaint>)

@@ -1,10 +1,10 @@
 // The rules that each replica follows. A replica has no clock and no network: it takes a message,
 // and puts what it wants sent in an outbox.
 import ./approvals { Answer, Approvals }
-import ./history { Request, extends }
+import ./history { ClientId, Request, extends }
 import ./messages {
-  Basis, Certificate, Complaint, Order, Outbox, Report, SignedComplaint, SignedOrder, SignedReport,
-  ToReplica, View, is_from_primary, primary_of,
+  Basis, Certificate, Complaint, Order, Outbox, Report, Retry, SignedComplaint, SignedOrder,
+  SignedReport, SignedRetry, ToReplica, View, is_from_primary, primary_of,
 }
 import ./opening { Opening }
 import ./quorum { ReplicaId, Tally }
@@ -24,7 +24,10 @@ pub type Replica {
   complaint_key: Key<ReplicaId, Complaint>,
   latest_order: SignedOrder? = none,
   basis: Basis = Frozen.of([]),
+  // How often each request has been retried in this view.
   retries: Map<Request, Int> = Map(),
+  // The number of each client's latest retry, in any view.
+  latest_retries: Map<ClientId, Size> = Map(),
   complaints: Tally<Complaint> = Tally.new(),
   reports: Tally<Report> = Tally.new(),
 }
@@ -67,7 +70,7 @@ pub fn Replica.receive(edit self, message: ToReplica, edit outbox: Outbox) {
 
   match message {
     :request(request) => @on_request(request, edit outbox)
-    :retry(request) => @on_retry(request, edit outbox)
+    :retry(retry) => @on_retry(retry, edit outbox)
     :order(order, basis) => @on_order(order, basis, edit outbox)
     :certificate(certificate) => @on_certificate(certificate, edit outbox)
     :complaints(complaints) => @on_complaints(complaints, edit outbox)
@@ -126,8 +129,13 @@ fn Replica.on_certificate(edit self, certificate: Certificate, edit outbox: Outb
 }
 
 // Repeats whatever may have been lost, and in the end blames the primary.
-fn Replica.on_retry(edit self, request: Request, edit outbox: Outbox) {
+fn Replica.on_retry(edit self, retry: SignedRetry, edit outbox: Outbox) {
   claim @forges_nothing(outbox, old self, old outbox, none)
+
+  // Anyone can send a copy of an old retry, which says nothing about the primary.
+  Retry { number, request } = retry.content
+  if @latest_retries.get(retry.signer) is some(latest) and number <= latest { return }
+  @latest_retries[retry.signer] = number
 
   if @witness.is_active() {
     @repeat_for(request, edit outbox)

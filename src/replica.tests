@@ -1,4 +1,4 @@
-import ./fixtures { certificate, order, reply, request, signed, spelled, spelling }
+import ./fixtures { certificate, order, reply, request, retry, signed, spelled, spelling }
 
 // Delivers a message, and describes what the replica sends in return.
 fn Replica.hear(edit self, message: ToReplica) -> List<Text> {
@@ -76,12 +76,12 @@ test "a certificate needs three replicas that said the same" {
 
 test "a retry gets the same reply again, and reaches the primary" {
   var backup = backup_with("ab"), primary = Replica.new(0)
-  expect backup.hear(:retry(request('a'))) == ["a is needs_second in 0:a", "request to 0"]
-  expect backup.hear(:retry(request('c'))) == ["request to 0"]
+  expect backup.hear(retry('a')) == ["a is needs_second in 0:a", "request to 0"]
+  expect backup.hear(retry('c')) == ["request to 0"]
 
   orders: List<Text> = ["order a to 1", "order a to 2", "order a to 3"]
-  expect primary.hear(:retry(request('a'))) == orders + ["a is needs_second in 0:a"]
-  expect primary.hear(:retry(request('a'))) == ["a is needs_second in 0:a"] + orders
+  expect primary.hear(retry('a')) == orders + ["a is needs_second in 0:a"]
+  expect primary.hear(retry('a', 1)) == ["a is needs_second in 0:a"] + orders
 }
 
 fn complaint(signer: ReplicaId, view: View) -> ToReplica {
@@ -100,8 +100,8 @@ fn second_order(letters: Str) -> ToReplica {
 
 test "a replica complains at the third retry, and goes on working" {
   var backup = backup_with("")
-  for _ in 0..2 { expect backup.hear(:retry(request('a'))) == ["request to 0"] }
-  expect backup.hear(:retry(request('a'))).has("complaints to 1")
+  for number in 0..2 { expect backup.hear(retry('a', number)) == ["request to 0"] }
+  expect backup.hear(retry('a', 2)).has("complaints to 1")
   expect backup.hear(first_order("a")) == ["a is needs_second in 0:a"]
 }
 
@@ -162,7 +162,7 @@ fn Replica.retries_until_complaint(edit self) -> Int? {
   own = signed(@witness.id, Complaint { view: @witness.view })
   for count in 1..20 {
     var outbox = Outbox {}
-    @receive(:retry(request('c')), edit outbox)
+    @receive(retry('c', (@latest_retries.get(2) else 0) + 1), edit outbox)
     if outbox.envelopes.has(:to_replica(0, :complaints([own]))) { return count }
   }
 
@@ -171,13 +171,21 @@ fn Replica.retries_until_complaint(edit self) -> Int? {
 
 test "each view has one more retry than the last, and earlier views' retries don't count" {
   var changing = backup_with("")
-  for _ in 0..2 { _ = changing.hear(:retry(request('c'))) }
+  for number in 0..2 { _ = changing.hear(retry('c', number)) }
   var entered = copy changing
   _ = entered.hear(second_order("ab"))
   expect entered.retries_until_complaint() == 4
 
   for signer in [0, 1] { _ = changing.hear(complaint(signer, 4)) }
   expect changing.witness.view == 5 and changing.retries_until_complaint() == 8
+}
+
+test "a copy of a retry, or an earlier one, is ignored in every view" {
+  var backup = backup_with("")
+  for number in [1, 3] { _ = backup.hear(retry('c', number)) }
+  if each(false, true) { _ = backup.hear(second_order("ab")) }
+  for number in 0..=3 { expect backup.hear(retry('c', number)).is_empty() }
+  expect not backup.hear(retry('c', 4)).is_empty() and not backup.hear(retry('d', 0)).is_empty()
 }
 
 test "replaying an old complaint doesn't take back a later one" {
@@ -198,7 +206,7 @@ test "a report for a distant view doesn't keep the new primary from opening this
 test "a new primary repeats its opening for a backup that missed it" {
   var primary = Replica.new(1), outbox = Outbox {}, backup = backup_with("")
   for signer in [0, 2, 3] { _ = primary.hear(:report(report(signer, "a"))) }
-  primary.receive(:retry(request('a')), edit outbox)
+  primary.receive(retry('a'), edit outbox)
   for sent in outbox.envelopes {
     if sent is :to_replica(3, message) { _ = backup.hear(message) }
   }
