@@ -274,6 +274,39 @@ test "a backup that echoes one retry can't keep a request from completing" {
   expect arena.replicas.all(replica => replica.witness.view == 0)
 }
 
+test "a backup can't make an honest primary's order say that its view opened differently" {
+  var arena = Arena { rng: random.new(1), liar: 3, is_liar_silent: true }, lost = Outbox {}
+  for id in 0..2 { arena.clients[id].submit(0, :approve, edit lost) }
+
+  // Replica 2 misses the order for "b", and the replies are lost.
+  for id in 0..3 {
+    arena.deliver(
+      :to_replica(id, :order(order(0, if id == 2 { "a" } else { "ab" }), Frozen.of([])))
+    )
+  }
+
+  arena.in_flight.clear()
+
+  // Replica 1 opens view 1 with "ab", on the three honest reports.
+  for id in 0..3 { arena.deliver(:to_replica(id, complaints_before(1))) }
+  for envelope in copy arena.in_flight {
+    if envelope is :to_replica(_, :report(_)) { arena.deliver(envelope) }
+  }
+
+  // The liar passes that order on with its own report in place of replica 0's, which calls for "a".
+  lie = signed(arena.liar, Report { view: 1, history_view: 0, history: [], certificate: none })
+  for envelope in copy arena.in_flight {
+    :to_replica(3, :order(sent, basis)) = envelope else continue
+    reports = basis.value.filter(report => report.signer != 0) + [lie]
+    arena.deliver(:to_replica(2, :order(sent, Frozen.of(reports))))
+  }
+
+  arena.flush(1.0)
+  for _ in 0..10 { arena.play_calm_round() }
+  expect not arena.clients.any(client => client.is_waiting())
+  expect arena.replicas[..3].all(replica => replica.witness.view == 1)
+}
+
 // Changes view on the liar's report and these two replicas', and lets everything through.
 fn Arena.change_view(edit self, take lie: Report, reporters: [ReplicaId]) {
   @deliver(:to_replica(primary_of(lie.view), :report(signed(@liar, lie))))
