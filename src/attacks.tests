@@ -206,7 +206,11 @@ fn Arena.lookalikes(edit self, message: ToReplica) -> List<ToReplica> {
   var found: List<ToReplica> = [message, :complaints([signed(@liar, Complaint { view: 1000 })])]
   match message {
     :retry(retry) => found.push(:request(retry.content.request))
-    :request(_) | :order(_, _) | :certificate(_) | :complaints(_) | :report(_) => {}
+    :order(sent, basis) => if sent.content.view > 0 {
+      reports = @rng.sample(basis.value, 2) + [@false_report(sent.content.view)]
+      found.push(:order(sent, Frozen.of(reports)))
+    }
+    :request(_) | :certificate(_) | :complaints(_) | :report(_) => {}
   }
 
   found
