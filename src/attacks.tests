@@ -103,7 +103,7 @@ fn Arena.lead_falsely(edit self, view: View) {
     if view > 0 { reports.push(@false_report(view)) }
     opening = if @rng.chance(0.9) { Opening.of(view, reports)?.history } else { none }
     history = (opening else []) + @rng.sample(@requests(), @rng.between(0, 3))
-    orders.push(:order(signed(@liar, Order { view, history }), Frozen.of(reports)))
+    orders.push(:order(signed(@liar, Order { view, history, basis: Frozen.of(reports) })))
   }
 
   for to in 0..replica_count { @in_flight.push(:to_replica(to, orders[@rng.below(2)])) }
@@ -206,9 +206,9 @@ fn Arena.lookalikes(edit self, message: ToReplica) -> List<ToReplica> {
   var found: List<ToReplica> = [message, :complaints([signed(@liar, Complaint { view: 1000 })])]
   match message {
     :retry(retry) => found.push(:request(retry.content.request))
-    :order(sent, basis) => if sent.content.view > 0 {
-      reports = @rng.sample(basis.value, 2) + [@false_report(sent.content.view)]
-      found.push(:order(sent, Frozen.of(reports)))
+    :order(sent) => if sent.content.view > 0 {
+      reports = @rng.sample(sent.content.basis.value, 2) + [@false_report(sent.content.view)]
+      found.push(:order(signed(@liar, Order { ..sent.content, basis: Frozen.of(reports) })))
     }
     :request(_) | :certificate(_) | :complaints(_) | :report(_) => {}
   }
@@ -284,9 +284,7 @@ test "a backup can't make an honest primary's order say that its view opened dif
 
   // Replica 2 misses the order for "b", and the replies are lost.
   for id in 0..3 {
-    arena.deliver(
-      :to_replica(id, :order(order(0, if id == 2 { "a" } else { "ab" }), Frozen.of([])))
-    )
+    arena.deliver(:to_replica(id, :order(order(0, if id == 2 { "a" } else { "ab" }))))
   }
 
   arena.in_flight.clear()
@@ -297,12 +295,16 @@ test "a backup can't make an honest primary's order say that its view opened dif
     if envelope is :to_replica(_, :report(_)) { arena.deliver(envelope) }
   }
 
-  // The liar passes that order on with its own report in place of replica 0's, which calls for "a".
+  // The liar puts its own report in place of replica 0's, which calls for "a". It has only its own
+  // key to sign that with.
   lie = signed(arena.liar, Report { view: 1, history_view: 0, history: [], certificate: none })
   for envelope in copy arena.in_flight {
-    :to_replica(3, :order(sent, basis)) = envelope else continue
-    reports = basis.value.filter(report => report.signer != 0) + [lie]
-    arena.deliver(:to_replica(2, :order(sent, Frozen.of(reports))))
+    :to_replica(3, :order(sent)) = envelope else continue
+    reports = sent.content.basis.value.filter(report => report.signer != 0) + [lie]
+    arena.deliver(:to_replica(2, :order(signed(arena.liar, Order {
+      ..sent.content,
+      basis: Frozen.of(reports),
+    }))))
   }
 
   arena.flush(1.0)
@@ -329,7 +331,7 @@ test "a hoarded certificate doesn't undo a later fast completion" {
 
   // In view 0, the liar tells replicas 1 and 2 "a", and replica 3 "b". It keeps a's certificate.
   for id in 1..=3 {
-    arena.deliver(:to_replica(id, :order(order(0, if id == 3 { "b" } else { "a" }), Frozen.of([]))))
+    arena.deliver(:to_replica(id, :order(order(0, if id == 3 { "b" } else { "a" }))))
   }
 
   arena.flush(1.0)

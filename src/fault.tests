@@ -5,7 +5,7 @@ fn Faulty.orders_after(edit self, message: ToReplica) -> List<Text> {
   var outbox = Outbox {}
   @receive(message, edit outbox)
   outbox.envelopes.filter_map(envelope => {
-    :to_replica(to, :order(sent, _)) = envelope else return none
+    :to_replica(to, :order(sent)) = envelope else return none
     "{spelling(sent.content.history)} to {to}"
   })
 }

@@ -1,6 +1,8 @@
 // Builds signed values for tests, which may sign in any name.
 import ./history { History, Request, Vote }
-import ./messages { Certificate, Order, Reply, Retry, SignedOrder, ToReplica, View, primary_of }
+import ./messages {
+  Certificate, Order, Reply, Retry, SignedOrder, SignedReport, ToReplica, View, primary_of,
+}
 import ./quorum { ReplicaId }
 import ./signing { Key, Signed }
 
@@ -23,8 +25,12 @@ pub fn retry(letter: u8, number: Size = 0) -> ToReplica {
 
 pub fn spelled(letters: Str) -> History { letters.bytes.map(request) }
 
-pub fn order(view: View, letters: Str) -> SignedOrder {
-  signed(primary_of(view), Order { view, history: spelled(letters) })
+pub fn order(view: View, letters: Str, reports: [SignedReport] = []) -> SignedOrder {
+  signed(primary_of(view), Order {
+    view,
+    history: spelled(letters),
+    basis: Frozen.of(copy reports),
+  })
 }
 
 // The inverse of `spelled`.

@@ -13,8 +13,12 @@ pub fn primary_of(view: View) -> ReplicaId { view % replica_count }
 // rising series, so a replica can tell a new one from a copy.
 pub data Retry { number: Size, request: Request }
 
-// The primary's proposal. It has the whole history, so a later order makes up for a lost one.
-pub data Order { view: View, history: History }
+// The primary's proposal. It has the whole history and the view's basis, so any order brings a
+// replica that's behind up to date.
+pub data Order { view: View, history: History, basis: Basis }
+
+// The reports that a view opened on, of which view 0 has none.
+pub type Basis = Frozen<List<SignedReport>>
 
 // A replica's word that it has run this history in this view, and that the request had this
 // outcome. Replies match only if they're equal in every field.
@@ -40,10 +44,6 @@ pub type SignedAcknowledgment = Signed<ReplicaId, Acknowledgment>
 pub type SignedComplaint = Signed<ReplicaId, Complaint>
 pub type SignedReport = Signed<ReplicaId, Report>
 
-// The reports that a view opened on, of which view 0 has none. They go with each of the view's
-// orders, so any order brings a replica that's behind up to date.
-pub type Basis = Frozen<List<SignedReport>>
-
 pub fn is_from_primary(order: SignedOrder) -> Bool {
   order.signer == primary_of(order.content.view)
 }
@@ -62,10 +62,11 @@ pub fn Report.is_valid(self) -> Bool {
   @history_view < @view
 }
 
+// Anyone can pass a message on, so a replica may act only on the parts that a signature covers.
 pub type ToReplica =
   | request(Request)
   | retry(SignedRetry)
-  | order(SignedOrder, Basis)
+  | order(SignedOrder)
   | certificate(Certificate)
   | complaints(List<SignedComplaint>)
   | report(SignedReport)

@@ -23,7 +23,6 @@ pub type Replica {
   order_key: Key<ReplicaId, Order>,
   complaint_key: Key<ReplicaId, Complaint>,
   latest_order: SignedOrder? = none,
-  basis: Basis = Frozen.of([]),
   // How often each request has been retried in this view.
   retries: Map<Request, Int> = Map(),
   // The number of each client's latest retry, in any view.
@@ -41,7 +40,7 @@ pub fn Replica.new(id: ReplicaId) -> Replica {
 
 pub spec fn Replica.holds(self, statement: Statement) -> Bool {
   @witness.holds(statement)
-    or statement.is_in_reports(@basis.value)
+    or statement.is_in_reports(@basis().value)
     or statement.is_in_reports(@reports.messages)
 }
 
@@ -71,7 +70,7 @@ pub fn Replica.receive(edit self, message: ToReplica, edit outbox: Outbox) {
   match message {
     :request(request) => @on_request(request, edit outbox)
     :retry(retry) => @on_retry(retry, edit outbox)
-    :order(order, basis) => @on_order(order, basis, edit outbox)
+    :order(order) => @on_order(order, edit outbox)
     :certificate(certificate) => @on_certificate(certificate, edit outbox)
     :complaints(complaints) => @on_complaints(complaints, edit outbox)
     :report(report) => @on_report(report, edit outbox)
@@ -80,35 +79,33 @@ pub fn Replica.receive(edit self, message: ToReplica, edit outbox: Outbox) {
 
 fn Replica.is_primary(self) -> Bool { primary_of(@witness.view) == @witness.id }
 
+fn Replica.basis(self) -> Basis { @latest_order?.content.basis else Frozen.of([]) }
+
 fn Replica.on_request(edit self, request: Request, edit outbox: Outbox) {
   claim @forges_nothing(outbox, old self, old outbox, none)
 
   if not @is_primary() or not @witness.is_active() or @approvals.has_passed(request) { return }
-  @propose(
-    Order { view: @witness.view, history: @witness.history + [request] },
-    @basis,
-    edit outbox,
-  )
+  history = @witness.history + [request]
+  @propose(Order { view: @witness.view, history, basis: @basis() }, edit outbox)
 }
 
-fn Replica.propose(edit self, take order: Order, basis: Basis, edit outbox: Outbox) {
+fn Replica.propose(edit self, take order: Order, edit outbox: Outbox) {
   signed = @order_key.sign(order)
-  outbox.broadcast(:order(signed, basis), sender: @witness.id)
-  @on_order(signed, basis, edit outbox)
+  outbox.broadcast(:order(signed), sender: @witness.id)
+  @on_order(signed, edit outbox)
 }
 
 // Executes the order at once, without asking what the other replicas were told.
-fn Replica.on_order(edit self, order: SignedOrder, basis: Basis, edit outbox: Outbox) {
-  claim @forges_nothing(outbox, old self, old outbox, :order(order, basis))
+fn Replica.on_order(edit self, order: SignedOrder, edit outbox: Outbox) {
+  claim @forges_nothing(outbox, old self, old outbox, :order(order))
 
   if not is_from_primary(order) { return }
-  if @witness.can_enter(order.content.view) { return @enter_view(order, basis, edit outbox) }
+  if @witness.can_enter(order.content.view) { return @enter_view(order, edit outbox) }
   if order.content.view != @witness.view or not @witness.extend(order.content.history) { return }
 
   @latest_order = order
   while @witness.history.get(@approvals.history_size) is some(request) {
-    // The replies are its own, and none of the order's evidence is kept.
-    invariant @forges_nothing(outbox, old self, old outbox, none)
+    invariant @forges_nothing(outbox, old self, old outbox, :order(order))
 
     if @approvals.execute(request) is some(answer) { @reply(answer, edit outbox) }
   }
@@ -159,7 +156,7 @@ fn Replica.repeat_for(edit self, request: Request, edit outbox: Outbox) {
   } else if not @approvals.has_passed(request) {
     @on_request(request, edit outbox)
   } else if @latest_order is some(order) {
-    outbox.broadcast(:order(order, @basis), sender: @witness.id)
+    outbox.broadcast(:order(order), sender: @witness.id)
   }
 }
 
@@ -210,26 +207,25 @@ fn Replica.on_report(edit self, report: SignedReport, edit outbox: Outbox) {
   @reports.put(report, content => content.view)
   reports = @reports.messages.filter(each => each.content.view == view)
   opening = Opening.of(view, reports) else return
-  @propose(Order { view, history: opening.history }, Frozen.of(reports), edit outbox)
+  @propose(Order { view, history: opening.history, basis: Frozen.of(reports) }, edit outbox)
 }
 
 // Follows a new primary, if its order begins with the history that the evidence calls for.
-fn Replica.enter_view(edit self, order: SignedOrder, basis: Basis, edit outbox: Outbox) {
-  claim @forges_nothing(outbox, old self, old outbox, :order(order, basis))
+fn Replica.enter_view(edit self, order: SignedOrder, edit outbox: Outbox) {
+  claim @forges_nothing(outbox, old self, old outbox, :order(order))
 
-  opening = Opening.of(order.content.view, basis.value) else return
+  opening = Opening.of(order.content.view, order.content.basis.value) else return
   if not extends(order.content.history, opening.history) { return }
 
   @witness.enter(opening)
   _ = @witness.extend(order.content.history)
   @approvals = Approvals.after(@witness.history)
   @latest_order = order
-  @basis = basis
   @retries.clear()
 
   // Any of these clients may still be waiting, and replies from different views don't match.
   for answer in @approvals.answers.values() {
-    invariant @forges_nothing(outbox, old self, old outbox, :order(order, basis))
+    invariant @forges_nothing(outbox, old self, old outbox, :order(order))
 
     @reply(answer, edit outbox)
   }

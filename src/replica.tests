@@ -7,7 +7,7 @@ fn Replica.hear(edit self, message: ToReplica) -> List<Text> {
   outbox.envelopes.map(envelope => match envelope {
     :to_replica(to, :request(_)) => "request to {to}"
     :to_replica(to, :retry(_)) => "retry to {to}"
-    :to_replica(to, :order(sent, _)) => "order {spelling(sent.content.history)} to {to}"
+    :to_replica(to, :order(sent)) => "order {spelling(sent.content.history)} to {to}"
     :to_replica(to, :certificate(_)) => "certificate to {to}"
     :to_replica(to, :complaints(_)) => "complaints to {to}"
     :to_replica(to, :report(sent)) => "report {spelling(sent.content.history)} to {to}"
@@ -19,7 +19,7 @@ fn Replica.hear(edit self, message: ToReplica) -> List<Text> {
   })
 }
 
-fn first_order(letters: Str) -> ToReplica { :order(order(0, letters), Frozen.of([])) }
+fn first_order(letters: Str) -> ToReplica { :order(order(0, letters)) }
 
 test "the primary orders a request once, and answers it at once" {
   var primary = Replica.new(0)
@@ -49,8 +49,7 @@ test "a primary can't rewrite what it has ordered" {
 
 test "only the primary's orders count" {
   var backup = Replica.new(1)
-  expect backup.hear(:order(signed(2, Order { view: 0, history: spelled("a") }), Frozen.of([])))
-    .is_empty()
+  expect backup.hear(:order(signed(2, order(0, "a").content))).is_empty()
 }
 
 // Backup 3, once it has run this history in view 0.
@@ -95,7 +94,7 @@ fn report(signer: ReplicaId, letters: Str, kept: Certificate? = none) -> SignedR
 
 // An order of view 1, whose basis calls for "ab".
 fn second_order(letters: Str) -> ToReplica {
-  :order(order(1, letters), Frozen.of([report(0, ""), report(1, "ab"), report(2, "ab")]))
+  :order(order(1, letters, [report(0, ""), report(1, "ab"), report(2, "ab")]))
 }
 
 test "a replica complains at the third retry, and goes on working" {
@@ -141,15 +140,15 @@ test "a new view undoes other work, and its replies cover its whole opening" {
 test "a new primary can't leave out what the evidence calls for" {
   var backup = backup_with("ab")
   expect backup.hear(second_order(each("", "a", "ba"))).is_empty()
-  expect backup.hear(:order(order(1, "ab"), Frozen.of([]))).is_empty()
+  expect backup.hear(:order(order(1, "ab"))).is_empty()
   expect backup.witness.view == 0
 }
 
 test "only a view's primary can open it, or order in it" {
   var backup = backup_with("a")
-  basis: Basis = Frozen.of([report(0, ""), report(1, "ab"), report(2, "ab")])
-  expect backup.hear(:order(signed(2, Order { view: 1, history: spelled("ab") }), basis)).is_empty()
-  for sent in basis.value { expect backup.hear(:report(sent)).is_empty() }
+  reports = [report(0, ""), report(1, "ab"), report(2, "ab")]
+  expect backup.hear(:order(signed(2, order(1, "ab", reports).content))).is_empty()
+  for sent in reports { expect backup.hear(:report(sent)).is_empty() }
   expect backup.witness.view == 0
 
   // A primary that has been replaced can't add to the new view's history.

@@ -153,9 +153,9 @@ test "the audit hears of a completion" {
 test "the audit hears of each honest replica's steps" {
   var simulation = waiting_simulation()
   id = each(0..replica_count)
-  simulation.deliver_to_replica(id, :order(order(0, "a"), Frozen.of([])))
+  simulation.deliver_to_replica(id, :order(order(0, "a")))
 
   // The replica forgets what it ran.
   simulation.replicas[id] = Replica.new(id)
-  expect simulation.deliver_to_replica(id, :order(order(0, "b"), Frozen.of([]))) fails :rewritten
+  expect simulation.deliver_to_replica(id, :order(order(0, "b"))) fails :rewritten
 }

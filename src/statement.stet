@@ -41,7 +41,7 @@ pub spec fn Statement.is_in_reports(self, reports: [SignedReport]) -> Bool {
 
 pub spec fn Statement.is_in_message(self, message: ToReplica) -> Bool {
   match message {
-    :order(_, basis) => @is_in_reports(basis.value)
+    :order(order) => @is_in_reports(order.content.basis.value)
     :certificate(certificate) => @is_in_replies(certificate.replies)
     :report(report) => @is_in_report(report)
     :request(_) | :retry(_) | :complaints(_) => false
