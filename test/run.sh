@@ -24,6 +24,10 @@ expect_row 'requests completed 9000/9000 9000/9000 9000/9000'
 "$PROGRAM" --delay 4294967295 --seed 4294967295 --runs 2 > out
 expect_row 'requests completed 120/120 120/120 120/120'
 
+# Waits that add up to more than 2^56 ms.
+"$PROGRAM" --delay 4294967295 --loss 80 --runs 600 --primary silent > out
+expect_row 'requests completed 36000/36000'
+
 # A seed repeats its run.
 "$PROGRAM" --trace --loss 20 --seed 7 > first
 "$PROGRAM" --trace --loss 20 --seed 7 > second
