@@ -67,6 +67,30 @@ test "whatever the primary does, every request completes and the audit passes" (
   }
 }
 
+test "any run's figures can be added up as many times as --runs allows" (
+  max_delay: MaxDelay,
+  documents: Count,
+) {
+  finished = Scenario { ..calm, max_delay, primary: :silent }
+  given_up = Scenario { ..calm, max_delay, documents, loss: 100 }
+  one = run_quietly(each(finished, given_up), 1)
+  var total = copy one
+  for _ in 0..32 { total.add(copy total) }
+
+  expect total.requests == i128(one.requests) * 0x1_0000_0000
+  expect total.certified.total == i128(one.certified.total) * 0x1_0000_0000
+}
+
+test "the clock has room for each document to take as long as it may" (max_delay: MaxDelay) {
+  scenario = Scenario { ..calm, max_delay }
+  var simulation = Simulation.new(scenario, 1)
+  simulation.skip(timeouts_before_giving_up * scenario.timeout())
+  one = simulation.network.now
+  for _ in 0..32 { simulation.skip(simulation.network.now) }
+
+  expect simulation.network.now == i128(one) * 0x1_0000_0000
+}
+
 test "on a very bad network, primaries are given longer until requests complete" {
   expect run_quietly(Scenario { ..calm, loss: 80 }, each(1..=5)).completed() == 15
 }
