@@ -4,7 +4,8 @@ import ./history { ClientId }
 import ./messages { Envelope }
 import ./statement { Statement }
 
-pub type Milliseconds = Size
+// A single timeout can take 34 bits, so the clock and the sums of waits need more than an Int.
+pub type Milliseconds = i128 where it >= 0
 pub type MaxDelay = u32 where it >= 1, "must be at least 1"
 pub type Percent = Int where 0 <= it <= 100
 

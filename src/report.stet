@@ -38,7 +38,7 @@ fn Row.cell(self, stats: Stats) -> Text {
   }
 }
 
-fn mean(total: Size, count: Size) -> Text {
+fn mean(total: i128, count: Size) -> Text {
   if count == 0 { "-" } else { (F64(total) / F64(count)).to_fixed(1) }
 }
 

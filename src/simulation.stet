@@ -120,7 +120,7 @@ fn Simulation.new(scenario: Scenario, seed: i128) -> Simulation {
       client: Client.new(id),
       rng: random.stream(seed, 1 + id),
     }),
-    stats: Stats { requests: Int(scenario.clients) * scenario.documents },
+    stats: Stats { requests: i128(scenario.clients) * scenario.documents },
   }
 }
 

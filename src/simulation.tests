@@ -77,8 +77,8 @@ test "any run's figures can be added up as many times as --runs allows" (
   var total = copy one
   for _ in 0..32 { total.add(copy total) }
 
-  expect total.requests == i128(one.requests) * 0x1_0000_0000
-  expect total.certified.total == i128(one.certified.total) * 0x1_0000_0000
+  expect total.requests == one.requests * 0x1_0000_0000
+  expect total.certified.total == one.certified.total * 0x1_0000_0000
 }
 
 test "the clock has room for each document to take as long as it may" (max_delay: MaxDelay) {
@@ -88,7 +88,7 @@ test "the clock has room for each document to take as long as it may" (max_delay
   one = simulation.network.now
   for _ in 0..32 { simulation.skip(simulation.network.now) }
 
-  expect simulation.network.now == i128(one) * 0x1_0000_0000
+  expect simulation.network.now == one * 0x1_0000_0000
 }
 
 test "on a very bad network, primaries are given longer until requests complete" {
@@ -98,7 +98,7 @@ test "on a very bad network, primaries are given longer until requests complete"
 test "a client times out after three delays and 1 ms, and is given 1,000 timeouts" {
   var retried_at = List<Milliseconds>()
   stats = run(Scenario { ..calm, clients: 1, loss: 100 }, 1, (now, _) => retried_at.push(now))
-  expect retried_at == List.filled_by(1000, index => 31 * (index + 1))
+  expect retried_at == List.filled_by(1000, index => Milliseconds(31 * (index + 1)))
 
   // Lost messages are counted too: the request, and then each retry to all four replicas.
   expect stats.messages == 1 + 1000 * 4

@@ -18,7 +18,7 @@ fn Waits.add(edit self, other: Waits) {
 }
 
 pub data Stats {
-  requests: Size = 0,
+  requests: i128 = 0,  // Clients times documents times runs may not fit in an Int.
   fast: Waits = Waits {},
   certified: Waits = Waits {},
   retried: Size = 0,
