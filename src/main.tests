@@ -215,3 +215,12 @@ test "--runs adds up the runs of consecutive seeds, which differ" with scenarios
       == ["{shares.sum(share => share[0])}/{shares.sum(share => share[1])}"]
   })
 }
+
+test "a run past the largest seed can be repeated by the seed that it shows" with scenarios {
+  with_tool(() => {
+    options = "--primary two-faced --documents 3 --trace"
+    second = traces(run_command("{options} --seed 4294967295 --runs 2"))[1]
+    [.., seed] = second.lines()[0].words().list() else panic("a trace begins with its seed")
+    expect traces(run_command("{options} --seed {seed}")) == [second]
+  })
+}
