@@ -5,7 +5,7 @@ import ./audit { Violation }
 import ./fault { Behavior }
 import ./network { MaxDelay, Percent }
 import ./report { Column, comparison }
-import ./simulation { Count, Scenario, run, timeouts_before_giving_up }
+import ./simulation { Count, Scenario, Seed, run, timeouts_before_giving_up }
 import ./stats { Stats }
 
 // Simulates four replicas that answer first and confirm later, and reports what that costs.
@@ -16,14 +16,14 @@ data Options {
   documents: Count = 20,  // how many documents each client votes on
   delay: MaxDelay = 10,   // the longest that a message takes, in milliseconds
   loss: Percent = 0,      // the percentage of messages that are lost
-  seed: u32 = 1,          // the same seed repeats a run exactly
+  seed: Seed = 1,         // the same seed repeats a run exactly
   runs: Count = 1,        // add up this many runs, with consecutive seeds
   trace: Bool,            // print what happens as it happens
 }
 
 Options is cli.Cli { primary as "--primary" }
 
-type BrokenRule { violation: Violation, primary: Behavior, seed: Int }
+type BrokenRule { violation: Violation, primary: Behavior, seed: Seed }
 
 fn BrokenRule.report(self) -> u8 {
   io.report(3, "speculate: {@primary.title}, seed {@seed}: {@violation.message}")

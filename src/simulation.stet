@@ -17,6 +17,7 @@ import ./statement { Statement }
 import ./stats { Stats }
 
 pub type Count = u32 where it >= 1, "must be at least 1"
+pub type Seed = u32
 
 // Each client votes once on each document, and waits for one vote to complete before the next.
 pub data Scenario {
@@ -80,7 +81,7 @@ pub proof fn every_run_is_unforged(simulation: Simulation, completion: Completio
 }
 
 // Fails as soon as the audit sees a rule broken.
-pub fn run(scenario: Scenario, seed: i128, tell: fn(Milliseconds, News)) -> Stats {
+pub fn run(scenario: Scenario, seed: Seed, tell: fn(Milliseconds, News)) -> Stats {
   claim if succeeds {
     Audit.see_completion never failed and Audit.see_replica never failed
   }
@@ -108,7 +109,7 @@ pub fn run(scenario: Scenario, seed: i128, tell: fn(Milliseconds, News)) -> Stat
   }
 }
 
-fn Simulation.new(scenario: Scenario, seed: i128) -> Simulation {
+fn Simulation.new(scenario: Scenario, seed: Seed) -> Simulation {
   var rng = random.stream(seed, 0)
   victim = rng.between(1, replica_count - 1)
   Simulation {

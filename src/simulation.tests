@@ -11,7 +11,7 @@ const calm = Scenario {
   fault_after: 0,
 }
 
-fn run_quietly(scenario: Scenario, seed: i128) -> Stats {
+fn run_quietly(scenario: Scenario, seed: Seed) -> Stats {
   run(scenario, seed, (_, _) => {})
 }
 
@@ -122,7 +122,7 @@ fn Simulation.skip(edit self, time: Milliseconds) {
 }
 
 // Returns the requests that completed, by client and then in the order that it sent them.
-fn votes_cast(scenario: Scenario, seed: i128) -> List<Request> {
+fn votes_cast(scenario: Scenario, seed: Seed) -> List<Request> {
   var votes = List<Request>()
   _ = run(scenario, seed, (_, news) => {
     if news is :completed(completion, _) { votes.push(completion.reply.request) }
@@ -143,7 +143,7 @@ test "each client votes once on each document, the same way whatever else happen
 test "one vote in five is a rejection, and each seed and client has its own" {
   var ballots = Set<List<Verdict>>()
   for seed in 1..=5 {
-    votes = votes_cast(Scenario { ..calm, clients: 4, documents: 50 }, seed)
+    votes = votes_cast(Scenario { ..calm, clients: 4, documents: 50 }, Seed(seed))
     for own in votes.chunks(50) { ballots.add(own.map(vote => vote.content.verdict)) }
   }
 
@@ -152,7 +152,7 @@ test "one vote in five is a rejection, and each seed and client has its own" {
 }
 
 test "the seed picks the victim from all three backups" {
-  expect Set.of(List.filled_by(30, seed => Int(Simulation.new(calm, seed).victim))).keys().sorted()
+  expect Set.of(List.filled_by(30, seed => Int(Simulation.new(calm, Seed(seed)).victim))).keys().sorted()
     == [1, 2, 3]
 }
 
