@@ -43,4 +43,5 @@
 - "Leader replacements" counts the views after 0 that an honest replica entered.
 - "Executions undone" is out of all executions, at replicas that were honest at the time. Rebuilding
   the state from the history that's kept isn't counted.
+- With `--runs`, the seed after 4294967295 is 0.
 - A run is given up after 1,000 timeouts' worth of simulated time with no completion.

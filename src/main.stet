@@ -43,8 +43,8 @@ fn total_of_runs(options: Options, primary: Behavior) -> Stats {
   }
 
   var total = Stats {}
-  for index in 0..Int(options.runs) {
-    seed = options.seed + index
+  for index in 0..options.runs {
+    seed = options.seed +% u32(index)
     if options.trace { Console.print("{primary.title} primary, seed {seed}") }
     stats = run(scenario, seed, (now, news) => {
       if options.trace {

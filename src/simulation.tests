@@ -92,7 +92,7 @@ test "the clock has room for each document to take as long as it may" (max_delay
 }
 
 test "on a very bad network, primaries are given longer until requests complete" {
-  expect run_quietly(Scenario { ..calm, loss: 80 }, each(1..=5)).completed() == 15
+  expect run_quietly(Scenario { ..calm, loss: 80 }, Seed(each(1..=5))).completed() == 15
 }
 
 test "a client times out after three delays and 1 ms, and is given 1,000 timeouts" {
@@ -152,7 +152,9 @@ test "one vote in five is a rejection, and each seed and client has its own" {
 }
 
 test "the seed picks the victim from all three backups" {
-  expect Set.of(List.filled_by(30, seed => Int(Simulation.new(calm, Seed(seed)).victim))).keys().sorted()
+  expect Set.of(List.filled_by(30, seed => Int(Simulation.new(calm, Seed(seed)).victim)))
+      .keys()
+      .sorted()
     == [1, 2, 3]
 }
 
