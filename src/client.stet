@@ -85,6 +85,9 @@ pub fn Client.receive(edit self, take message: ToClient) -> Completion? {
 
 // Called each time that the client has waited long enough for every reply to have come.
 pub fn Client.on_timeout(edit self, edit outbox: Outbox) {
+  // It never gives up on a request, or takes one as done.
+  claim @open?.request == old @open?.request
+
   // It sends only what it already held.
   claim every statement: Statement {
     if @holds(statement) or statement.is_in_outbox(outbox) {
