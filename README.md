@@ -54,6 +54,8 @@ These assume nothing.
   history (src/client.stet, src/completion.stet).
 - A new view opens with all the evidence in three replicas' reports, except what conflicts with kept
   evidence that ranks at least as high. A later view always ranks higher (src/opening.stet).
+- The keys that a node is made with are in its own name, and stay so (src/client.stet,
+  src/replica.stet, src/witness.stet).
 - Every reply that an honest replica signs has the result that its history gives, even after a
   rollback (src/witness.stet).
 - **A vote counts once,** however often it's ordered. A request's result never changes as its history
@@ -67,9 +69,9 @@ The proofs stop there. They don't say that any request completes, or that the pr
 runs out of memory.
 
 ## What's only checked or tested
-- **Forged requests, orders and complaints** are ruled out by the compiler, not by a proof. A signature
-  can only be made with a key, and each node's keys are private to it (src/signing.stet,
-  package.stet). That a node makes those keys in its own name is only tested. There's no cryptography.
+- **Forged requests, retries, orders and complaints** are ruled out by the compiler, not by a proof. A
+  signature can only be made with a key, and each node's keys are private to it (src/signing.stet,
+  package.stet). There's no cryptography.
 - **The audit** checks rollbacks, conflicts and results again on every run, and covers replica 0 too
   while it's honest (src/audit.stet). That it notices a broken rule, and that it sees each replica's
   steps, are only tested.

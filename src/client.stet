@@ -28,8 +28,13 @@ pub type Client {
   view: View = 0,
   open: OpenRequest? = none,
 }
+  // It signs in one name, which never changes.
+  claim @retry_key.owner == @vote_key.owner
+  claim every method { @vote_key.owner == old @vote_key.owner }
 
 pub fn Client.new(id: ClientId) -> Client {
+  claim result.vote_key.owner == id
+
   Client { vote_key: Key.new(id), retry_key: Key.new(id) }
 }
 

@@ -32,6 +32,8 @@ pub type Replica {
 }
   // Its answers come from the history that it holds, and never from one that it has rolled back.
   claim @approvals.history.is_prefix_of(@witness.history)
+  // It signs orders and complaints in its own name, as its witness does all else.
+  claim @order_key.owner == @witness.id and @complaint_key.owner == @witness.id
   claim every method { @witness.continues(old @witness) }
 
 pub fn Replica.new(id: ReplicaId) -> Replica {
