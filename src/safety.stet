@@ -6,7 +6,7 @@ part proofs/safety
 
 import ./completion { Completion }
 import ./history { agree }
-import ./messages { Reply, SignedAcknowledgment, SignedReply, SignedReport }
+import ./messages { Acknowledgment, Reply, SignedAcknowledgment, SignedReply, SignedReport }
 import ./opening { Evidence, Opening, is_agreement_of, is_certificate_of }
 import ./quorum { ReplicaId }
 import ./results { document_is_decided_once, gives, result_is_final }
@@ -52,13 +52,16 @@ spec fn World.are_real_reports(self, reports: [SignedReport]) -> Bool {
 }
 
 // A completed request is never rolled back. Its whole history is held by every honest replica that
-// vouched for it, and by every honest replica that has entered a later view.
+// replied with it or acknowledged it, and by every honest replica that has entered a later view.
 pub proof fn completed_is_never_rolled_back(world: World, completion: Completion, id: Int) {
   require world.is_unforged(completion), world.is_honest(id)
 
   spec witness = world.witnesses[id]
   spec completed = completion.reply
-  claim if witness.replies().has(completed) or witness.history_view > completed.view {
+  spec promise = Acknowledgment { view: completed.view, history: completed.history }
+  claim if witness.replies().has(completed)
+      or witness.acknowledgments().has(promise)
+      or witness.history_view > completed.view {
     completed.history.is_prefix_of(witness.history)
   }
 
