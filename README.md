@@ -44,9 +44,9 @@ replicas' replies, acknowledgments and reports aren't forged (src/safety.stet).
   which are written apart from the code. At most one vote on a document completes as the one that
   approved or rejected it.
 
-**Every run of the command meets that assumption,** at every moment and for every completion so far,
-with replica 0 as the one that may lie (src/simulation.stet). No replica, client or two-faced primary,
-and nothing on the network, ever has such a message from one of the other three that it didn't sign.
+**Every run of the command meets that assumption,** at every moment and for every completion so far
+(src/simulation.stet). So those rules cover all four replicas until replica 0 goes bad, and the other
+three after that.
 
 These assume nothing.
 - A client closes a request only on four replicas' matching replies to it, or on three replicas'
@@ -72,9 +72,8 @@ runs out of memory.
 - **Forged requests, retries, orders and complaints** are ruled out by the compiler, not by a proof. A
   signature can only be made with a key, and each node's keys are private to it (src/signing.stet,
   package.stet). There's no cryptography.
-- **The audit** checks rollbacks, conflicts and results again on every run, and covers replica 0 too
-  while it's honest (src/audit.stet). That it notices a broken rule, and that it sees each replica's
-  steps, are only tested.
+- **The audit** checks rollbacks, conflicts and results again on every run (src/audit.stet). That it
+  notices a broken rule, and that it sees each replica's steps, are only tested.
 - **Progress** is only tested: with each kind of primary and up to 40% loss, at 80% with an honest
   one, and after any of the four replicas has attacked, once messages get through.
 - **The table's figures** are only tested, against a run that's worked out by hand and against a

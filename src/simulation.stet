@@ -66,18 +66,24 @@ type Simulation {
   }
   claim every method { (old @completions).is_prefix_of(@completions) }
 
-spec fn Simulation.world(self) -> World {
-  World { witnesses: @replicas.map(replica => replica.witness), faulty: faulty_id }
+spec fn Simulation.world(self, suspect: ReplicaId) -> World {
+  World { witnesses: @replicas.map(replica => replica.witness), faulty: suspect }
 }
 
 // At every moment of every run, each completion so far meets the one assumption of safety.stet. So
-// all that's proved there holds of the command's runs.
-pub proof fn every_run_is_unforged(simulation: Simulation, completion: Completion) {
+// all that's proved there holds of the command's runs. Those proofs leave out one replica, and
+// until replica 0 goes bad that can be any of the four, so they cover it too.
+pub proof fn every_run_is_unforged(
+  simulation: Simulation,
+  completion: Completion,
+  suspect: ReplicaId,
+) {
   require simulation.completions.has(completion)
+  require suspect == faulty_id or simulation.faulty is none
 
-  claim simulation.world().is_unforged(completion)
+  claim simulation.world(suspect).is_unforged(completion)
 
-  genuine_is_unforged(simulation.world(), completion)
+  genuine_is_unforged(simulation.world(suspect), completion)
 }
 
 // Fails as soon as the audit sees a rule broken.

@@ -9,9 +9,10 @@ spec fn Simulation.holds(self, statement: Statement) -> Bool {
     or (any completion in @completions { statement.is_in_completion(completion) })
 }
 
-// True if it's in the name of the replica that may go bad, or was signed by the one that it names.
+// True if it's in the name of the replica that has gone bad, or was signed by the one that it
+// names.
 spec fn Simulation.is_genuine(self, statement: Statement) -> Bool {
-  statement.signer() == faulty_id
+  (statement.signer() == faulty_id and @faulty is not none)
     or (statement.signer() < @replicas.size
       and @replicas[statement.signer()].witness.has_signed(statement))
 }
