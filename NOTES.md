@@ -5,12 +5,20 @@
   view. We take the rule to protect that: no replica that vouched for it undoes it, and every later
   view begins with it. A replica that wasn't among the three may have run the same request in
   another order, or in an older view. That work is undone and counted, and no client relied on it.
+  It's common on a lossy network: with `--primary two-faced --loss 20 --runs 1000`, 854 of the 3,541
+  undone executions are of such requests. To rule it out, a client would have to wait for all four
+  replicas, and one bad replica could then stop the service.
 - **Which evidence wins inside one view?** The spec only ranks views. In one view, a certificate
   outranks two replicas' matching histories, since a request may have completed on that certificate.
 - **Who may be faulty?** We assume one replica at most, and clients that follow the rules. Replicas
   take a client's repeated retries as the sign of a bad primary, so a client that retried without
-  cause could have good primaries replaced. It couldn't undo a completed request. A bad replica can
-  only pass on real retries that another replica missed, and each of those counts once.
+  cause could have every primary replaced, and so stall the other clients for good. It couldn't undo
+  a completed request. To stop that, replicas would need timers of their own. A bad replica can only
+  pass on real retries that another replica missed, and each of those counts once.
+- **How large must a run be able to get?** The spec gives no size, so no option has a limit short of
+  32 bits, and messages carry whole histories. 4,000 clients with one request each take 3.4 GB, and
+  twice as many need four times that. The alternatives are to limit `--clients`, or to share histories
+  between messages, which changes the type that all the proofs are about.
 
 ## Rules that must always hold
 1. A request that a client has completed is never rolled back.
@@ -38,8 +46,11 @@
   get certificates stays, as with `--clients 1`, and heavy loss can unseat an honest primary.
 - Only replica 0 goes bad. A two-faced one's second face talks to one backup, which the seed picks,
   and to the odd-numbered clients. It orders differently whenever it leads.
+- `--fault-after` is about replica 0, even if it has been replaced by then. If the run ends first,
+  nothing goes bad, and the silent and two-faced columns are the same as the honest one.
 - "Fast" counts every completion on four matching replies, even after a retry or a leader change.
 - "Requests retried" counts a request once, at its first retry, even if it never completes.
+- The waits are those of completed requests, so a request that's given up isn't the "longest wait".
 - "Leader replacements" counts the views after 0 that an honest replica entered.
 - "Executions undone" is out of all executions, at replicas that were honest at the time. Rebuilding
   the state from the history that's kept isn't counted.

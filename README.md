@@ -38,7 +38,8 @@ and 1,000 clients with one request each take 200 MB. For large totals, use `--ru
 These hold for any messages in any order, whatever one replica does. They assume that the other three
 replicas' replies, acknowledgments and reports aren't forged (src/safety.stet).
 - **A completed request is never rolled back.** Its whole history stays with every honest replica
-  that replied with it or acknowledged it, and is held by every honest replica that enters a later view.
+  that replied with it or acknowledged it, and is held by every honest replica that enters a later view. A
+  replica that did neither may have run the request in another order or an older view, and undoes that.
 - **No two requests complete on conflicting histories.**
 - **A completed request has the result that its history gives,** by the rules in src/results.stet,
   which are written apart from the code. At most one vote on a document completes as the one that
@@ -75,7 +76,8 @@ runs out of memory.
 - **The audit** checks rollbacks, conflicts and results again on every run (src/audit.stet). That it
   notices a broken rule, and that it sees each replica's steps, are only tested.
 - **Progress** is only tested: with each kind of primary and up to 40% loss, at 80% with an honest
-  one, and after any of the four replicas has attacked, once messages get through.
+  one, and after any of the four replicas has attacked, once messages get through. So is that a backup
+  can't unseat an honest primary on a timely network, by repeating or altering messages.
 - **The table's figures** are only tested, against a run that's worked out by hand and against a
   recount of `--trace`. So are the seeds of `--runs`, the timeouts and the other exit codes.
 - src/attacks.tests plays a liar that also controls the network, and the published attack on
