@@ -38,8 +38,9 @@ and 1,000 clients with one request each take 200 MB. For large totals, use `--ru
 These hold for any messages in any order, whatever one replica does. They assume that the other three
 replicas' replies, acknowledgments and reports aren't forged (src/safety.stet).
 - **A completed request is never rolled back.** Its whole history stays with every honest replica
-  that replied with it or acknowledged it, and is held by every honest replica that enters a later view. A
-  replica that did neither may have run the request in another order or an older view, and undoes that.
+  that replied with it or acknowledged it, and is held by every honest replica that enters a later
+  view. Another replica may have run the request in a different order or an older view, and that work
+  can be undone.
 - **No two requests complete on conflicting histories.**
 - **A completed request has the result that its history gives,** by the rules in src/results.stet,
   which are written apart from the code. At most one vote on a document completes as the one that

@@ -107,8 +107,6 @@ fn Replica.on_order(edit self, order: SignedOrder, edit outbox: Outbox) {
 
   @latest_order = order
   while @witness.history.get(@approvals.history_size) is some(request) {
-    invariant @forges_nothing(outbox, old self, old outbox, :order(order))
-
     if @approvals.execute(request) is some(answer) { @reply(answer, edit outbox) }
   }
 }

@@ -106,7 +106,11 @@ pub proof fn clients_hear_one_decision(world: World, a: Completion, b: Completio
   claim a.reply.request == b.reply.request and a.reply.outcome == b.reply.outcome
 
   completions_agree(world, a, b)
+
+  // The first result is the one that its own history gives.
   completed_result_is_right(world, a)
+
+  // So is the second.
   completed_result_is_right(world, b)
   spec longer = if a.reply.history.is_prefix_of(b.reply.history) {
     b.reply.history
