@@ -127,6 +127,9 @@ test "the table for a run that's worked out by hand" with scenarios {
           executions undone              0/10
           mean wait, fast (ms)            3.0
           mean wait, certificate (ms)    14.0
+          mean wait (ms)                 10.3
+          median wait (ms)                  6
+          99th percentile wait (ms)        22
           longest wait (ms)                22
           messages per completion        29.7
 
@@ -194,7 +197,13 @@ test "the table agrees with a recount of the trace" (seed: u32) with scenarios {
       expect cells(result, "executions undone")[0].cut('/').0 == "{recount.undone}"
       expect cells(result, "mean wait, fast (ms)") == [mean_of(fast)]
       expect cells(result, "mean wait, certificate (ms)") == [mean_of(certified)]
-      expect cells(result, "longest wait (ms)") == ["{(fast + certified).max() else 0}"]
+
+      // With 36 waits, the median is the 18th, and the 99th percentile is the last.
+      waits = (fast + certified).sorted()
+      expect cells(result, "mean wait (ms)") == [mean_of(waits)]
+      expect cells(result, "median wait (ms)") == ["{waits[17]}"]
+      expect cells(result, "99th percentile wait (ms)") == ["{waits[35]}"]
+      expect cells(result, "longest wait (ms)") == ["{waits[35]}"]
     }
   )
 }

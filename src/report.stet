@@ -1,5 +1,6 @@
 // Lays out what runs cost as a table.
 import unicode
+import ./network { Percent }
 import ./stats { Stats }
 
 pub data Column { title: Text, stats: Stats }
@@ -13,6 +14,9 @@ table Row        | label: Str {
   undone         | "executions undone"
   fast_wait      | "mean wait, fast (ms)"
   certified_wait | "mean wait, certificate (ms)"
+  mean_wait      | "mean wait (ms)"
+  median_wait    | "median wait (ms)"
+  tail_wait      | "99th percentile wait (ms)"
   longest_wait   | "longest wait (ms)"
   messages       | "messages per completion"
 }
@@ -27,19 +31,20 @@ fn Row.cell(self, stats: Stats) -> Text {
     :undone => "{stats.undone}/{stats.executed}"
     :fast_wait => mean(stats.fast.total, stats.fast.count)
     :certified_wait => mean(stats.certified.total, stats.certified.count)
-    :longest_wait => {
-      if stats.completed() == 0 {
-        "-"
-      } else {
-        "{max(stats.fast.longest, stats.certified.longest)}"
-      }
-    }
+    :mean_wait => mean(stats.all_waits().total, stats.completed())
+    :median_wait => percentile(stats, 50)
+    :tail_wait => percentile(stats, 99)
+    :longest_wait => if stats.completed() == 0 { "-" } else { "{stats.all_waits().longest}" }
     :messages => mean(stats.messages, stats.completed())
   }
 }
 
 fn mean(total: i128, count: Size) -> Text {
   if count == 0 { "-" } else { (F64(total) / F64(count)).to_fixed(1) }
+}
+
+fn percentile(stats: Stats, percent: Percent) -> Text {
+  if stats.all_waits().percentile(percent) is some(wait) { "{wait}" } else { "-" }
 }
 
 pub fn comparison(columns: [Column]) -> Text {

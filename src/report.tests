@@ -1,10 +1,17 @@
+import ./network { Milliseconds }
 import ./stats { Waits }
+
+fn waits(times: [Milliseconds]) -> Waits {
+  var all = Waits {}
+  for time in times { all.record(time) }
+  all
+}
 
 test "each row shows its own figure, and a mean of nothing is a dash" {
   stats = Stats {
     requests: 9,
-    fast: Waits { count: 3, total: 50, longest: 30 },
-    certified: Waits { count: 1, total: 20, longest: 20 },
+    fast: waits([30, 8, 12]),
+    certified: waits([20]),
     retried: 5,
     messages: 42,
     leader_replacements: 2,
@@ -13,7 +20,7 @@ test "each row shows its own figure, and a mean of nothing is a dash" {
   }
 
   expect Row.all.map(row => row.cell(stats))
-    == ["4/9", "3", "1", "5", "2", "6/17", "16.7", "20.0", "30", "10.5"]
+    == ["4/9", "3", "1", "5", "2", "6/17", "16.7", "20.0", "17.5", "12", "30", "30", "10.5"]
   expect Row.all.map(row => row.cell(Stats { requests: 9, messages: 42 }))
-    == ["0/9", "0", "0", "0", "0", "0/0", "-", "-", "-", "-"]
+    == ["0/9", "0", "0", "0", "0", "0/0", "-", "-", "-", "-", "-", "-", "-"]
 }

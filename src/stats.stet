@@ -1,20 +1,43 @@
 // What a run cost.
-import ./network { Milliseconds }
+import ./network { Milliseconds, Percent }
 
 // A group of completed requests, and how long their clients waited.
-pub data Waits { count: Size = 0, total: Milliseconds = 0, longest: Milliseconds = 0 }
+pub data Waits {
+  count: Size = 0,
+  total: Milliseconds = 0,
+  longest: Milliseconds = 0,
+  // How many requests waited for each length of time.
+  counts: Map<Milliseconds, Size> = Map(),
+}
+
+spec fn Waits.count_of(self, wait: Milliseconds) -> Int { @counts.get(wait) else 0 }
 
 pub fn Waits.record(edit self, wait: Milliseconds) {
   claim @count == old @count + 1 and @total == old @total + wait
   claim @longest == max(old @longest, wait)
+  claim every other: Milliseconds {
+    @count_of(other) == (old self).count_of(other) + if other == wait { 1 } else { 0 }
+  }
 
-  @add(Waits { count: 1, total: wait, longest: wait })
+  @add(Waits { count: 1, total: wait, longest: wait, counts: Map.of_pairs([(wait, 1)]) })
 }
 
 fn Waits.add(edit self, other: Waits) {
   @count += other.count
   @total += other.total
   @longest = max(@longest, other.longest)
+  for wait, count in other.counts { @counts.get_or_insert(wait, 0) += count }
+}
+
+// Returns the smallest wait that at least this percentage of the waits don't exceed.
+pub fn Waits.percentile(self, percent: Percent) -> Milliseconds? {
+  var covered: i128 = 0
+  for wait in @counts.keys().sorted() {
+    covered += @counts[wait]
+    if covered * 100 >= i128(@count) * percent { return wait }
+  }
+
+  none
 }
 
 pub data Stats {
@@ -31,10 +54,17 @@ pub data Stats {
 
 pub fn Stats.completed(self) -> Size { @fast.count + @certified.count }
 
+pub fn Stats.all_waits(self) -> Waits {
+  var all = copy @fast
+  all.add(@certified)
+  all
+}
+
 spec fn Waits.is_sum_of(self, a: Waits, b: Waits) -> Bool {
   @count == a.count + b.count
     and @total == a.total + b.total
     and @longest == max(a.longest, b.longest)
+    and every wait: Milliseconds { @count_of(wait) == a.count_of(wait) + b.count_of(wait) }
 }
 
 pub fn Stats.add(edit self, other: Stats) {
