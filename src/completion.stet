@@ -34,7 +34,7 @@ spec fn has_matching_reply(replies: [SignedReply], id: Int, reply: Reply) -> Boo
 spec fn has_acknowledgment(promises: [SignedAcknowledgment], id: Int, reply: Reply) -> Bool {
   any signed in promises {
     signed.signer == id
-      and signed.content.history == reply.history
+      and signed.content.history.requests() == reply.history
       and signed.content.view == reply.view
   }
 }

@@ -2,6 +2,7 @@
 import ./approvals { Outcome }
 import ./history { ClientId, History, Request }
 import ./quorum { ReplicaId, all_signed, quorum_size, replica_count }
+import ./shared_history { SharedHistory }
 import ./signing { Signed }
 
 // A view is one replica's turn as the primary.
@@ -28,7 +29,7 @@ pub data Reply { view: View, history: History, request: Request, outcome: Outcom
 pub data Certificate { reply: Reply, replies: List<SignedReply> }
 
 // A replica's promise to bring a certificate for this history to every later leader change.
-pub data Acknowledgment { view: View, history: History }
+pub data Acknowledgment { view: View, history: SharedHistory }
 
 // A replica's wish to be done with this view, and any before it.
 pub data Complaint { view: View }
@@ -51,7 +52,7 @@ pub fn is_from_primary(order: SignedOrder) -> Bool {
 pub fn Certificate.is_valid(self) -> Bool { all_signed(@replies, quorum_size, @reply) }
 
 pub fn Certificate.acknowledgment(self) -> Acknowledgment {
-  Acknowledgment { view: @reply.view, history: @reply.history }
+  Acknowledgment { view: @reply.view, history: SharedHistory.of(@reply.history) }
 }
 
 pub fn Report.is_valid(self) -> Bool {

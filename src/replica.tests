@@ -11,7 +11,7 @@ fn Replica.hear(edit self, message: ToReplica) -> List<Text> {
     :to_replica(to, :certificate(_)) => "certificate to {to}"
     :to_replica(to, :complaints(_)) => "complaints to {to}"
     :to_replica(to, :report(sent)) => "report {spelling(sent.content.history)} to {to}"
-    :to_client(_, :acknowledgment(sent)) => "acknowledge {spelling(sent.content.history)}"
+    :to_client(_, :acknowledgment(sent)) => "acknowledge {spelling(sent.content.history.list())}"
     :to_client(_, :reply(sent)) => {
       said = sent.content
       "{spelling([said.request])} is {said.outcome.name} in {said.view}:{spelling(said.history)}"

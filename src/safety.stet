@@ -58,9 +58,8 @@ pub proof fn completed_is_never_rolled_back(world: World, completion: Completion
 
   spec witness = world.witnesses[id]
   spec completed = completion.reply
-  spec promise = Acknowledgment { view: completed.view, history: completed.history }
   claim if witness.replies().has(completed)
-      or witness.acknowledgments().has(promise)
+      or witness.has_acknowledged(completed.view, completed.history)
       or witness.history_view > completed.view {
     completed.history.is_prefix_of(witness.history)
   }

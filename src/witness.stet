@@ -81,6 +81,12 @@ pub spec fn Witness.replies(self) -> [Reply] { @reply_key.signed }
 pub spec fn Witness.acknowledgments(self) -> [Acknowledgment] { @acknowledgment_key.signed }
 pub spec fn Witness.reports(self) -> [Report] { @report_key.signed }
 
+pub spec fn Witness.has_acknowledged(self, view: View, history: [Request]) -> Bool {
+  any promise in @acknowledgments() {
+    promise.view == view and promise.history.requests() == history
+  }
+}
+
 pub spec fn Witness.has_signed(self, statement: Statement) -> Bool {
   statement.signer() == @id and match statement {
     :reply(signed) => @replies().has(signed.content)
@@ -108,7 +114,7 @@ pub spec fn covers(view: View, history: [Request], old_view: View, old_history: 
 
 pub spec fn keeps_promise(certificate: Certificate?, promise: Acknowledgment) -> Bool {
   certificate is some(kept)
-    and covers(kept.reply.view, kept.reply.history, promise.view, promise.history)
+    and covers(kept.reply.view, kept.reply.history, promise.view, promise.history.requests())
 }
 
 pub spec fn begins_with_opening(openings: [Opening], view: View, history: [Request]) -> Bool {

@@ -1,0 +1,26 @@
+import ./fixtures { request }
+
+fn long_history(size: Size) -> History { List.filled_by(size, at => request(u8('a' + at % 7))) }
+
+test "a history is the same whether it grew or was made at once" {
+  history = long_history(3 * block_size)
+  var grown = SharedHistory.of([])
+  for at, request in history {
+    earlier = copy grown
+    grown.push(request)
+    expect grown == SharedHistory.of(history[..at + 1]) and grown.size() == at + 1
+    expect grown.list() == history[..at + 1] and earlier.list() == history[..at]
+  }
+}
+
+test "one request that differs, anywhere, keeps two histories from matching" {
+  history = long_history(block_size + 2)
+  kept = SharedHistory.of(history)
+  expect kept.is_prefix_of(history) and kept.is_prefix_of(history + history)
+  for at in 0..history.size {
+    var other = copy history
+    other[at] = request('z')
+    expect kept != SharedHistory.of(other)
+    expect not kept.is_prefix_of(other) and not kept.is_prefix_of(history[..at])
+  }
+}
