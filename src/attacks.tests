@@ -6,7 +6,8 @@ import ./client { Client }
 import ./fixtures { certificate, order, signed, spelled, spelling }
 import ./history { Request }
 import ./messages {
-  Complaint, Envelope, Order, Outbox, Report, SignedReport, ToReplica, View, primary_of,
+  Complaint, Envelope, KeptCertificate, Order, Outbox, Report, SignedReport, ToReplica, View,
+  primary_of,
 }
 import ./opening { Opening }
 import ./quorum { ReplicaId, replica_count }
@@ -80,7 +81,7 @@ fn Arena.false_report(edit self, view: View) -> SignedReport {
   history = @replicas[@rng.below(replica_count)].witness.history
   size = if @rng.chance(0.7) { history.size } else { @rng.between(0, history.size) }
   certificates = @sent.filter_map(sent => {
-    if sent is :to_replica(_, :certificate(seen)) { seen } else { none }
+    if sent is :to_replica(_, :certificate(seen)) { KeptCertificate.replies(seen) } else { none }
   })
 
   signed(@liar, Report {
@@ -346,7 +347,7 @@ test "a hoarded certificate doesn't undo a later fast completion" {
 
   // In view 2, it brings out the certificate.
   arena.change_view(
-    Report { view: 2, history_view: 1, history: spelled("a"), certificate: hoarded },
+    Report { view: 2, history_view: 1, history: spelled("a"), certificate: :replies(hoarded) },
     [2, 3],
   )
   for replica in arena.replicas[1..] {

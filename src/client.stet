@@ -41,7 +41,7 @@ pub fn Client.new(id: ClientId) -> Client {
 pub spec fn Client.holds(self, statement: Statement) -> Bool {
   @open is some(open)
     and (statement.is_in_replies(open.replies)
-      or statement.is_in_certificate(open.certificate)
+      or (open.certificate is some(certificate) and statement.is_in_replies(certificate.replies))
       or statement.is_in_acknowledgments(open.acknowledgments))
 }
 

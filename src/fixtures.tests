@@ -1,9 +1,11 @@
 // Builds signed values for tests, which may sign in any name.
 import ./history { History, Request, Vote }
 import ./messages {
-  Certificate, Order, Reply, Retry, SignedOrder, SignedReport, ToReplica, View, primary_of,
+  Certificate, Endorsement, KeptCertificate, Order, Reply, Retry, SignedOrder, SignedReport,
+  ToReplica, View, primary_of,
 }
 import ./quorum { ReplicaId }
+import ./shared_history { SharedHistory }
 import ./signing { Key, Signed }
 
 pub fn signed<Signer: Copy, Content: Copy>(
@@ -46,4 +48,19 @@ pub fn reply(view: View, letters: Str) -> Reply {
 pub fn certificate(view: View, letters: Str, signers: [ReplicaId] = [0, 1, 2]) -> Certificate {
   content = reply(view, letters)
   Certificate { reply: content, replies: signers.map(signer => signed(signer, content)) }
+}
+
+pub fn endorsement(view: View, letters: Str) -> Endorsement {
+  Endorsement { view, history: SharedHistory.of(spelled(letters)) }
+}
+
+// A certificate of endorsements.
+pub fn endorsed(view: View, letters: Str, signers: [ReplicaId] = [0, 1, 2]) -> KeptCertificate {
+  content = endorsement(view, letters)
+  :endorsements(content, signers.map(signer => signed(signer, content)))
+}
+
+// A certificate of replies, as a replica keeps it.
+pub fn replied(view: View, letters: Str, signers: [ReplicaId] = [0, 1, 2]) -> KeptCertificate {
+  :replies(certificate(view, letters, signers))
 }

@@ -28,6 +28,12 @@ pub data Reply { view: View, history: History, request: Request, outcome: Outcom
 // Three matching replies. No conflicting history can have one in the same view.
 pub data Certificate { reply: Reply, replies: List<SignedReply> }
 
+// A replica's word that it has accepted this history in this view, without executing it.
+pub data Endorsement { view: View, history: SharedHistory }
+
+// What a replica keeps for leader changes. The two kinds rank alike.
+pub type KeptCertificate = replies(Certificate) | endorsements(Endorsement, List<SignedEndorsement>)
+
 // A replica's promise to bring a certificate for this history to every later leader change.
 pub data Acknowledgment { view: View, history: SharedHistory }
 
@@ -36,11 +42,12 @@ pub data Complaint { view: View }
 
 // What a replica tells the primary of `view`, once it has stopped taking part in earlier ones.
 // `history_view` is the last view whose orders it followed.
-pub data Report { view: View, history_view: View, history: History, certificate: Certificate? }
+pub data Report { view: View, history_view: View, history: History, certificate: KeptCertificate? }
 
 pub type SignedRetry = Signed<ClientId, Retry>
 pub type SignedOrder = Signed<ReplicaId, Order>
 pub type SignedReply = Signed<ReplicaId, Reply>
+pub type SignedEndorsement = Signed<ReplicaId, Endorsement>
 pub type SignedAcknowledgment = Signed<ReplicaId, Acknowledgment>
 pub type SignedComplaint = Signed<ReplicaId, Complaint>
 pub type SignedReport = Signed<ReplicaId, Report>
@@ -55,10 +62,47 @@ pub fn Certificate.acknowledgment(self) -> Acknowledgment {
   Acknowledgment { view: @reply.view, history: SharedHistory.of(@reply.history) }
 }
 
-pub fn Report.is_valid(self) -> Bool {
-  if @certificate is some(kept) and not (kept.is_valid() and kept.reply.view < @view) {
-    return false
+pub fn KeptCertificate.is_valid(self) -> Bool {
+  match self {
+    :replies(certificate) => certificate.is_valid()
+    :endorsements(endorsed, endorsements) => all_signed(endorsements, quorum_size, endorsed)
   }
+}
+
+pub fn KeptCertificate.view(self) -> View {
+  match self {
+    :replies(certificate) => certificate.reply.view
+    :endorsements(endorsed, _) => endorsed.view
+  }
+}
+
+pub spec fn KeptCertificate.history(self) -> [Request] {
+  match self {
+    :replies(certificate) => certificate.reply.history
+    :endorsements(endorsed, _) => endorsed.history.requests()
+  }
+}
+
+pub fn KeptCertificate.history_size(self) -> Size {
+  claim result == @history().size
+
+  match self {
+    :replies(certificate) => certificate.reply.history.size
+    :endorsements(endorsed, _) => endorsed.history.size()
+  }
+}
+
+pub fn KeptCertificate.acknowledgment(self) -> Acknowledgment {
+  claim result.view == @view() and result.history.requests() == @history()
+
+  match self {
+    :replies(certificate) => certificate.acknowledgment()
+    :endorsements(endorsed, _) => Acknowledgment { view: endorsed.view, history: endorsed.history }
+  }
+}
+
+pub fn Report.is_valid(self) -> Bool {
+  if @certificate is some(kept) and not (kept.is_valid() and kept.view() < @view) { return false }
 
   @history_view < @view
 }

@@ -27,8 +27,8 @@ pub spec fn is_agreement_of(a: Report, b: Report, item: Evidence) -> Bool {
 pub spec fn is_certificate_of(report: Report, item: Evidence) -> Bool {
   item.is_certificate
     and report.certificate is some(kept)
-    and item.view == kept.reply.view
-    and item.history == kept.reply.history
+    and item.view == kept.view()
+    and item.history == kept.history()
 }
 
 // True if the list has what each two of the reports agree on, then their certificates, and no more.
@@ -70,9 +70,9 @@ fn agreement(a: Report, b: Report) -> Evidence {
 fn certified(report: Report) -> Evidence? {
   certificate = try report.certificate
   Evidence {
-    view: certificate.reply.view,
+    view: certificate.view(),
     is_certificate: true,
-    history: certificate.reply.history,
+    history: certificate.acknowledgment().history.list(),
   }
 }
 

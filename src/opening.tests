@@ -1,9 +1,15 @@
-import ./fixtures { certificate, signed, spelled, spelling }
-import ./messages { Certificate }
+import ./fixtures { endorsed, endorsement, replied, signed, spelled, spelling }
+import ./messages { KeptCertificate }
+import ./quorum { ReplicaId }
 
 // A report for view 9, by a replica that last followed `history_view`.
-fn ran(history_view: View, letters: Str, kept: Certificate? = none) -> Report {
+fn ran(history_view: View, letters: Str, kept: KeptCertificate? = none) -> Report {
   Report { view: 9, history_view, history: spelled(letters), certificate: kept }
+}
+
+// Tries both kinds.
+fn certificate(view: View, letters: Str, signers: [ReplicaId] = [0, 1, 2]) -> KeptCertificate {
+  each(replied(view, letters, signers), endorsed(view, letters, signers))
 }
 
 // Tries the reports in every order.
@@ -52,6 +58,14 @@ test "a bad report is refused" {
     ran(9, "a"),
     ran(0, "a", certificate(9, "a")),
     ran(0, "a", certificate(0, "a", [0, 1, 1])),
+    ran(
+      0,
+      "a",
+      :endorsements(
+        endorsement(0, "a"),
+        [0, 1, 2].map(id => signed(ReplicaId(id), endorsement(0, "b"))),
+      ),
+    ),
   )
   expect opens_with(ran(0, "a"), ran(0, "a"), bad) is none
 }

@@ -1,4 +1,5 @@
-import ./fixtures { certificate, order, reply, request, retry, signed, spelled, spelling }
+import ./fixtures { certificate, order, replied, reply, request, retry, signed, spelled, spelling }
+import ./messages { KeptCertificate }
 
 // Delivers a message, and describes what the replica sends in return.
 fn Replica.hear(edit self, message: ToReplica) -> List<Text> {
@@ -88,7 +89,7 @@ fn complaint(signer: ReplicaId, view: View) -> ToReplica {
 }
 
 // A report for view 1.
-fn report(signer: ReplicaId, letters: Str, kept: Certificate? = none) -> SignedReport {
+fn report(signer: ReplicaId, letters: Str, kept: KeptCertificate? = none) -> SignedReport {
   signed(signer, Report { view: 1, history_view: 0, history: spelled(letters), certificate: kept })
 }
 
@@ -118,12 +119,12 @@ test "a report has the longest certificate that was acknowledged" {
   for letters in ["a", "abc", "ab"] { _ = backup.hear(:certificate(certificate(0, letters))) }
   _ = backup.hear(complaint(0, 0))
   backup.receive(complaint(1, 0), edit outbox)
-  expect outbox.envelopes.has(:to_replica(1, :report(report(3, "abc", certificate(0, "abc")))))
+  expect outbox.envelopes.has(:to_replica(1, :report(report(3, "abc", replied(0, "abc")))))
 }
 
 test "a bad report doesn't keep the new primary from opening its view" {
   var primary = Replica.new(1)
-  for sent in [report(0, "c", certificate(0, "c", [0])), report(2, "a"), report(3, "ab")] {
+  for sent in [report(0, "c", replied(0, "c", [0])), report(2, "a"), report(3, "ab")] {
     expect primary.hear(:report(sent)).is_empty()
   }
 

@@ -6,7 +6,7 @@ part proofs/safety
 
 import ./completion { Completion }
 import ./history { agree }
-import ./messages { Acknowledgment, Reply, SignedAcknowledgment, SignedReply, SignedReport }
+import ./messages { KeptCertificate, Reply, SignedAcknowledgment, SignedReply, SignedReport }
 import ./opening { Evidence, Opening, is_agreement_of, is_certificate_of }
 import ./quorum { ReplicaId }
 import ./results { document_is_decided_once, gives, result_is_final }
@@ -44,10 +44,20 @@ spec fn World.are_real_replies(self, replies: [SignedReply]) -> Bool {
   }
 }
 
+spec fn World.is_real_certificate(self, certificate: KeptCertificate) -> Bool {
+  match certificate {
+    :replies(replied) => @are_real_replies(replied.replies)
+    :endorsements(_, endorsements) => every endorsement in endorsements {
+      not @is_honest(endorsement.signer)
+        or @witnesses[endorsement.signer].endorsements().has(endorsement.content)
+    }
+  }
+}
+
 spec fn World.are_real_reports(self, reports: [SignedReport]) -> Bool {
   every report in reports {
     (not @is_honest(report.signer) or @witnesses[report.signer].reports().has(report.content))
-      and (if report.content.certificate is some(kept) { @are_real_replies(kept.replies) })
+      and (if report.content.certificate is some(kept) { @is_real_certificate(kept) })
   }
 }
 

@@ -2,18 +2,20 @@
 // Claims use these to say that no node makes one up. None of this runs.
 import ./completion { Completion }
 import ./messages {
-  Certificate, Envelope, Outbox, SignedAcknowledgment, SignedReply, SignedReport, ToClient,
-  ToReplica,
+  Envelope, KeptCertificate, Outbox, SignedAcknowledgment, SignedEndorsement, SignedReply,
+  SignedReport, ToClient, ToReplica,
 }
 
 pub spec type Statement =
   | reply(SignedReply)
+  | endorsement(SignedEndorsement)
   | acknowledgment(SignedAcknowledgment)
   | report(SignedReport)
 
 pub spec fn Statement.signer(self) -> Int {
   match self {
     :reply(signed) => signed.signer
+    :endorsement(signed) => signed.signer
     :acknowledgment(signed) => signed.signer
     :report(signed) => signed.signer
   }
@@ -23,12 +25,19 @@ pub spec fn Statement.is_in_replies(self, replies: [SignedReply]) -> Bool {
   self is :reply(signed) and replies.has(signed)
 }
 
+pub spec fn Statement.is_in_endorsements(self, endorsements: [SignedEndorsement]) -> Bool {
+  self is :endorsement(signed) and endorsements.has(signed)
+}
+
 pub spec fn Statement.is_in_acknowledgments(self, promises: [SignedAcknowledgment]) -> Bool {
   self is :acknowledgment(signed) and promises.has(signed)
 }
 
-pub spec fn Statement.is_in_certificate(self, certificate: Certificate?) -> Bool {
-  certificate is some(kept) and @is_in_replies(kept.replies)
+pub spec fn Statement.is_in_certificate(self, certificate: KeptCertificate?) -> Bool {
+  certificate is some(kept) and match kept {
+    :replies(replied) => @is_in_replies(replied.replies)
+    :endorsements(_, endorsements) => @is_in_endorsements(endorsements)
+  }
 }
 
 pub spec fn Statement.is_in_report(self, report: SignedReport) -> Bool {

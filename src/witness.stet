@@ -3,7 +3,8 @@
 import ./approvals { Answer }
 import ./history { History, Request, agree, extends }
 import ./messages {
-  Acknowledgment, Certificate, Reply, Report, SignedAcknowledgment, SignedReply, SignedReport, View,
+  Acknowledgment, Certificate, Endorsement, KeptCertificate, Reply, Report, SignedAcknowledgment,
+  SignedReply, SignedReport, View,
 }
 import ./opening { Opening }
 import ./quorum { ReplicaId }
@@ -20,8 +21,9 @@ pub type Witness {
   // How much of the history that view opened with.
   opening_size: Size = 0,
   // The longest certificate of the latest view in which it acknowledged one.
-  certificate: Certificate? = none,
+  certificate: KeptCertificate? = none,
   reply_key: Key<ReplicaId, Reply>,
+  endorsement_key: Key<ReplicaId, Endorsement>,
   acknowledgment_key: Key<ReplicaId, Acknowledgment>,
   report_key: Key<ReplicaId, Report>,
   // The opening of each view that it has entered.
@@ -33,7 +35,7 @@ pub type Witness {
   claim every report in @reports() { report.view <= @view }
   claim every promise in @acknowledgments() { keeps_promise(@certificate, promise) }
   claim if @certificate is some(kept) {
-    covers(@history_view, @history, kept.reply.view, kept.reply.history)
+    covers(@history_view, @history, kept.view(), kept.history())
   }
   // It never replies with two conflicting histories in one view.
   claim every a in @replies() {
@@ -68,9 +70,11 @@ pub type Witness {
     covers(@history_view, @history, old @history_view, old @history)
   }
   // It signs only in its own name, and nothing drops out of the record that these claims are about.
-  claim @reply_key.owner == @id and @acknowledgment_key.owner == @id and @report_key.owner == @id
+  claim @reply_key.owner == @id and @endorsement_key.owner == @id
+  claim @acknowledgment_key.owner == @id and @report_key.owner == @id
   claim every method {
     (old self).replies().is_prefix_of(@replies())
+      and (old self).endorsements().is_prefix_of(@endorsements())
       and (old self).acknowledgments().is_prefix_of(@acknowledgments())
       and (old self).reports().is_prefix_of(@reports())
       and (old @openings).is_prefix_of(@openings)
@@ -78,6 +82,7 @@ pub type Witness {
 
 // All that it has ever signed.
 pub spec fn Witness.replies(self) -> [Reply] { @reply_key.signed }
+pub spec fn Witness.endorsements(self) -> [Endorsement] { @endorsement_key.signed }
 pub spec fn Witness.acknowledgments(self) -> [Acknowledgment] { @acknowledgment_key.signed }
 pub spec fn Witness.reports(self) -> [Report] { @report_key.signed }
 
@@ -90,6 +95,7 @@ pub spec fn Witness.has_acknowledged(self, view: View, history: [Request]) -> Bo
 pub spec fn Witness.has_signed(self, statement: Statement) -> Bool {
   statement.signer() == @id and match statement {
     :reply(signed) => @replies().has(signed.content)
+    :endorsement(signed) => @endorsements().has(signed.content)
     :acknowledgment(signed) => @acknowledgments().has(signed.content)
     :report(signed) => @reports().has(signed.content)
   }
@@ -112,9 +118,9 @@ pub spec fn covers(view: View, history: [Request], old_view: View, old_history: 
   view > old_view or (view == old_view and old_history.is_prefix_of(history))
 }
 
-pub spec fn keeps_promise(certificate: Certificate?, promise: Acknowledgment) -> Bool {
+pub spec fn keeps_promise(certificate: KeptCertificate?, promise: Acknowledgment) -> Bool {
   certificate is some(kept)
-    and covers(kept.reply.view, kept.reply.history, promise.view, promise.history.requests())
+    and covers(kept.view(), kept.history(), promise.view, promise.history.requests())
 }
 
 pub spec fn begins_with_opening(openings: [Opening], view: View, history: [Request]) -> Bool {
@@ -124,7 +130,13 @@ pub spec fn begins_with_opening(openings: [Opening], view: View, history: [Reque
 }
 
 pub fn Witness.new(id: ReplicaId) -> Witness {
-  Witness { id, reply_key: Key.new(id), acknowledgment_key: Key.new(id), report_key: Key.new(id) }
+  Witness {
+    id,
+    reply_key: Key.new(id),
+    endorsement_key: Key.new(id),
+    acknowledgment_key: Key.new(id),
+    report_key: Key.new(id),
+  }
 }
 
 pub fn Witness.is_active(self) -> Bool { @history_view == @view }
@@ -159,9 +171,9 @@ pub fn Witness.acknowledge(edit self, certificate: Certificate) -> SignedAcknowl
   if not extends(@history, certified.history) or not certificate.is_valid() { return none }
 
   is_covered = @certificate is some(kept)
-    and kept.reply.view == certified.view
-    and kept.reply.history.size >= certified.history.size
-  if not is_covered { @certificate = certificate }
+    and kept.view() == certified.view
+    and kept.history_size() >= certified.history.size
+  if not is_covered { @certificate = :replies(certificate) }
   @acknowledgment_key.sign(certificate.acknowledgment())
 }
 

@@ -104,7 +104,7 @@ proof fn certificate_agrees(
   claim agree(item.history, completion.reply.history)
   claim if item.view > completion.reply.view { completion.reply.history.is_prefix_of(item.history) }
 
-  if opening.reports[at].content.certificate is some(kept) {
+  if opening.reports[at].content.certificate is some(:replies(kept)) {
     quorum_vouches(world, kept.replies, kept.reply)
     vouched_agrees(world, completion, kept.reply, opening.view)
   }
@@ -199,9 +199,7 @@ proof fn certified_completion_leaves_trace(world: World, completion: Completion,
     spec report = opening.reports[at].content
     prove world.witnesses[opening.reports[at].signer].reports().has(report)
     prove report.certificate is some(kept)
-      and covers(
-        kept.reply.view, kept.reply.history, completion.reply.view, completion.reply.history,
-      )
+      and covers(kept.view(), kept.history(), completion.reply.view, completion.reply.history)
     if opening.evidence.first_where(item => is_certificate_of(report, item)) is some(item) {
       certificate_agrees(world, completion, opening, at, item)
     }
@@ -279,9 +277,11 @@ proof fn genuine_reports_are_real(world: World, reports: [SignedReport]) {
 
   prove every report in reports { world.is_genuine(:report(report)) }
   prove every report in reports {
-    if report.content.certificate is some(kept) { world.are_real_replies(kept.replies) }
+    if report.content.certificate is some(kept) { world.is_real_certificate(kept) }
   } by {
-    if report.content.certificate is some(kept) { genuine_replies_are_real(world, kept.replies) }
+    if report.content.certificate is some(:replies(kept)) {
+      genuine_replies_are_real(world, kept.replies)
+    }
   }
 }
 
