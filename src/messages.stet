@@ -113,6 +113,7 @@ pub type ToReplica =
   | retry(SignedRetry)
   | order(SignedOrder)
   | certificate(Certificate)
+  | endorsement(SignedEndorsement)
   | complaints(List<SignedComplaint>)
   | report(SignedReport)
 

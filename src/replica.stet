@@ -1,11 +1,14 @@
 // The rules that each replica follows. A replica has no clock and no network: it takes a message,
 // and puts what it wants sent in an outbox.
+part confirming
+
 import ./approvals { Answer, Approvals }
 import ./history { ClientId, Request, extends }
 import ./messages {
   Basis, Certificate, Complaint, Order, Outbox, Report, Retry, SignedComplaint, SignedOrder,
   SignedReport, SignedRetry, ToReplica, View, is_from_primary, primary_of,
 }
+import ./mode { Mode }
 import ./opening { Opening }
 import ./quorum { ReplicaId, Tally }
 import ./signing { Key }
@@ -36,8 +39,8 @@ pub type Replica {
   claim @order_key.owner == @witness.id and @complaint_key.owner == @witness.id
   claim every method { @witness.continues(old @witness) }
 
-pub fn Replica.new(id: ReplicaId) -> Replica {
-  Replica { witness: Witness.new(id), order_key: Key.new(id), complaint_key: Key.new(id) }
+pub fn Replica.new(id: ReplicaId, mode: Mode = :speculate) -> Replica {
+  Replica { witness: Witness.new(id, mode), order_key: Key.new(id), complaint_key: Key.new(id) }
 }
 
 pub spec fn Replica.holds(self, statement: Statement) -> Bool {
@@ -74,6 +77,7 @@ pub fn Replica.receive(edit self, message: ToReplica, edit outbox: Outbox) {
     :retry(retry) => @on_retry(retry, edit outbox)
     :order(order) => @on_order(order, edit outbox)
     :certificate(certificate) => @on_certificate(certificate, edit outbox)
+    :endorsement(_) => {}
     :complaints(complaints) => @on_complaints(complaints, edit outbox)
     :report(report) => @on_report(report, edit outbox)
   }
@@ -83,10 +87,17 @@ fn Replica.is_primary(self) -> Bool { primary_of(@witness.view) == @witness.id }
 
 fn Replica.basis(self) -> Basis { @latest_order?.content.basis else Frozen.of([]) }
 
+// True if its history has this request, or a later one of the same client, executed or not.
+fn Replica.has_accepted(self, request: Request) -> Bool {
+  @approvals.has_passed(request) or @witness.history[@approvals.history_size..].any(other => {
+    other.signer == request.signer and other.content.number >= request.content.number
+  })
+}
+
 fn Replica.on_request(edit self, request: Request, edit outbox: Outbox) {
   claim @forges_nothing(outbox, old self, old outbox, none)
 
-  if not @is_primary() or not @witness.is_active() or @approvals.has_passed(request) { return }
+  if not @is_primary() or not @witness.is_active() or @has_accepted(request) { return }
   history = @witness.history + [request]
   @propose(Order { view: @witness.view, history, basis: @basis() }, edit outbox)
 }
@@ -97,7 +108,7 @@ fn Replica.propose(edit self, take order: Order, edit outbox: Outbox) {
   @on_order(signed, edit outbox)
 }
 
-// Executes the order at once, without asking what the other replicas were told.
+// In speculate mode, this executes the order at once, without asking what the others were told.
 fn Replica.on_order(edit self, order: SignedOrder, edit outbox: Outbox) {
   claim @forges_nothing(outbox, old self, old outbox, :order(order))
 
@@ -106,6 +117,7 @@ fn Replica.on_order(edit self, order: SignedOrder, edit outbox: Outbox) {
   if order.content.view != @witness.view or not @witness.extend(order.content.history) { return }
 
   @latest_order = order
+  if @witness.mode == :confirm { return @endorse_accepted(edit outbox) }
   while @witness.history.get(@approvals.history_size) is some(request) {
     if @approvals.execute(request) is some(answer) { @reply(answer, edit outbox) }
   }
@@ -153,7 +165,7 @@ fn Replica.repeat_for(edit self, request: Request, edit outbox: Outbox) {
 
   if not @is_primary() {
     outbox.send(primary_of(@witness.view), :request(request))
-  } else if not @approvals.has_passed(request) {
+  } else if not @has_accepted(request) {
     @on_request(request, edit outbox)
   } else if @latest_order is some(order) {
     outbox.broadcast(:order(order), sender: @witness.id)
@@ -219,9 +231,11 @@ fn Replica.enter_view(edit self, order: SignedOrder, edit outbox: Outbox) {
 
   @witness.enter(opening)
   _ = @witness.extend(order.content.history)
-  @approvals = Approvals.after(@witness.history)
   @latest_order = order
   @retries.clear()
+  if @witness.mode == :confirm { return @endorse_accepted(edit outbox) }
+
+  @approvals = Approvals.after(@witness.history)
 
   // Any of these clients may still be waiting, and replies from different views don't match.
   for answer in @approvals.answers.values() {

@@ -10,6 +10,8 @@ fn Replica.hear(edit self, message: ToReplica) -> List<Text> {
     :to_replica(to, :retry(_)) => "retry to {to}"
     :to_replica(to, :order(sent)) => "order {spelling(sent.content.history)} to {to}"
     :to_replica(to, :certificate(_)) => "certificate to {to}"
+    :to_replica(to, :endorsement(sent)) =>
+      "endorse {sent.content.view}:{spelling(sent.content.history.list())} to {to}"
     :to_replica(to, :complaints(_)) => "complaints to {to}"
     :to_replica(to, :report(sent)) => "report {spelling(sent.content.history)} to {to}"
     :to_client(_, :acknowledgment(sent)) => "acknowledge {spelling(sent.content.history.list())}"
@@ -217,4 +219,46 @@ test "a new primary repeats its opening for a backup that missed it" {
 test "a lying primary that orders a vote twice gets one answer to it" {
   var backup = Replica.new(1)
   expect backup.hear(first_order("aaba")) == ["a is needs_second in 0:a", "b is approved in 0:aab"]
+}
+
+// The rest is about confirm mode.
+
+// What replica 3 sends when it says each of these to the other three.
+fn to_all(lines: [Str]) -> List<Text> {
+  lines.flat_map(line => [0, 1, 2].map(to => "{line} to {to}"))
+}
+
+// Backup 3, once it has accepted this history in view 0.
+fn confirming_with(letters: Str) -> Replica {
+  var backup = Replica.new(3, :confirm)
+  _ = backup.hear(first_order(letters))
+  backup
+}
+
+test "in confirm mode, each request that's added is endorsed once, and not executed" {
+  var backup = confirming_with("a")
+  expect backup.hear(first_order("abc")) == to_all(["endorse 0:ab", "endorse 0:abc"])
+  expect backup.hear(first_order(each("ab", "abc", "acbd"))).is_empty()
+  expect backup.approvals.history_size == 0
+}
+
+test "the primary endorses its own order, and doesn't order what it has yet to execute again" {
+  var primary = Replica.new(0, :confirm)
+  expect primary.hear(:request(request('a'))) == [
+    "order a to 1", "order a to 2", "order a to 3",
+    "endorse 0:a to 1", "endorse 0:a to 2", "endorse 0:a to 3",
+  ]
+  expect primary.hear(:request(request('a'))).is_empty()
+  _ = primary.hear(retry('a'))
+  expect spelling(primary.witness.history) == "a"
+}
+
+test "an opening is endorsed as one, unless it's empty, and then each request after it" {
+  var backup = confirming_with("cb"), other = copy backup
+  expect backup.hear(second_order("abde"))
+    == to_all(["endorse 1:ab", "endorse 1:abd", "endorse 1:abde"])
+
+  reports = [report(0, ""), report(1, ""), report(2, "")]
+  expect other.hear(:order(order(1, "", reports))).is_empty() and other.witness.history_view == 1
+  expect other.hear(:order(order(1, "d", reports))) == to_all(["endorse 1:d"])
 }

@@ -4,22 +4,27 @@ import ./approvals { Answer }
 import ./history { History, Request, agree, extends }
 import ./messages {
   Acknowledgment, Certificate, Endorsement, KeptCertificate, Reply, Report, SignedAcknowledgment,
-  SignedReply, SignedReport, View,
+  SignedEndorsement, SignedReply, SignedReport, View,
 }
+import ./mode { Mode }
 import ./opening { Opening }
 import ./quorum { ReplicaId }
 import ./results { gives }
+import ./shared_history { SharedHistory }
 import ./signing { Key }
 import ./statement { Statement }
 
 pub type Witness {
   pub readonly id: ReplicaId,
+  pub readonly mode: Mode,
   pub readonly view: View = 0,
   // The last view whose orders it followed. It's behind `view` during a leader change.
   pub readonly history_view: View = 0,
   pub readonly history: History = [],
   // How much of the history that view opened with.
   opening_size: Size = 0,
+  // The longest history that it has endorsed in that view.
+  endorsed: SharedHistory = SharedHistory.of([]),
   // The longest certificate of the latest view in which it acknowledged one.
   certificate: KeptCertificate? = none,
   reply_key: Key<ReplicaId, Reply>,
@@ -129,9 +134,10 @@ pub spec fn begins_with_opening(openings: [Opening], view: View, history: [Reque
   }
 }
 
-pub fn Witness.new(id: ReplicaId) -> Witness {
+pub fn Witness.new(id: ReplicaId, mode: Mode) -> Witness {
   Witness {
     id,
+    mode,
     reply_key: Key.new(id),
     endorsement_key: Key.new(id),
     acknowledgment_key: Key.new(id),
@@ -162,6 +168,19 @@ pub fn Witness.reply(edit self, answer: Answer) -> SignedReply {
     request: answer.request,
     outcome: answer.outcome,
   })
+}
+
+// Endorses the view's opening as one, and then one more request at each call, until none is left.
+pub fn Witness.endorse_next(edit self) -> SignedEndorsement? {
+  if @mode != :confirm or not @is_active() { return none }
+
+  if @endorsed.size() < @opening_size {
+    @endorsed = SharedHistory.of(@history[..@opening_size])
+  } else {
+    @endorsed.push(try @history.get(@endorsed.size()))
+  }
+
+  @endorsement_key.sign(Endorsement { view: @view, history: @endorsed })
 }
 
 // Acknowledges a certificate of this view, for a history that it has run itself.
@@ -205,5 +224,6 @@ pub fn Witness.enter(edit self, opening: Opening) {
   @history_view = opening.view
   @history = opening.history
   @opening_size = opening.history.size
+  @endorsed = SharedHistory.of([])
   @openings = proof_only(@openings + [opening])
 }
