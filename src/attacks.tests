@@ -211,7 +211,12 @@ fn Arena.lookalikes(edit self, message: ToReplica) -> List<ToReplica> {
       reports = @rng.sample(sent.content.basis.value, 2) + [@false_report(sent.content.view)]
       found.push(:order(signed(@liar, Order { ..sent.content, basis: Frozen.of(reports) })))
     }
-    :request(_) | :certificate(_) | :endorsement(_) | :complaints(_) | :report(_) => {}
+    :request(_)
+      | :certificate(_)
+      | :endorsement(_)
+      | :acknowledgment(_)
+      | :complaints(_)
+      | :report(_) => {}
   }
 
   found

@@ -1,11 +1,35 @@
 // The rules that only a replica in confirm mode follows.
 part of replica
 
+// Begins the view that it has just entered. What came early for that view is still here.
+fn Replica.start_confirming(edit self, edit outbox: Outbox) {
+  claim @forges_nothing(outbox, old self, old outbox, none)
+
+  @endorsements.forget_before(@witness.view)
+  @endorse_accepted(edit outbox)
+}
+
 // Endorses whatever it has accepted and not yet endorsed.
 fn Replica.endorse_accepted(edit self, edit outbox: Outbox) {
   claim @forges_nothing(outbox, old self, old outbox, none)
 
   while @witness.endorse_next() is some(endorsement) {
     outbox.broadcast(:endorsement(endorsement), sender: @witness.id)
+    @on_endorsement(endorsement, edit outbox)
   }
+}
+
+// Acknowledges a history once, when it has three endorsements of it and has endorsed it itself.
+fn Replica.on_endorsement(edit self, endorsement: SignedEndorsement, edit outbox: Outbox) {
+  claim @forges_nothing(outbox, old self, old outbox, :endorsement(endorsement))
+
+  endorsed = endorsement.content
+  if @witness.mode != :confirm or endorsed.view < @witness.view { return }
+
+  place = Place.of(endorsed.view, endorsed.history)
+  @endorsements.add(place, endorsement)
+  endorsements = @endorsements.quorum(place, endorsed) else return
+  promise = @witness.acknowledge_endorsed(endorsed, endorsements) else return
+  @endorsements.close(place)
+  outbox.broadcast(:acknowledgment(promise), sender: @witness.id)
 }

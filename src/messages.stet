@@ -62,6 +62,10 @@ pub fn Certificate.acknowledgment(self) -> Acknowledgment {
   Acknowledgment { view: @reply.view, history: SharedHistory.of(@reply.history) }
 }
 
+pub fn Endorsement.acknowledgment(self) -> Acknowledgment {
+  Acknowledgment { view: @view, history: @history }
+}
+
 pub fn KeptCertificate.is_valid(self) -> Bool {
   match self {
     :replies(certificate) => certificate.is_valid()
@@ -97,7 +101,7 @@ pub fn KeptCertificate.acknowledgment(self) -> Acknowledgment {
 
   match self {
     :replies(certificate) => certificate.acknowledgment()
-    :endorsements(endorsed, _) => Acknowledgment { view: endorsed.view, history: endorsed.history }
+    :endorsements(endorsed, _) => endorsed.acknowledgment()
   }
 }
 
@@ -114,6 +118,7 @@ pub type ToReplica =
   | order(SignedOrder)
   | certificate(Certificate)
   | endorsement(SignedEndorsement)
+  | acknowledgment(SignedAcknowledgment)
   | complaints(List<SignedComplaint>)
   | report(SignedReport)
 

@@ -5,11 +5,13 @@ part confirming
 import ./approvals { Answer, Approvals }
 import ./history { ClientId, Request, extends }
 import ./messages {
-  Basis, Certificate, Complaint, Order, Outbox, Report, Retry, SignedComplaint, SignedOrder,
-  SignedReport, SignedRetry, ToReplica, View, is_from_primary, primary_of,
+  Basis, Certificate, Complaint, Endorsement, Order, Outbox, Report, Retry, SignedComplaint,
+  SignedEndorsement, SignedOrder, SignedReport, SignedRetry, ToReplica, View, is_from_primary,
+  primary_of,
 }
 import ./mode { Mode }
 import ./opening { Opening }
+import ./poll { Place, Poll }
 import ./quorum { ReplicaId, Tally }
 import ./signing { Key }
 import ./statement { Statement }
@@ -32,6 +34,8 @@ pub type Replica {
   latest_retries: Map<ClientId, Size> = Map(),
   complaints: Tally<Complaint> = Tally.new(),
   reports: Tally<Report> = Tally.new(),
+  // The rest is only used in confirm mode.
+  endorsements: Poll<Endorsement> = Poll.new(),
 }
   // Its answers come from the history that it holds, and never from one that it has rolled back.
   claim @approvals.history.is_prefix_of(@witness.history)
@@ -47,6 +51,7 @@ pub spec fn Replica.holds(self, statement: Statement) -> Bool {
   @witness.holds(statement)
     or statement.is_in_reports(@basis().value)
     or statement.is_in_reports(@reports.messages)
+    or (statement is :endorsement(signed) and @endorsements.has(signed))
 }
 
 // True if all that it now keeps or has put in the outbox was there before, or is in the message
@@ -77,7 +82,8 @@ pub fn Replica.receive(edit self, message: ToReplica, edit outbox: Outbox) {
     :retry(retry) => @on_retry(retry, edit outbox)
     :order(order) => @on_order(order, edit outbox)
     :certificate(certificate) => @on_certificate(certificate, edit outbox)
-    :endorsement(_) => {}
+    :endorsement(endorsement) => @on_endorsement(endorsement, edit outbox)
+    :acknowledgment(_) => {}
     :complaints(complaints) => @on_complaints(complaints, edit outbox)
     :report(report) => @on_report(report, edit outbox)
   }
@@ -233,7 +239,7 @@ fn Replica.enter_view(edit self, order: SignedOrder, edit outbox: Outbox) {
   _ = @witness.extend(order.content.history)
   @latest_order = order
   @retries.clear()
-  if @witness.mode == :confirm { return @endorse_accepted(edit outbox) }
+  if @witness.mode == :confirm { return @start_confirming(edit outbox) }
 
   @approvals = Approvals.after(@witness.history)
 

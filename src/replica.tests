@@ -1,4 +1,7 @@
-import ./fixtures { certificate, order, replied, reply, request, retry, signed, spelled, spelling }
+import ./fixtures {
+  certificate, endorsed, endorsement, order, replied, reply, request, retry, signed, spelled,
+  spelling,
+}
 import ./messages { KeptCertificate }
 
 // Delivers a message, and describes what the replica sends in return.
@@ -12,6 +15,8 @@ fn Replica.hear(edit self, message: ToReplica) -> List<Text> {
     :to_replica(to, :certificate(_)) => "certificate to {to}"
     :to_replica(to, :endorsement(sent)) =>
       "endorse {sent.content.view}:{spelling(sent.content.history.list())} to {to}"
+    :to_replica(to, :acknowledgment(sent)) =>
+      "acknowledge {sent.content.view}:{spelling(sent.content.history.list())} to {to}"
     :to_replica(to, :complaints(_)) => "complaints to {to}"
     :to_replica(to, :report(sent)) => "report {spelling(sent.content.history)} to {to}"
     :to_client(_, :acknowledgment(sent)) => "acknowledge {spelling(sent.content.history.list())}"
@@ -261,4 +266,62 @@ test "an opening is endorsed as one, unless it's empty, and then each request af
   reports = [report(0, ""), report(1, ""), report(2, "")]
   expect other.hear(:order(order(1, "", reports))).is_empty() and other.witness.history_view == 1
   expect other.hear(:order(order(1, "d", reports))) == to_all(["endorse 1:d"])
+}
+
+// Delivers the same endorsement from each of these replicas.
+fn Replica.hear_endorsements(
+  edit self,
+  signers: [ReplicaId],
+  view: View,
+  letters: Str,
+) -> List<Text> {
+  signers.flat_map(signer => @hear(:endorsement(signed(signer, endorsement(view, letters)))))
+}
+
+test "three matching endorsements, counting its own, are acknowledged once" {
+  var backup = confirming_with("cba")
+  expect backup.hear_endorsements([0, 0, 3], 0, "cba").is_empty()
+  expect backup.hear_endorsements([1], 0, each("bca", "cb", "cbad")).is_empty()
+  expect backup.hear_endorsements([1], 1, "cba").is_empty()
+  expect backup.hear_endorsements([1], 0, "cba") == to_all(["acknowledge 0:cba"])
+  expect backup.hear_endorsements([2, 0, 1, 3], 0, "cba").is_empty()
+}
+
+test "a history that it hasn't endorsed in its current view gets no acknowledgment" {
+  var backup = confirming_with("ab")
+  expect backup.hear_endorsements([0, 1, 2], 0, each("", "b", "abc")).is_empty()
+
+  // The view opens with "ab", so "a" is never endorsed alone.
+  _ = backup.hear(second_order("ab"))
+  expect backup.hear_endorsements([0, 1, 2], 1, "a").is_empty()
+  expect backup.hear_endorsements([0, 1, 2], each(0, 2), "ab").is_empty()
+
+  for signer in [0, 1] { _ = backup.hear(complaint(signer, 1)) }
+  expect backup.hear_endorsements([0, 1, 2], each(1, 2), "ab").is_empty()
+}
+
+test "endorsements that come before their order, or their view, are kept" {
+  var backup = confirming_with("")
+  expect backup.hear_endorsements([0, 1, 2], 0, "c").is_empty()
+  expect backup.hear_endorsements([1, 2], 1, "ab").is_empty()
+  expect backup.hear(first_order("c")) == to_all(["endorse 0:c", "acknowledge 0:c"])
+  expect backup.hear(second_order("ab")) == to_all(["endorse 1:ab", "acknowledge 1:ab"])
+}
+
+test "each history is acknowledged in any order, and a report has the longest one's certificate" {
+  var backup = confirming_with("abc"), outbox = Outbox {}
+  for letters in ["a", "abc", "ab"] {
+    expect backup.hear_endorsements([0, 1], 0, letters) == to_all(["acknowledge 0:{letters}"])
+  }
+
+  _ = backup.hear(complaint(0, 0))
+  backup.receive(complaint(1, 0), edit outbox)
+  kept = endorsed(0, "abc", [3, 0, 1])
+  expect outbox.envelopes.has(:to_replica(1, :report(report(3, "abc", kept))))
+}
+
+test "each mode ignores the other's evidence" {
+  var speculating = backup_with("a"), confirming = confirming_with("a")
+  expect speculating.hear_endorsements([0, 1, 2], 0, "a").is_empty()
+  expect confirming.hear(:certificate(certificate(0, "a"))).is_empty()
 }

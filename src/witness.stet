@@ -186,14 +186,40 @@ pub fn Witness.endorse_next(edit self) -> SignedEndorsement? {
 // Acknowledges a certificate of this view, for a history that it has run itself.
 pub fn Witness.acknowledge(edit self, certificate: Certificate) -> SignedAcknowledgment? {
   certified = certificate.reply
-  if not @is_active() or certified.view != @view { return none }
+  if @mode != :speculate or not @is_active() or certified.view != @view { return none }
   if not extends(@history, certified.history) or not certificate.is_valid() { return none }
 
-  is_covered = @certificate is some(kept)
-    and kept.view() == certified.view
-    and kept.history_size() >= certified.history.size
-  if not is_covered { @certificate = :replies(certificate) }
+  if not @has_certificate_for(certified.history.size) { @certificate = :replies(certificate) }
   @acknowledgment_key.sign(certificate.acknowledgment())
+}
+
+// Acknowledges three endorsements of a history that it has endorsed itself.
+pub fn Witness.acknowledge_endorsed(
+  edit self,
+  endorsed: Endorsement,
+  take endorsements: List<SignedEndorsement>,
+) -> SignedAcknowledgment? {
+  certificate: KeptCertificate = :endorsements(endorsed, endorsements)
+  if not @has_endorsed(endorsed.view, endorsed.history) or not certificate.is_valid() {
+    return none
+  }
+
+  if not @has_certificate_for(endorsed.history.size()) { @certificate = certificate }
+  @acknowledgment_key.sign(endorsed.acknowledgment())
+}
+
+// True if it keeps a certificate of this view that's at least this long.
+fn Witness.has_certificate_for(self, size: Size) -> Bool {
+  @certificate is some(kept) and kept.view() == @view and kept.history_size() >= size
+}
+
+// True if that's its current view, and it has endorsed this very history in it. A part of the
+// opening doesn't count, since its certificate would displace an older one that covers more.
+fn Witness.has_endorsed(self, view: View, history: SharedHistory) -> Bool {
+  @is_active()
+    and view == @view
+    and max(@opening_size, 1) <= history.size() <= @endorsed.size()
+    and history.is_prefix_of(@history)
 }
 
 // Stops taking part in every view before this one.
