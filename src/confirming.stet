@@ -6,6 +6,7 @@ fn Replica.start_confirming(edit self, edit outbox: Outbox) {
   claim @forges_nothing(outbox, old self, old outbox, none)
 
   @endorsements.forget_before(@witness.view)
+  @acknowledgments.forget_before(@witness.view)
   @endorse_accepted(edit outbox)
 }
 
@@ -16,6 +17,7 @@ fn Replica.endorse_accepted(edit self, edit outbox: Outbox) {
   while @witness.endorse_next() is some(endorsement) {
     outbox.broadcast(:endorsement(endorsement), sender: @witness.id)
     @on_endorsement(endorsement, edit outbox)
+    @execute_if_confirmed(endorsement.content.acknowledgment(), edit outbox)
   }
 }
 
@@ -32,4 +34,26 @@ fn Replica.on_endorsement(edit self, endorsement: SignedEndorsement, edit outbox
   promise = @witness.acknowledge_endorsed(endorsed, endorsements) else return
   @endorsements.close(place)
   outbox.broadcast(:acknowledgment(promise), sender: @witness.id)
+  @on_acknowledgment(promise, edit outbox)
+}
+
+fn Replica.on_acknowledgment(edit self, promise: SignedAcknowledgment, edit outbox: Outbox) {
+  claim @forges_nothing(outbox, old self, old outbox, :acknowledgment(promise))
+
+  promised = promise.content
+  if @witness.mode != :confirm or promised.view < @witness.view { return }
+
+  @acknowledgments.add(Place.of(promised.view, promised.history), promise)
+  @execute_if_confirmed(promised, edit outbox)
+}
+
+// Its own acknowledgment needn't be one of the three.
+fn Replica.execute_if_confirmed(edit self, promised: Acknowledgment, edit outbox: Outbox) {
+  claim @forges_nothing(outbox, old self, old outbox, none)
+
+  place = Place.of(promised.view, promised.history)
+  promises = @acknowledgments.quorum(place, promised) else return
+  if not @witness.confirm(promised, promises) { return }
+  @acknowledgments.close(place)
+  @execute_until(@witness.confirmed_size, edit outbox)
 }

@@ -4,6 +4,7 @@ import ./messages {
   Certificate, Endorsement, KeptCertificate, Order, Reply, Retry, SignedOrder, SignedReport,
   ToReplica, View, primary_of,
 }
+import ./mode { Mode }
 import ./quorum { ReplicaId }
 import ./shared_history { SharedHistory }
 import ./signing { Key, Signed }
@@ -41,8 +42,8 @@ pub fn spelling(history: [Request]) -> Text {
 }
 
 // A reply to request 'a'.
-pub fn reply(view: View, letters: Str) -> Reply {
-  Reply { view, history: spelled(letters), request: request('a'), outcome: :needs_second }
+pub fn reply(view: View, letters: Str, mode: Mode = :speculate) -> Reply {
+  Reply { view, history: spelled(letters), request: request('a'), outcome: :needs_second, mode }
 }
 
 pub fn certificate(view: View, letters: Str, signers: [ReplicaId] = [0, 1, 2]) -> Certificate {

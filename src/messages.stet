@@ -1,6 +1,7 @@
 // What nodes say to each other.
 import ./approvals { Outcome }
 import ./history { ClientId, History, Request }
+import ./mode { Mode }
 import ./quorum { ReplicaId, all_signed, quorum_size, replica_count }
 import ./shared_history { SharedHistory }
 import ./signing { Signed }
@@ -22,10 +23,11 @@ pub data Order { view: View, history: History, basis: Basis }
 pub type Basis = Frozen<List<SignedReport>>
 
 // A replica's word that it has run this history in this view, and that the request had this
-// outcome. Replies match only if they're equal in every field.
-pub data Reply { view: View, history: History, request: Request, outcome: Outcome }
+// outcome. Replies match only if they're equal in every field. The mode is signed too, so that one
+// mode's replies can't serve as the other's evidence.
+pub data Reply { view: View, history: History, request: Request, outcome: Outcome, mode: Mode }
 
-// Three matching replies. No conflicting history can have one in the same view.
+// Three matching speculative replies. No conflicting history can have one in the same view.
 pub data Certificate { reply: Reply, replies: List<SignedReply> }
 
 // A replica's word that it has accepted this history in this view, without executing it.
@@ -56,7 +58,9 @@ pub fn is_from_primary(order: SignedOrder) -> Bool {
   order.signer == primary_of(order.content.view)
 }
 
-pub fn Certificate.is_valid(self) -> Bool { all_signed(@replies, quorum_size, @reply) }
+pub fn Certificate.is_valid(self) -> Bool {
+  @reply.mode == :speculate and all_signed(@replies, quorum_size, @reply)
+}
 
 pub fn Certificate.acknowledgment(self) -> Acknowledgment {
   Acknowledgment { view: @reply.view, history: SharedHistory.of(@reply.history) }

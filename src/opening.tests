@@ -1,5 +1,5 @@
-import ./fixtures { endorsed, endorsement, replied, signed, spelled, spelling }
-import ./messages { KeptCertificate }
+import ./fixtures { endorsed, endorsement, replied, reply, signed, spelled, spelling }
+import ./messages { Certificate, KeptCertificate }
 import ./quorum { ReplicaId }
 
 // A report for view 9, by a replica that last followed `history_view`.
@@ -52,12 +52,21 @@ test "a liar can't shorten a certified history by agreeing with part of it" {
   expect opens_with(ran(2, "bca", certificate(1, "bca")), ran(2, "b"), ran(0, "")) == "bca"
 }
 
+fn of_confirmed_replies() -> KeptCertificate {
+  content = reply(0, "a", :confirm)
+  :replies(Certificate {
+    reply: content,
+    replies: List.filled_by(3, id => signed(ReplicaId(id), content)),
+  })
+}
+
 test "a bad report is refused" {
   bad = each(
     Report { ..ran(0, "a"), view: 8 },
     ran(9, "a"),
     ran(0, "a", certificate(9, "a")),
     ran(0, "a", certificate(0, "a", [0, 1, 1])),
+    ran(0, "a", of_confirmed_replies()),
     ran(
       0,
       "a",

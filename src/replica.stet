@@ -5,9 +5,9 @@ part confirming
 import ./approvals { Answer, Approvals }
 import ./history { ClientId, Request, extends }
 import ./messages {
-  Basis, Certificate, Complaint, Endorsement, Order, Outbox, Report, Retry, SignedComplaint,
-  SignedEndorsement, SignedOrder, SignedReport, SignedRetry, ToReplica, View, is_from_primary,
-  primary_of,
+  Acknowledgment, Basis, Certificate, Complaint, Endorsement, Order, Outbox, Report, Retry,
+  SignedAcknowledgment, SignedComplaint, SignedEndorsement, SignedOrder, SignedReport, SignedRetry,
+  ToReplica, View, is_from_primary, primary_of,
 }
 import ./mode { Mode }
 import ./opening { Opening }
@@ -36,6 +36,7 @@ pub type Replica {
   reports: Tally<Report> = Tally.new(),
   // The rest is only used in confirm mode.
   endorsements: Poll<Endorsement> = Poll.new(),
+  acknowledgments: Poll<Acknowledgment> = Poll.new(),
 }
   // Its answers come from the history that it holds, and never from one that it has rolled back.
   claim @approvals.history.is_prefix_of(@witness.history)
@@ -52,6 +53,7 @@ pub spec fn Replica.holds(self, statement: Statement) -> Bool {
     or statement.is_in_reports(@basis().value)
     or statement.is_in_reports(@reports.messages)
     or (statement is :endorsement(signed) and @endorsements.has(signed))
+    or (statement is :acknowledgment(signed) and @acknowledgments.has(signed))
 }
 
 // True if all that it now keeps or has put in the outbox was there before, or is in the message
@@ -83,7 +85,7 @@ pub fn Replica.receive(edit self, message: ToReplica, edit outbox: Outbox) {
     :order(order) => @on_order(order, edit outbox)
     :certificate(certificate) => @on_certificate(certificate, edit outbox)
     :endorsement(endorsement) => @on_endorsement(endorsement, edit outbox)
-    :acknowledgment(_) => {}
+    :acknowledgment(promise) => @on_acknowledgment(promise, edit outbox)
     :complaints(complaints) => @on_complaints(complaints, edit outbox)
     :report(report) => @on_report(report, edit outbox)
   }
@@ -123,8 +125,18 @@ fn Replica.on_order(edit self, order: SignedOrder, edit outbox: Outbox) {
   if order.content.view != @witness.view or not @witness.extend(order.content.history) { return }
 
   @latest_order = order
-  if @witness.mode == :confirm { return @endorse_accepted(edit outbox) }
-  while @witness.history.get(@approvals.history_size) is some(request) {
+  match @witness.mode {
+    :speculate => @execute_until(@witness.history.size, edit outbox)
+    :confirm => @endorse_accepted(edit outbox)
+  }
+}
+
+// Executes whatever it hasn't yet of the history's first `size` requests, and replies to each.
+fn Replica.execute_until(edit self, size: Size, edit outbox: Outbox) {
+  claim @forges_nothing(outbox, old self, old outbox, none)
+
+  while @approvals.history_size < size {
+    request = @witness.history[@approvals.history_size]
     if @approvals.execute(request) is some(answer) { @reply(answer, edit outbox) }
   }
 }
@@ -234,6 +246,7 @@ fn Replica.enter_view(edit self, order: SignedOrder, edit outbox: Outbox) {
 
   opening = Opening.of(order.content.view, order.content.basis.value) else return
   if not extends(order.content.history, opening.history) { return }
+  if not @witness.keeps_confirmed(opening) { return }
 
   @witness.enter(opening)
   _ = @witness.extend(order.content.history)

@@ -323,5 +323,74 @@ test "each history is acknowledged in any order, and a report has the longest on
 test "each mode ignores the other's evidence" {
   var speculating = backup_with("a"), confirming = confirming_with("a")
   expect speculating.hear_endorsements([0, 1, 2], 0, "a").is_empty()
+  expect speculating.hear_acknowledgments([0, 1, 2], 0, "a").is_empty()
   expect confirming.hear(:certificate(certificate(0, "a"))).is_empty()
+}
+
+// Delivers the same acknowledgment from each of these replicas.
+fn Replica.hear_acknowledgments(
+  edit self,
+  signers: [ReplicaId],
+  view: View,
+  letters: Str,
+) -> List<Text> {
+  promise = endorsement(view, letters).acknowledgment()
+  signers.flat_map(signer => @hear(:acknowledgment(signed(signer, promise))))
+}
+
+test "three matching acknowledgments have it execute that history, and no more, once" {
+  var backup = confirming_with("abc")
+  expect backup.hear_acknowledgments([0, 1, 1], 0, "ab").is_empty()
+  expect backup.hear_acknowledgments([2], 0, each("a", "cb", "abc")).is_empty()
+  expect backup.hear_acknowledgments([2], 1, "ab").is_empty()
+  expect backup.hear_acknowledgments([2], 0, "ab")
+    == ["a is needs_second in 0:a", "b is approved in 0:ab"]
+  expect backup.hear_acknowledgments([0, 1, 2], 0, each("a", "ab")).is_empty()
+  expect backup.hear_acknowledgments([0, 1, 2], 0, "abc") == ["c is already_approved in 0:abc"]
+}
+
+test "its own acknowledgment counts, and is still sent if the history was confirmed without it" {
+  var backup = confirming_with("ab")
+  expect backup.hear_acknowledgments([0, 1], 0, "a").is_empty()
+  expect backup.hear_endorsements([0, 1], 0, "a")
+    == to_all(["acknowledge 0:a"]) + ["a is needs_second in 0:a"]
+  expect backup.hear_acknowledgments([0, 1, 2], 0, "ab") == ["b is approved in 0:ab"]
+  expect backup.hear_endorsements([0, 1], 0, "ab") == to_all(["acknowledge 0:ab"])
+}
+
+test "a history that it hasn't endorsed in its current view isn't confirmed" {
+  var backup = confirming_with("ab")
+  expect backup.hear_acknowledgments([0, 1, 2], 0, each("b", "abc")).is_empty()
+  _ = backup.hear(second_order("ab"))
+  expect backup.hear_acknowledgments([0, 1, 2], 1, "a").is_empty()
+  expect backup.hear_acknowledgments([0, 1, 2], each(0, 2), "ab").is_empty()
+  for signer in [0, 1] { _ = backup.hear(complaint(signer, 1)) }
+  expect backup.hear_acknowledgments([0, 1, 2], each(1, 2), "ab").is_empty()
+}
+
+test "acknowledgments that come before their order, or their view, are kept" {
+  var backup = confirming_with("")
+  expect backup.hear_acknowledgments([0, 1, 2], 0, "a").is_empty()
+  expect backup.hear_acknowledgments([0, 1, 2], 1, "ab").is_empty()
+  expect backup.hear(first_order("a")) == to_all(["endorse 0:a"]) + ["a is needs_second in 0:a"]
+  expect backup.hear(second_order("ab")) == to_all(["endorse 1:ab"]) + ["b is approved in 1:ab"]
+}
+
+test "a new view drops what wasn't executed, and a reply in it ends at its request" {
+  var backup = confirming_with("cb")
+  _ = backup.hear(second_order("ab"))
+  expect backup.hear_acknowledgments([0, 1, 2], 1, "ab")
+    == ["a is needs_second in 1:a", "b is approved in 1:ab"]
+}
+
+test "a vote that's ordered twice is endorsed twice, and answered once" {
+  var backup = confirming_with("a")
+  expect backup.hear(first_order("aa")) == to_all(["endorse 0:aa"])
+  expect backup.hear_acknowledgments([0, 1, 2], 0, "aa") == ["a is needs_second in 0:a"]
+}
+
+test "even forged reports can't make it undo what it has executed" {
+  var backup = confirming_with("c")
+  expect backup.hear_acknowledgments([0, 1, 2], 0, "c") == ["c is needs_second in 0:c"]
+  expect backup.hear(second_order("ab")).is_empty() and spelling(backup.witness.history) == "c"
 }

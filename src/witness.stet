@@ -8,7 +8,7 @@ import ./messages {
 }
 import ./mode { Mode }
 import ./opening { Opening }
-import ./quorum { ReplicaId }
+import ./quorum { ReplicaId, all_signed, quorum_size }
 import ./results { gives }
 import ./shared_history { SharedHistory }
 import ./signing { Key }
@@ -25,6 +25,8 @@ pub type Witness {
   opening_size: Size = 0,
   // The longest history that it has endorsed in that view.
   endorsed: SharedHistory = SharedHistory.of([]),
+  // How much of the history has been confirmed, in that view or an earlier one.
+  pub readonly confirmed_size: Size = 0,
   // The longest certificate of the latest view in which it acknowledged one.
   certificate: KeptCertificate? = none,
   reply_key: Key<ReplicaId, Reply>,
@@ -156,17 +158,24 @@ pub fn Witness.extend(edit self, history: [Request]) -> Bool {
   true
 }
 
-// A reply's history ends at its request, or else where the view's opening does. If it could be
-// shorter than the opening, its certificate would displace an older one that covers more.
+// A reply's history ends at its request. A speculative one goes on to the end of the view's
+// opening, or else its certificate would displace an older one that covers more.
 pub fn Witness.reply(edit self, answer: Answer) -> SignedReply {
   require @is_active()
   proved require answer.is_given_by(@history)
+  proved require @mode == :speculate or answer.history_size <= @confirmed_size
+
+  size = match @mode {
+    :speculate => max(answer.history_size, @opening_size)
+    :confirm => answer.history_size
+  }
 
   @reply_key.sign(Reply {
     view: @view,
-    history: @history[..max(answer.history_size, @opening_size)],
+    history: @history[..size],
     request: answer.request,
     outcome: answer.outcome,
+    mode: @mode,
   })
 }
 
@@ -208,6 +217,19 @@ pub fn Witness.acknowledge_endorsed(
   @acknowledgment_key.sign(endorsed.acknowledgment())
 }
 
+// Takes three acknowledgments as confirming a history that it has endorsed, or returns false.
+pub fn Witness.confirm(
+  edit self,
+  promise: Acknowledgment,
+  promises: [SignedAcknowledgment],
+) -> Bool {
+  if not @has_endorsed(promise.view, promise.history) { return false }
+  if not all_signed(promises, quorum_size, promise) { return false }
+
+  @confirmed_size = max(@confirmed_size, promise.history.size())
+  true
+}
+
 // True if it keeps a certificate of this view that's at least this long.
 fn Witness.has_certificate_for(self, size: Size) -> Bool {
   @certificate is some(kept) and kept.view() == @view and kept.history_size() >= size
@@ -242,9 +264,14 @@ pub fn Witness.report(edit self) -> SignedReport {
 
 pub fn Witness.can_enter(self, view: View) -> Bool { view >= @view and view > @history_view }
 
+// It takes two faulty replicas to make an opening that fails this.
+pub fn Witness.keeps_confirmed(self, opening: Opening) -> Bool {
+  extends(opening.history, @history[..@confirmed_size])
+}
+
 // This is the only place where anything is rolled back.
 pub fn Witness.enter(edit self, opening: Opening) {
-  require @can_enter(opening.view)
+  require @can_enter(opening.view), @keeps_confirmed(opening)
 
   @view = opening.view
   @history_view = opening.view
