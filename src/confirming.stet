@@ -7,6 +7,8 @@ fn Replica.start_confirming(edit self, edit outbox: Outbox) {
 
   @endorsements.forget_before(@witness.view)
   @acknowledgments.forget_before(@witness.view)
+  @longest_endorsement = none
+  @longest_acknowledgment = none
   @endorse_accepted(edit outbox)
 }
 
@@ -15,6 +17,7 @@ fn Replica.endorse_accepted(edit self, edit outbox: Outbox) {
   claim @forges_nothing(outbox, old self, old outbox, none)
 
   while @witness.endorse_next() is some(endorsement) {
+    @longest_endorsement = endorsement
     outbox.broadcast(:endorsement(endorsement), sender: @witness.id)
     @on_endorsement(endorsement, edit outbox)
     @execute_if_confirmed(endorsement.content.acknowledgment(), edit outbox)
@@ -33,6 +36,10 @@ fn Replica.on_endorsement(edit self, endorsement: SignedEndorsement, edit outbox
   endorsements = @endorsements.quorum(place, endorsed) else return
   promise = @witness.acknowledge_endorsed(endorsed, endorsements) else return
   @endorsements.close(place)
+  is_covered =
+    @longest_acknowledgment is some(longest) and longest.content.history.size() >= place.size
+  if not is_covered { @longest_acknowledgment = promise }
+
   outbox.broadcast(:acknowledgment(promise), sender: @witness.id)
   @on_acknowledgment(promise, edit outbox)
 }
@@ -56,4 +63,15 @@ fn Replica.execute_if_confirmed(edit self, promised: Acknowledgment, edit outbox
   if not @witness.confirm(promised, promises) { return }
   @acknowledgments.close(place)
   @execute_until(@witness.confirmed_size, edit outbox)
+}
+
+// The longest of each makes up for any shorter one that was lost.
+fn Replica.repeat_longest(self, edit outbox: Outbox) {
+  if @longest_endorsement is some(endorsement) {
+    outbox.broadcast(:endorsement(endorsement), sender: @witness.id)
+  }
+
+  if @longest_acknowledgment is some(promise) {
+    outbox.broadcast(:acknowledgment(promise), sender: @witness.id)
+  }
 }

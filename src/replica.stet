@@ -37,6 +37,9 @@ pub type Replica {
   // The rest is only used in confirm mode.
   endorsements: Poll<Endorsement> = Poll.new(),
   acknowledgments: Poll<Acknowledgment> = Poll.new(),
+  // Its own, of the last view that it entered.
+  longest_endorsement: SignedEndorsement? = none,
+  longest_acknowledgment: SignedAcknowledgment? = none,
 }
   // Its answers come from the history that it holds, and never from one that it has rolled back.
   claim @approvals.history.is_prefix_of(@witness.history)
@@ -52,8 +55,10 @@ pub spec fn Replica.holds(self, statement: Statement) -> Bool {
   @witness.holds(statement)
     or statement.is_in_reports(@basis().value)
     or statement.is_in_reports(@reports.messages)
-    or (statement is :endorsement(signed) and @endorsements.has(signed))
-    or (statement is :acknowledgment(signed) and @acknowledgments.has(signed))
+    or (statement is :endorsement(signed)
+      and (@endorsements.has(signed) or @longest_endorsement == signed))
+    or (statement is :acknowledgment(signed)
+      and (@acknowledgments.has(signed) or @longest_acknowledgment == signed))
 }
 
 // True if all that it now keeps or has put in the outbox was there before, or is in the message
@@ -165,6 +170,7 @@ fn Replica.on_retry(edit self, retry: SignedRetry, edit outbox: Outbox) {
   @latest_retries[retry.signer] = number
 
   if @witness.is_active() {
+    @repeat_longest(edit outbox)
     @repeat_for(request, edit outbox)
   } else {
     @announce_change(edit outbox)

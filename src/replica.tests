@@ -394,3 +394,35 @@ test "even forged reports can't make it undo what it has executed" {
   expect backup.hear_acknowledgments([0, 1, 2], 0, "c") == ["c is needs_second in 0:c"]
   expect backup.hear(second_order("ab")).is_empty() and spelling(backup.witness.history) == "c"
 }
+
+test "a retry gets the longest endorsement and acknowledgment, and a reply only once it's executed" {
+  var backup = confirming_with("")
+  expect backup.hear(retry('a', 0)) == ["request to 0"]
+  _ = backup.hear(first_order("abc"))
+  expect backup.hear(retry('b', 0)) == to_all(["endorse 0:abc"]) + ["request to 0"]
+
+  for letters in ["ab", "a"] { _ = backup.hear_endorsements([0, 1], 0, letters) }
+  _ = backup.hear_acknowledgments([0, 1], 0, "a")
+  longest = to_all(["endorse 0:abc", "acknowledge 0:ab"])
+  expect backup.hear(retry('b', 1)) == longest + ["request to 0"]
+  expect backup.hear(retry('a', 1)) == longest + ["a is needs_second in 0:a", "request to 0"]
+  expect backup.hear(retry('a', 1)).is_empty()
+}
+
+test "nothing of an earlier view is repeated, and a reply bears the current one" {
+  var backup = confirming_with("a")
+  _ = backup.hear_endorsements([0, 1], 0, "a")
+  _ = backup.hear_acknowledgments([0, 1], 0, "a")
+  for signer in [0, 1] { _ = backup.hear(complaint(signer, 0)) }
+  expect backup.hear(retry('a', 0)) == to_all(["complaints"]) + ["report a to 1"]
+
+  expect backup.hear(second_order("ab")) == to_all(["endorse 1:ab"])
+  expect backup.hear(retry('a', 1))
+    == to_all(["endorse 1:ab"]) + ["a is needs_second in 1:a", "request to 1"]
+}
+
+test "after an empty opening, there's no endorsement to repeat" {
+  var backup = confirming_with("a")
+  _ = backup.hear(:order(order(1, "", [report(0, ""), report(1, ""), report(2, "")])))
+  expect backup.hear(retry('a')) == ["request to 1"]
+}
