@@ -4,11 +4,13 @@ import ./history { ClientId, Request, Verdict, Vote }
 import ./messages {
   Certificate, Outbox, Retry, SignedAcknowledgment, SignedReply, ToClient, View, primary_of,
 }
+import ./mode { Mode }
 import ./quorum { matching }
 import ./signing { Key }
 import ./statement { Statement }
 
 type OpenRequest {
+  mode: Mode,
   request: Request,
   has_retried: Bool = false,
   // Every distinct reply is kept, since replies from several views may arrive in any order.
@@ -16,10 +18,15 @@ type OpenRequest {
   certificate: Certificate? = none,
   acknowledgments: List<SignedAcknowledgment> = [],
 }
-  claim every reply in @replies { reply.content.request == @request }
-  claim if @certificate is some(certificate) { certificate.reply.request == @request }
+  claim every reply in @replies {
+    reply.content.request == @request and reply.content.mode == @mode
+  }
+  claim if @certificate is some(certificate) {
+    certificate.reply.request == @request and @mode == :speculate
+  }
 
 pub type Client {
+  pub readonly mode: Mode,
   vote_key: Key<ClientId, Vote>,
   retry_key: Key<ClientId, Retry>,
   pub readonly submitted: Size = 0,
@@ -31,11 +38,14 @@ pub type Client {
   // It signs in one name, which never changes.
   claim @retry_key.owner == @vote_key.owner
   claim every method { @vote_key.owner == old @vote_key.owner }
+  // It keeps to one mode.
+  claim if @open is some(open) { open.mode == @mode }
+  claim every method { @mode == old @mode }
 
-pub fn Client.new(id: ClientId) -> Client {
-  claim result.vote_key.owner == id
+pub fn Client.new(id: ClientId, mode: Mode = :speculate) -> Client {
+  claim result.vote_key.owner == id and result.mode == mode
 
-  Client { vote_key: Key.new(id), retry_key: Key.new(id) }
+  Client { mode, vote_key: Key.new(id), retry_key: Key.new(id) }
 }
 
 pub spec fn Client.holds(self, statement: Statement) -> Bool {
@@ -57,7 +67,7 @@ pub fn Client.submit(edit self, document: Size, verdict: Verdict, edit outbox: O
 
   request = @vote_key.sign(Vote { number: @submitted, document, verdict })
   @submitted += 1
-  @open = OpenRequest { request }
+  @open = OpenRequest { mode: @mode, request }
   outbox.send(primary_of(@view), :request(request))
 }
 
@@ -67,6 +77,11 @@ pub fn Client.receive(edit self, take message: ToClient) -> Completion? {
   claim match result {
     some(completion) => old @open?.request == completion.reply.request and @open is none
     none => @open?.request == old @open?.request
+  }
+
+  // Two replies are enough in confirm mode, and only there.
+  claim if result is some(completion) {
+    (completion.grounds is :two_replies(_)) == (@mode == :confirm)
   }
 
   // It keeps, and completes on, only what it has been sent.
@@ -114,9 +129,13 @@ pub fn Client.on_timeout(edit self, edit outbox: Outbox) {
 }
 
 fn OpenRequest.on_reply(edit self, take reply: SignedReply) -> Completion? {
-  if reply.content.request != @request { return none }
+  if reply.content.request != @request or reply.content.mode != @mode { return none }
   @replies.push_unique(reply)
-  Completion.of(reply.content, :four_replies(matching(@replies, reply.content)))
+  replies = matching(@replies, reply.content)
+  Completion.of(reply.content, match @mode {
+    :speculate => :four_replies(replies)
+    :confirm => :two_replies(replies)
+  })
 }
 
 // Returns the latest view's certificate, since replicas that have left a view won't acknowledge it.

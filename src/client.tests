@@ -3,8 +3,8 @@ import ./messages { Reply, ToReplica }
 import ./quorum { ReplicaId }
 
 // A client that has sent request 'a'.
-fn waiting_client() -> Client {
-  var client = Client.new(0), outbox = Outbox {}
+fn waiting_client(mode: Mode = :speculate) -> Client {
+  var client = Client.new(0, mode), outbox = Outbox {}
   client.submit(0, :approve, edit outbox)
   client
 }
@@ -114,4 +114,25 @@ test "a later view's certificate replaces an earlier one, whose acknowledgments 
   expect client.time_out() == [:certificate(certificate(1, "a"))]
   expect not client.hear_acknowledgments([2, 3], certificate(1, "a"))
   expect client.hear_acknowledgments([0], certificate(1, "a"))
+}
+
+test "in confirm mode, two replicas' matching replies finish a request" {
+  var client = waiting_client(:confirm)
+  content = reply(0, "bca", :confirm)
+  expect not client.hear_replies([0, 0], content)
+  expect not client.hear_replies([1], Reply { ..each(near_misses()), mode: :confirm })
+  expect client.hear_replies([1], content)
+}
+
+test "replies of the other mode finish nothing" {
+  var speculating = waiting_client(), confirming = waiting_client(:confirm)
+  expect not speculating.hear_replies([0, 1, 2, 3], reply(0, "a", :confirm))
+  expect not confirming.hear_replies([0, 1, 2, 3], reply(0, "a"))
+}
+
+test "in confirm mode, a client only ever retries" {
+  var client = waiting_client(:confirm)
+  _ = client.hear_replies([0, 1, 2], reply(0, "a"))
+  _ = client.hear_replies([3], reply(0, "a", :confirm))
+  for number in 0..3 { expect client.time_out() == [retry('a', number)] }
 }

@@ -39,7 +39,12 @@ pub fn News.describe(self) -> Text {
 
 fn describe_completion(completion: Completion, wait: Milliseconds) -> Text {
   request = completion.reply.request
-  path = if completion.grounds is :four_replies(_) { "fast" } else { "on a certificate" }
+  path = match completion.grounds {
+    :four_replies(_) => "fast"
+    :certificate(_, _) => "on a certificate"
+    :two_replies(_) => "confirmed"
+  }
+
   vote = "{request.content.verdict.name} document {request.content.document}"
   outcome = completion.reply.outcome.name.replace("_", " ")
   "client {request.signer} completes {path} in {wait} ms: {vote} -> {outcome}"

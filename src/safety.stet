@@ -29,7 +29,7 @@ pub spec fn World.is_unforged(self, completion: Completion) -> Bool {
 
 spec fn World.has_real_grounds(self, completion: Completion) -> Bool {
   match completion.grounds {
-    :four_replies(replies) => @are_real_replies(replies)
+    :four_replies(replies) | :two_replies(replies) => @are_real_replies(replies)
     :certificate(certificate, promises) => @are_real_replies(certificate.replies)
       and every promise in promises {
         not @is_honest(promise.signer)

@@ -243,6 +243,7 @@ fn Simulation.deliver_to_client(edit self, id: ClientId, take message: ToClient)
   match completion.grounds {
     :four_replies(_) => @stats.fast.record(wait)
     :certificate(_, _) => @stats.certified.record(wait)
+    :two_replies(_) => @stats.confirmed.record(wait)
   }
 
   @last_completion = @network.now

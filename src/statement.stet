@@ -79,7 +79,7 @@ pub spec fn Statement.is_in_outbox(self, outbox: Outbox) -> Bool {
 
 pub spec fn Statement.is_in_completion(self, completion: Completion) -> Bool {
   match completion.grounds {
-    :four_replies(replies) => @is_in_replies(replies)
+    :four_replies(replies) | :two_replies(replies) => @is_in_replies(replies)
     :certificate(certificate, promises) =>
       @is_in_replies(certificate.replies) or @is_in_acknowledgments(promises)
   }

@@ -44,6 +44,7 @@ pub data Stats {
   requests: i128 = 0,  // Clients times documents times runs may not fit in an Int.
   fast: Waits = Waits {},
   certified: Waits = Waits {},
+  confirmed: Waits = Waits {},
   retried: Size = 0,
   messages: Size = 0,
   leader_replacements: Size = 0,
@@ -52,11 +53,12 @@ pub data Stats {
   undone: Size = 0,
 }
 
-pub fn Stats.completed(self) -> Size { @fast.count + @certified.count }
+pub fn Stats.completed(self) -> Size { @fast.count + @certified.count + @confirmed.count }
 
 pub fn Stats.all_waits(self) -> Waits {
   var all = copy @fast
   all.add(@certified)
+  all.add(@confirmed)
   all
 }
 
@@ -71,6 +73,7 @@ pub fn Stats.add(edit self, other: Stats) {
   // Adding a run loses none of its figures, and none of the earlier runs'.
   claim @fast.is_sum_of(old @fast, other.fast)
     and @certified.is_sum_of(old @certified, other.certified)
+    and @confirmed.is_sum_of(old @confirmed, other.confirmed)
   claim @requests == old @requests + other.requests
     and @retried == old @retried + other.retried
     and @messages == old @messages + other.messages
@@ -81,6 +84,7 @@ pub fn Stats.add(edit self, other: Stats) {
   @requests += other.requests
   @fast.add(other.fast)
   @certified.add(other.certified)
+  @confirmed.add(other.confirmed)
   @retried += other.retried
   @messages += other.messages
   @leader_replacements += other.leader_replacements

@@ -1,12 +1,17 @@
 test "a percentile is the smallest wait that enough of all runs' waits don't exceed" (
-  runs: List<List<(Bool, u8)>>,
+  runs: List<List<(u8, u8)>>,
   percent: Percent,
 ) {
   var total = Stats {}, waits = List<Milliseconds>()
   for run in runs {
     var stats = Stats {}
-    for (is_fast, wait) in run {
-      if is_fast { stats.fast.record(wait) } else { stats.certified.record(wait) }
+    for (path, wait) in run {
+      match path % 3 {
+        0 => stats.fast.record(wait)
+        1 => stats.certified.record(wait)
+        else => stats.confirmed.record(wait)
+      }
+
       waits.push(wait)
     }
 

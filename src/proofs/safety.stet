@@ -39,7 +39,8 @@ proof fn completion_is_vouched_for(world: World, completion: Completion) {
   claim world.is_vouched_for(completion.reply)
 
   match completion.grounds {
-    :four_replies(replies) => quorum_vouches(world, replies, completion.reply)
+    :four_replies(replies) | :two_replies(replies) =>
+      quorum_vouches(world, replies, completion.reply)
     :certificate(certificate, _) => quorum_vouches(world, certificate.replies, completion.reply)
   }
 }
@@ -298,7 +299,7 @@ pub proof fn genuine_is_unforged(world: World, completion: Completion) {
   claim world.is_unforged(completion)
 
   match completion.grounds {
-    :four_replies(replies) => genuine_replies_are_real(world, replies)
+    :four_replies(replies) | :two_replies(replies) => genuine_replies_are_real(world, replies)
     :certificate(certificate, promises) => {
       prove every promise in promises { world.is_genuine(:acknowledgment(promise)) }
     }
