@@ -52,8 +52,10 @@ fn Arena.deliver(edit self, envelope: Envelope) {
   var outbox = Outbox {}
   match envelope {
     :to_replica(id, message) => if id != @liar {
-      @replicas[id].receive(message, edit outbox)
-      _ = @audit.see_replica(id, @replicas[id].witness.history_view, @replicas[id].witness.history)
+      edit replica = @replicas[id]
+      replica.receive(message, edit outbox)
+      witness = replica.witness
+      _ = @audit.see_replica(id, witness.history_view, witness.history, replica.executed())
     }
     :to_client(id, message) => if @clients[id].receive(message) is some(completion) {
       @audit.see_completion(completion.reply)

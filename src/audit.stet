@@ -3,6 +3,7 @@
 import ./approvals { Approvals, Outcome }
 import ./history { History, Request, conflict, extends, shared_size }
 import ./messages { Reply, View }
+import ./mode { Mode }
 import ./quorum { ReplicaId }
 
 pub table Violation | message: LogLine {
@@ -10,11 +11,13 @@ pub table Violation | message: LogLine {
   rewritten         | "a replica changed its history without a leader change"
   conflict          | "two requests completed on conflicting histories"
   wrong_outcome     | "a request completed with a result that its history doesn't give"
+  undone            | "a replica undid an execution"
 }
 
-data Sighting { view: View, history: History }
+data Sighting { view: View, history: History, executed: Size }
 
 pub type Audit {
+  mode: Mode,
   replicas: Map<ReplicaId, Sighting> = Map(),
   // The longest history that a request has completed on, and how much of it each view completed.
   completed: History = [],
@@ -27,22 +30,35 @@ pub type Audit {
   pub readonly undone: Size = 0,
 }
 
-pub fn Audit.new() -> Audit { Audit {} }
+pub fn Audit.new(mode: Mode = :speculate) -> Audit { Audit { mode } }
 
 pub fn Audit.leader_replacements(self) -> Size { @opened_views.size }
 
-// Looks at an honest replica after a step, and returns how many requests it rolled back.
-pub fn Audit.see_replica(edit self, id: ReplicaId, view: View, history: [Request]) -> Size {
+// Looks at an honest replica after a step, and returns how many executions it rolled back. It has
+// accepted the whole history, and executed the first `executed` requests.
+pub fn Audit.see_replica(
+  edit self,
+  id: ReplicaId,
+  view: View,
+  history: [Request],
+  executed: Size,
+) -> Size {
   if not @has_completed_work(view, history) { fail Violation.rolled_back }
   if view > 0 { @opened_views.add(view) }
 
-  edit seen = @replicas.get_or_insert(id, Sighting { view: 0, history: [] })
+  edit seen = @replicas.get_or_insert(id, Sighting { view: 0, history: [], executed: 0 })
   kept = shared_size(seen.history, history)
-  undone = seen.history.size - kept
-  if view < seen.view or (undone > 0 and view == seen.view) { fail Violation.rewritten }
+  if view < seen.view or (kept < seen.history.size and view == seen.view) {
+    fail Violation.rewritten
+  }
+
+  still_executed = min(kept, min(seen.executed, executed))
+  undone = seen.executed - still_executed
+  if undone > 0 and @mode == :confirm { fail Violation.undone }
 
   @undone += undone
-  @executed += history.size - kept
+  @executed += executed - still_executed
+  seen.executed = executed
   seen.view = view
   seen.history.truncate(kept)
   seen.history.extend(history[kept..])

@@ -34,6 +34,7 @@ fn total_of_runs(options: Options, primary: Behavior) -> Stats {
   claim if fails broken { run(seed: broken.seed) failed _ }
 
   scenario = Scenario {
+    mode: :speculate,
     clients: options.clients,
     documents: options.documents,
     max_delay: options.delay,

@@ -96,6 +96,9 @@ pub fn Replica.receive(edit self, message: ToReplica, edit outbox: Outbox) {
   }
 }
 
+// How many of the history's requests it has executed.
+pub fn Replica.executed(self) -> Size { @approvals.history_size }
+
 fn Replica.is_primary(self) -> Bool { primary_of(@witness.view) == @witness.id }
 
 fn Replica.basis(self) -> Basis { @latest_order?.content.basis else Frozen.of([]) }

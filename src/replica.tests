@@ -244,7 +244,7 @@ test "in confirm mode, each request that's added is endorsed once, and not execu
   var backup = confirming_with("a")
   expect backup.hear(first_order("abc")) == to_all(["endorse 0:ab", "endorse 0:abc"])
   expect backup.hear(first_order(each("ab", "abc", "acbd"))).is_empty()
-  expect backup.approvals.history_size == 0
+  expect backup.executed() == 0
 }
 
 test "the primary endorses its own order, and doesn't order what it has yet to execute again" {

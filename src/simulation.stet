@@ -8,6 +8,7 @@ import ./completion { Completion }
 import ./fault { Behavior, Faulty, Victim, faulty_id }
 import ./history { ClientId, Verdict }
 import ./messages { Outbox, ToClient, ToReplica }
+import ./mode { Mode }
 import ./network { MaxDelay, Milliseconds, Network, Percent }
 import ./news { News }
 import ./quorum { ReplicaId, replica_count }
@@ -21,12 +22,13 @@ pub type Seed = u32
 
 // Each client votes once on each document, and waits for one vote to complete before the next.
 pub data Scenario {
+  mode: Mode,
   clients: Count,
   documents: Count,
   max_delay: MaxDelay,
   loss: Percent,
   primary: Behavior,
-  // How many requests the primary executes before it goes bad.
+  // How many requests the primary accepts before it goes bad.
   fault_after: u32,
 }
 
@@ -35,8 +37,7 @@ const share_of_rejections = 0.2
 // A run is given up when this many timeouts go by with no completion.
 pub const timeouts_before_giving_up = 1000
 
-// A request, its order and a reply make three hops.
-pub fn Scenario.timeout(self) -> Milliseconds { 3 * Int(@max_delay) + 1 }
+pub fn Scenario.timeout(self) -> Milliseconds { @mode.hops * Int(@max_delay) + 1 }
 
 // A client, and the person who uses it. Each has a generator of its own, so a seed gives the same
 // votes whatever the replicas and the network do.
@@ -51,7 +52,7 @@ type Simulation {
   victim: Victim,
   reviewers: List<Reviewer>,
   stats: Stats,
-  audit: Audit = Audit.new(),
+  audit: Audit,
   last_completion: Milliseconds = 0,
   // What has happened in the current step.
   news: List<News> = [],
@@ -122,12 +123,13 @@ fn Simulation.new(scenario: Scenario, seed: Seed) -> Simulation {
     scenario,
     network: Network.new(scenario.max_delay, scenario.loss, rng),
     victim,
-    replicas: List.filled_by(replica_count, id => Replica.new(id)),
+    replicas: List.filled_by(replica_count, id => Replica.new(id, scenario.mode)),
     reviewers: List.filled_by(scenario.clients, id => Reviewer {
-      client: Client.new(id),
+      client: Client.new(id, scenario.mode),
       rng: random.stream(seed, 1 + id),
     }),
     stats: Stats { requests: i128(scenario.clients) * scenario.documents },
+    audit: Audit.new(scenario.mode),
   }
 }
 
@@ -205,7 +207,7 @@ fn Simulation.deliver_to_honest(edit self, id: ReplicaId, message: ToReplica, ed
   replica.receive(message, edit outbox)
 
   witness = replica.witness
-  undone = @audit.see_replica(id, witness.history_view, witness.history)
+  undone = @audit.see_replica(id, witness.history_view, witness.history, replica.executed())
   if witness.history_view > old_history_view {
     @news.push(:entered_view(id, witness.history_view, undone))
   } else if witness.view > old_view {

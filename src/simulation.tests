@@ -1,8 +1,9 @@
-import ./fixtures { order, reply, signed }
+import ./fixtures { endorsement, order, reply, signed }
 import ./history { Request }
 import ./messages { Reply }
 
 const calm = Scenario {
+  mode: :speculate,
   clients: 3,
   documents: 5,
   max_delay: 10,
@@ -24,17 +25,34 @@ test "with nothing wrong, every request is fast and takes three hops" (seed: u32
   expect (stats.leader_replacements, stats.executed, stats.undone) == (0, 15 * 4, 0)
 }
 
+test "with nothing wrong, confirming first takes five hops and 32 messages" (seed: u32) {
+  stats = run_quietly(Scenario { ..calm, mode: :confirm }, seed)
+  expect stats.confirmed.count == 15 and stats.confirmed.longest <= 50 and stats.retried == 0
+
+  // That's one request, three orders, 12 endorsements, 12 acknowledgments and four replies.
+  expect stats.messages == 15 * 32
+  expect (stats.leader_replacements, stats.executed, stats.undone) == (0, 15 * 4, 0)
+}
+
+test "in confirm mode, a silent primary is replaced once, and the rest execute each request once" (
+  seed: u32,
+) {
+  stats = run_quietly(Scenario { ..calm, mode: :confirm, primary: :silent }, seed)
+  expect (stats.confirmed.count, stats.leader_replacements) == (15, 1)
+  expect (stats.executed, stats.undone) == (15 * 3, 0)
+}
+
 test "a seed repeats its run" (seed: u32) {
-  expect run_quietly(Scenario { ..calm, loss: 10 }, seed)
-    == run_quietly(Scenario { ..calm, loss: 10 }, seed)
+  lossy = Scenario { ..calm, mode: each(Mode.all), loss: 10 }
+  expect run_quietly(lossy, seed) == run_quietly(lossy, seed)
 }
 
 test "every request completes though messages are lost" (seed: u32) {
-  expect run_quietly(Scenario { ..calm, loss: 30 }, seed).completed() == 15
+  expect run_quietly(Scenario { ..calm, mode: each(Mode.all), loss: 30 }, seed).completed() == 15
 }
 
 test "a run in which nothing gets through is given up" {
-  expect run_quietly(Scenario { ..calm, loss: 100 }, 1).completed() == 0
+  expect run_quietly(Scenario { ..calm, mode: each(Mode.all), loss: 100 }, 1).completed() == 0
 }
 
 test "a silent primary is replaced once, and then every request needs a certificate" (seed: u32) {
@@ -60,10 +78,11 @@ test "whatever the primary does, every request completes and the audit passes" (
   fault_after: Few,
   seed: u32,
 ) {
-  for primary in Behavior.all {
-    stats =
-      run_quietly(Scenario { clients, documents, max_delay, loss, primary, fault_after }, seed)
-    expect stats.completed() == clients * documents
+  for mode in Mode.all {
+    for primary in Behavior.all {
+      scenario = Scenario { mode, clients, documents, max_delay, loss, primary, fault_after }
+      expect run_quietly(scenario, seed).completed() == clients * documents
+    }
   }
 }
 
@@ -92,13 +111,16 @@ test "the clock has room for each document to take as long as it may" (max_delay
 }
 
 test "on a very bad network, primaries are given longer until requests complete" {
-  expect run_quietly(Scenario { ..calm, loss: 80 }, Seed(each(1..=5))).completed() == 15
+  expect run_quietly(Scenario { ..calm, mode: each(Mode.all), loss: 80 }, Seed(each(1..=5)))
+      .completed()
+    == 15
 }
 
-test "a client times out after three delays and 1 ms, and is given 1,000 timeouts" {
+test "a client times out after three or five delays and 1 ms, and is given 1,000 timeouts" {
+  (mode, timeout) = each((Mode.speculate, 31), (Mode.confirm, 51))
   var retried_at = List<Milliseconds>()
-  stats = run(Scenario { ..calm, clients: 1, loss: 100 }, 1, (now, _) => retried_at.push(now))
-  expect retried_at == List.filled_by(1000, index => Milliseconds(31 * (index + 1)))
+  stats = run(Scenario { ..calm, mode, clients: 1, loss: 100 }, 1, (now, _) => retried_at.push(now))
+  expect retried_at == List.filled_by(1000, index => Milliseconds(timeout * (index + 1)))
 
   // Lost messages are counted too: the request, and then each retry to all four replicas.
   expect stats.messages == 1 + 1000 * 4
@@ -136,7 +158,9 @@ test "each client votes once on each document, the same way whatever else happen
   expect votes.map(vote => (Int(vote.signer), Int(vote.content.document)))
     == List.filled_by(15, index => (index / 5, index % 5))
   for primary in Behavior.all {
-    expect votes_cast(Scenario { ..calm, primary, loss: 20, max_delay: 7 }, seed) == votes
+    for mode in Mode.all {
+      expect votes_cast(Scenario { ..calm, mode, primary, loss: 20, max_delay: 7 }, seed) == votes
+    }
   }
 }
 
@@ -184,4 +208,19 @@ test "the audit hears of each honest replica's steps" {
   // The replica forgets what it ran.
   simulation.replicas[id] = Replica.new(id)
   expect simulation.deliver_to_replica(id, :order(order(0, "b"))) fails :rewritten
+}
+
+test "the audit hears of an execution that's undone in confirm mode" {
+  var simulation = Simulation.new(Scenario { ..calm, mode: :confirm }, 1)
+  simulation.deliver_to_replica(3, :order(order(0, "a")))
+  unconfirmed = copy simulation.replicas[3]
+  for id in 0..3 {
+    simulation.deliver_to_replica(
+      3,
+      :acknowledgment(signed(id, endorsement(0, "a").acknowledgment())),
+    )
+  }
+
+  simulation.replicas[3] = unconfirmed
+  expect simulation.deliver_to_replica(3, :order(order(0, "a"))) fails :undone
 }
