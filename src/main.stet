@@ -3,38 +3,50 @@ import cli
 import io
 import ./audit { Violation }
 import ./fault { Behavior }
+import ./mode { Mode }
 import ./network { MaxDelay, Percent }
 import ./report { Column, comparison }
 import ./simulation { Count, Scenario, Seed, run, timeouts_before_giving_up }
 import ./stats { Stats }
 
+type ModeChoice = speculate | confirm | both
+
+fn ModeChoice.modes(self) -> List<Mode> {
+  match self {
+    :speculate => [:speculate]
+    :confirm => [:confirm]
+    :both => [:speculate, :confirm]
+  }
+}
+
 // Simulates four replicas that answer first and confirm later, and reports what that costs.
 data Options {
-  primary: Behavior?,     // simulate only this kind of first primary, and not all three
-  fault_after: u32 = 0,   // how many requests the primary executes before it goes bad
-  clients: Count = 3,     // how many clients vote at the same time
-  documents: Count = 20,  // how many documents each client votes on
-  delay: MaxDelay = 10,   // the longest that a message takes, in milliseconds
-  loss: Percent = 0,      // the percentage of messages that are lost
-  seed: Seed = 1,         // the same seed repeats a run exactly
-  runs: Count = 1,        // add up this many runs, with consecutive seeds
-  trace: Bool,            // print what happens as it happens
+  mode: ModeChoice = :speculate,  // whether replicas execute at once or confirm first
+  primary: Behavior?,             // simulate only this kind of first primary, and not all three
+  fault_after: u32 = 0,           // how many requests the primary accepts before it goes bad
+  clients: Count = 3,             // how many clients vote at the same time
+  documents: Count = 20,          // how many documents each client votes on
+  delay: MaxDelay = 10,           // the longest that a message takes, in milliseconds
+  loss: Percent = 0,              // the percentage of messages that are lost
+  seed: Seed = 1,                 // the same seed repeats a run exactly
+  runs: Count = 1,                // add up this many runs, with consecutive seeds
+  trace: Bool,                    // print what happens as it happens
 }
 
-Options is cli.Cli { primary as "--primary" }
+Options is cli.Cli { mode as "--mode", primary as "--primary" }
 
-type BrokenRule { violation: Violation, primary: Behavior, seed: Seed }
+type BrokenRule { violation: Violation, primary: Behavior, mode: Mode, seed: Seed }
 
 fn BrokenRule.report(self) -> u8 {
-  io.report(3, "speculate: {@primary.title}, seed {@seed}: {@violation.message}")
+  io.report(3, "speculate: {@primary.title}, seed {@seed}{@mode.suffix}: {@violation.message}")
 }
 
-fn total_of_runs(options: Options, primary: Behavior) -> Stats {
+fn total_of_runs(options: Options, primary: Behavior, mode: Mode) -> Stats {
   // A broken rule is reported with the seed that repeats it.
   claim if fails broken { run(seed: broken.seed) failed _ }
 
   scenario = Scenario {
-    mode: :speculate,
+    mode,
     clients: options.clients,
     documents: options.documents,
     max_delay: options.delay,
@@ -46,13 +58,16 @@ fn total_of_runs(options: Options, primary: Behavior) -> Stats {
   var total = Stats {}
   for index in 0..options.runs {
     seed = options.seed +% u32(index)
-    if options.trace { Console.print("{primary.title} primary, seed {seed}") }
+    if options.trace {
+      Console.print("{primary.title} primary, seed {seed}{mode.suffix}")
+    }
+
     stats = run(scenario, seed, (now, news) => {
       if options.trace {
         Console.print("{"{now}".pad_start(6)} ms  {news.describe()}")
       }
     }) catch violation {
-      fail BrokenRule { violation, primary, seed }
+      fail BrokenRule { violation, primary, mode, seed }
     }
 
     if options.trace { Console.print("") }
@@ -69,9 +84,11 @@ fn main() -> u8 {
 
   options = cli.read<Options>("speculate") catch e { return cli.report(e) }
   primaries = Behavior.all.filter(primary => options.primary is none or options.primary == primary)
-  columns = primaries.map(primary => Column {
+  kinds = primaries.flat_map(primary => options.mode.modes().map(mode => (primary, mode)))
+  columns = kinds.map(((primary, mode)) => Column {
     title: primary.title,
-    stats: total_of_runs(options, primary),
+    mode,
+    stats: total_of_runs(options, primary, mode),
   }) catch broken {
     return broken.report()
   }

@@ -43,11 +43,12 @@ test "one request that doesn't complete, in any column, is enough to exit with 1
 }
 
 test "a broken rule is reported with the run that repeats it, and exits with 3" with scenarios {
-  broken = BrokenRule { violation: :rolled_back, primary: :two_faced, seed: 7 }
+  (mode, name) = each((Mode.speculate, "seed 7"), (Mode.confirm, "seed 7, confirm first"))
+  broken = BrokenRule { violation: :rolled_back, primary: :two_faced, mode, seed: 7 }
   scenarios.run(() => broken.report(), autostart: false, () => {
     expect run_command("") == CommandResult {
       exit_code: 3,
-      stderr: "speculate: two-faced, seed 7: a completed request was rolled back\n",
+      stderr: "speculate: two-faced, {name}: a completed request was rolled back\n",
     }
   })
 }
@@ -118,20 +119,21 @@ test "the table for a run that's worked out by hand" with scenarios {
       == CommandResult {
         exit_code: 0,
         stdout: """
-          first primary                silent
-          requests completed              3/3
-            fast, on four replies           1
-            on a certificate                2
-          requests retried                  1
-          leader replacements               1
-          executions undone              0/10
-          mean wait, fast (ms)            3.0
-          mean wait, certificate (ms)    14.0
-          mean wait (ms)                 10.3
-          median wait (ms)                  6
-          99th percentile wait (ms)        22
-          longest wait (ms)                22
-          messages per completion        29.7
+          first primary                   silent
+          mode                         speculate
+          requests completed                 3/3
+            fast, on four replies              1
+            on a certificate                   2
+          requests retried                     1
+          leader replacements                  1
+          executions undone                 0/10
+          mean wait, fast (ms)               3.0
+          mean wait, certificate (ms)       14.0
+          mean wait (ms)                    10.3
+          median wait (ms)                     6
+          99th percentile wait (ms)           22
+          longest wait (ms)                   22
+          messages per completion           29.7
 
           """,
       }
@@ -231,5 +233,226 @@ test "a run past the largest seed can be repeated by the seed that it shows" wit
     second = traces(run_command("{options} --seed 4294967295 --runs 2"))[1]
     [.., seed] = second.lines()[0].words().list() else panic("a trace begins with its seed")
     expect traces(run_command("{options} --seed {seed}")) == [second]
+  })
+}
+
+test "both modes' traces come in column order, and confirming first takes two more hops"
+    with scenarios {
+  with_tool(() => {
+    result = run_command("--primary honest --mode both --delay 1 --clients 1 --documents 2 --trace")
+    expect result == CommandResult {
+      exit_code: 0,
+      stdout: """
+        honest primary, seed 1
+             3 ms  client 0 completes fast in 3 ms: approve document 0 -> needs second
+             6 ms  client 0 completes fast in 3 ms: approve document 1 -> needs second
+
+        honest primary, seed 1, confirm first
+             5 ms  client 0 completes confirmed in 5 ms: approve document 0 -> needs second
+            10 ms  client 0 completes confirmed in 5 ms: approve document 1 -> needs second
+
+        first primary                   honest   honest
+        mode                         speculate  confirm
+        requests completed                 2/2      2/2
+          fast, on four replies              2        -
+          on a certificate                   0        -
+        requests retried                     0        0
+        leader replacements                  0        0
+        executions undone                  0/8      0/8
+        mean wait, fast (ms)               3.0        -
+        mean wait, certificate (ms)          -        -
+        mean wait (ms)                     3.0      5.0
+        median wait (ms)                     3        5
+        99th percentile wait (ms)            3        5
+        longest wait (ms)                    3        5
+        messages per completion            8.0     32.0
+
+        """,
+    }
+  })
+}
+
+test "with both modes, each kind of primary has two columns" with scenarios {
+  with_tool(() => {
+    result = run_command("--mode both --delay 1 --clients 1 --documents 2")
+    expect result == CommandResult {
+      exit_code: 0,
+      stdout: """
+        first primary                   honest   honest     silent   silent  two-faced  two-faced
+        mode                         speculate  confirm  speculate  confirm  speculate    confirm
+        requests completed                 2/2      2/2        2/2      2/2        2/2        2/2
+          fast, on four replies              2        -          0        -          0          -
+          on a certificate                   0        -          2        -          2          -
+        requests retried                     0        0          1        1          0          0
+        leader replacements                  0        0          1        1          0          0
+        executions undone                  0/8      0/8        0/6      0/6        0/4        0/4
+        mean wait, fast (ms)               3.0        -          -        -          -          -
+        mean wait, certificate (ms)          -        -       14.0        -        6.0          -
+        mean wait (ms)                     3.0      5.0       14.0     17.0        6.0        5.0
+        median wait (ms)                     3        5          6        5          6          5
+        99th percentile wait (ms)            3        5         22       29          6          5
+        longest wait (ms)                    3        5         22       29          6          5
+        messages per completion            8.0     32.0       39.0     50.0       13.0       22.0
+
+        """,
+    }
+  })
+}
+
+test "confirming first undoes nothing where speculating does" with scenarios {
+  with_tool(() => {
+    result = run_command("--primary two-faced --mode both --delay 1 --clients 2 --documents 1")
+    expect result == CommandResult {
+      exit_code: 0,
+      stdout: """
+        first primary                two-faced  two-faced
+        mode                         speculate    confirm
+        requests completed                 2/2        2/2
+          fast, on four replies              1          -
+          on a certificate                   1          -
+        requests retried                     1          1
+        leader replacements                  1          0
+        executions undone                  1/7        0/4
+        mean wait, fast (ms)              17.0          -
+        mean wait, certificate (ms)        6.0          -
+        mean wait (ms)                    11.5        8.0
+        median wait (ms)                     6          5
+        99th percentile wait (ms)           17         11
+        longest wait (ms)                   17         11
+        messages per completion           55.5       38.0
+
+        """,
+    }
+  })
+}
+
+test "in confirm mode, --fault-after counts accepted requests" with scenarios {
+  with_tool(() => {
+    result = run_command(
+      "--primary silent --mode confirm --delay 1 --clients 1 --documents 3 --fault-after 1"
+    )
+    expect result == CommandResult {
+      exit_code: 0,
+      stdout: """
+        first primary                 silent
+        mode                         confirm
+        requests completed               3/3
+          fast, on four replies            -
+          on a certificate                 -
+        requests retried                   1
+        leader replacements                1
+        executions undone                0/9
+        mean wait, fast (ms)               -
+        mean wait, certificate (ms)        -
+        mean wait (ms)                  13.0
+        median wait (ms)                   5
+        99th percentile wait (ms)         29
+        longest wait (ms)                 29
+        messages per completion         72.7
+
+        """,
+    }
+  })
+}
+
+test "the 99th percentile leaves out each run's one slow request" with scenarios {
+  with_tool(() => {
+    result = run_command("--primary silent --delay 1 --clients 1 --documents 100 --runs 2")
+    expect result == CommandResult {
+      exit_code: 0,
+      stdout: """
+        first primary                   silent
+        mode                         speculate
+        requests completed             200/200
+          fast, on four replies              0
+          on a certificate                 200
+        requests retried                     2
+        leader replacements                  2
+        executions undone                0/600
+        mean wait, fast (ms)                 -
+        mean wait, certificate (ms)        6.2
+        mean wait (ms)                     6.2
+        median wait (ms)                     6
+        99th percentile wait (ms)            6
+        longest wait (ms)                   22
+        messages per completion           14.5
+
+        """,
+    }
+  })
+}
+
+test "confirm mode's runs add up" with scenarios {
+  with_tool(() => {
+    result = run_command("--primary honest --mode confirm --delay 1 --runs 3")
+    expect result == CommandResult {
+      exit_code: 0,
+      stdout: """
+        first primary                 honest
+        mode                         confirm
+        requests completed           180/180
+          fast, on four replies            -
+          on a certificate                 -
+        requests retried                   0
+        leader replacements                0
+        executions undone              0/720
+        mean wait, fast (ms)               -
+        mean wait, certificate (ms)        -
+        mean wait (ms)                   5.0
+        median wait (ms)                   5
+        99th percentile wait (ms)          5
+        longest wait (ms)                  5
+        messages per completion         32.0
+
+        """,
+    }
+  })
+}
+
+test "with no completions, both modes show dashes and exit with 1" with scenarios {
+  with_tool(() => {
+    result = run_command("--primary honest --mode both --loss 100")
+    expect result == CommandResult {
+      exit_code: 1,
+      stdout: """
+        first primary                   honest   honest
+        mode                         speculate  confirm
+        requests completed                0/60     0/60
+          fast, on four replies              0        -
+          on a certificate                   0        -
+        requests retried                     3        3
+        leader replacements                  0        0
+        executions undone                  0/0      0/0
+        mean wait, fast (ms)                 -        -
+        mean wait, certificate (ms)          -        -
+        mean wait (ms)                       -        -
+        median wait (ms)                     -        -
+        99th percentile wait (ms)            -        -
+        longest wait (ms)                    -        -
+        messages per completion              -        -
+
+        """,
+      stderr: "speculate: gave up after 1000 timeouts with no completion\n",
+    }
+  })
+}
+
+test "an unknown mode is refused" with scenarios {
+  with_tool(() => {
+    expect run_command("--mode later") == CommandResult {
+      exit_code: 2,
+      stderr: "speculate: --mode has to be one of speculate, confirm, both (see --help)\n",
+    }
+  })
+}
+
+test "each column of both modes is what that mode gives alone" with scenarios {
+  with_tool(() => {
+    options = "--primary two-faced --documents 3 --loss 10 --runs 2 --trace"
+    alone = [run_command(options), run_command("{options} --mode confirm")]
+    both = run_command("{options} --mode both")
+    expect traces(both) == alone.flat_map(traces)
+    expect cells(both, "messages per completion")
+      == alone.flat_map(result => cells(result, "messages per completion"))
   })
 }

@@ -1,11 +1,13 @@
 // Lays out what runs cost as a table.
 import unicode
+import ./mode { Mode }
 import ./network { Percent }
 import ./stats { Stats }
 
-pub data Column { title: Text, stats: Stats }
+pub data Column { title: Text, mode: Mode, stats: Stats }
 
 table Row        | label: Str {
+  mode           | "mode"
   completed      | "requests completed"
   fast           | "  fast, on four replies"
   certified      | "  on a certificate"
@@ -21,8 +23,11 @@ table Row        | label: Str {
   messages       | "messages per completion"
 }
 
-fn Row.cell(self, stats: Stats) -> Text {
+fn Row.cell(self, mode: Mode, stats: Stats) -> Text {
+  if mode == :confirm and self is :fast | :certified | :fast_wait | :certified_wait { return "-" }
+
   match self {
+    :mode => mode.name
     :completed => "{stats.completed()}/{stats.requests}"
     :fast => "{stats.fast.count}"
     :certified => "{stats.certified.count}"
@@ -51,7 +56,7 @@ pub fn comparison(columns: [Column]) -> Text {
   var rows = List<List<Text>>(), alignments: List<unicode.Align> = [:left]
   rows.push(["first primary"] + columns.map(column => column.title))
   for row in Row.all {
-    rows.push(["{row.label}"] + columns.map(column => row.cell(column.stats)))
+    rows.push(["{row.label}"] + columns.map(column => row.cell(column.mode, column.stats)))
   }
 
   alignments.grow_by(columns.size, :right)

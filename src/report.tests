@@ -19,8 +19,23 @@ test "each row shows its own figure, and a mean of nothing is a dash" {
     undone: 6,
   }
 
-  expect Row.all.map(row => row.cell(stats))
-    == ["4/9", "3", "1", "5", "2", "6/17", "16.7", "20.0", "17.5", "12", "30", "30", "10.5"]
-  expect Row.all.map(row => row.cell(Stats { requests: 9, messages: 42 }))
-    == ["0/9", "0", "0", "0", "0", "0/0", "-", "-", "-", "-", "-", "-", "-"]
+  expect Row.all.map(row => row.cell(:speculate, stats)) == [
+    "speculate", "4/9", "3", "1", "5", "2", "6/17", "16.7", "20.0", "17.5", "12", "30", "30",
+    "10.5",
+  ]
+  expect Row.all.map(row => row.cell(:speculate, Stats { requests: 9, messages: 42 }))
+    == ["speculate", "0/9", "0", "0", "0", "0", "0/0", "-", "-", "-", "-", "-", "-", "-"]
+}
+
+test "a confirm column has dashes in the rows about fast and certificate completions" {
+  stats = Stats {
+    requests: 9,
+    confirmed: waits([30, 8, 12]),
+    retried: 5,
+    messages: 42,
+    executed: 17,
+  }
+
+  expect Row.all.map(row => row.cell(:confirm, stats))
+    == ["confirm", "3/9", "-", "-", "5", "0", "0/17", "-", "-", "16.7", "12", "30", "30", "14.0"]
 }
