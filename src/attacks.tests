@@ -4,13 +4,14 @@ import random
 import ./audit { Audit }
 import ./client { Client }
 import ./fixtures { certificate, order, signed, spelled, spelling }
-import ./history { Request }
+import ./history { Request, conflict, extends, shared_size }
 import ./messages {
-  Complaint, Envelope, KeptCertificate, Order, Outbox, Report, SignedReport, ToReplica, View,
-  primary_of,
+  Complaint, Envelope, Certificate, KeptCertificate, Order, Outbox, Report, SignedReport, ToReplica,
+  View, primary_of,
 }
+import ./mode { Mode }
 import ./opening { Opening }
-import ./quorum { ReplicaId, replica_count }
+import ./quorum { ReplicaId, matching, replica_count }
 import ./replica { Replica }
 
 const client_count = 3
@@ -18,14 +19,34 @@ const client_count = 3
 type Arena {
   rng: random.Rng,
   liar: ReplicaId,
-  replicas: List<Replica> = List.filled_by(replica_count, id => Replica.new(id)),
-  clients: List<Client> = List.filled_by(client_count, id => Client.new(id)),
-  audit: Audit = Audit.new(),
+  mode: Mode,
+  replicas: List<Replica>,
+  clients: List<Client>,
+  audit: Audit,
   completions: Size = 0,
-  is_liar_silent: Bool = false,
+  // How many requests the honest replicas have accepted and then dropped.
+  dropped: Size = 0,
+  is_liar_silent: Bool,
   in_flight: List<Envelope> = [],
   // All that has ever been sent. The liar has read it, and may deliver any of it again.
   sent: List<Envelope> = [],
+}
+
+fn Arena.new(
+  rng: random.Rng,
+  liar: ReplicaId,
+  mode: Mode = :speculate,
+  is_liar_silent: Bool = false,
+) -> Arena {
+  Arena {
+    rng,
+    liar,
+    mode,
+    is_liar_silent,
+    replicas: List.filled_by(replica_count, id => Replica.new(id, mode)),
+    clients: List.filled_by(client_count, id => Client.new(id, mode)),
+    audit: Audit.new(mode),
+  }
 }
 
 fn Arena.post(edit self, outbox: Outbox) {
@@ -43,6 +64,12 @@ fn Arena.post(edit self, outbox: Outbox) {
       :to_client(to, :acknowledgment(promise)) => {
         @in_flight.push(:to_client(to, :acknowledgment(signed(@liar, promise.content))))
       }
+      :to_replica(to, :endorsement(endorsement)) => {
+        @in_flight.push(:to_replica(to, :endorsement(signed(@liar, endorsement.content))))
+        @in_flight.push(
+          :to_replica(to, :acknowledgment(signed(@liar, endorsement.content.acknowledgment())))
+        )
+      }
       :to_replica(_, _) => {}
     }
   }
@@ -53,8 +80,10 @@ fn Arena.deliver(edit self, envelope: Envelope) {
   match envelope {
     :to_replica(id, message) => if id != @liar {
       edit replica = @replicas[id]
+      accepted = copy replica.witness.history
       replica.receive(message, edit outbox)
       witness = replica.witness
+      @dropped += accepted.size - shared_size(accepted, witness.history)
       _ = @audit.see_replica(id, witness.history_view, witness.history, replica.executed())
     }
     :to_client(id, message) => if @clients[id].receive(message) is some(completion) {
@@ -78,19 +107,52 @@ fn Arena.requests(self) -> List<Request> {
   @sent.filter_map(sent => if sent is :to_replica(_, :request(request)) { request } else { none })
 }
 
+// Returns a certificate that a client has sent. In confirm mode, the liar makes its own from two
+// honest endorsements, and tries that with replies too.
+fn Arena.stolen_certificate(edit self) -> KeptCertificate? {
+  if @mode == :speculate {
+    return @rng.choice(@sent.filter_map(sent => {
+      if sent is :to_replica(_, :certificate(seen)) { KeptCertificate.replies(seen) } else { none }
+    }))
+  }
+
+  if @rng.chance(0.2) {
+    replies = Set.of(@sent.filter_map(sent => if sent is :to_client(_, :reply(seen)) {
+      seen
+    } else {
+      none
+    })).keys()
+
+    reply = (try @rng.choice(replies)).content
+    return :replies(Certificate {
+      reply,
+      replies: matching(replies, reply).first_items(2) + [signed(@liar, reply)],
+    })
+  }
+
+  endorsements = Set.of(@sent.filter_map(sent => if sent is :to_replica(_, :endorsement(seen)) {
+    seen
+  } else {
+    none
+  })).keys()
+
+  endorsed = try @rng.choice(
+    endorsements
+      .map(seen => seen.content)
+      .filter(content => matching(endorsements, content).size >= 2)
+  )
+  :endorsements(endorsed, matching(endorsements, endorsed)[..2] + [signed(@liar, endorsed)])
+}
+
 // Makes up a report from any replica's history, any view and any certificate that it has seen.
 fn Arena.false_report(edit self, view: View) -> SignedReport {
   history = @replicas[@rng.below(replica_count)].witness.history
   size = if @rng.chance(0.7) { history.size } else { @rng.between(0, history.size) }
-  certificates = @sent.filter_map(sent => {
-    if sent is :to_replica(_, :certificate(seen)) { KeptCertificate.replies(seen) } else { none }
-  })
-
   signed(@liar, Report {
     view,
     history_view: if @rng.chance(0.5) { view - 1 } else { @rng.below(view) },
     history: history[..size],
-    certificate: if @rng.chance(0.5) { @rng.choice(certificates) } else { none },
+    certificate: if @rng.chance(0.5) { @stolen_certificate() } else { none },
   })
 }
 
@@ -153,7 +215,7 @@ test "no lie and no schedule undoes a completed request" (seed: u32) {
   set_time_limit(120s)
   var completions = 0, undone = 0
   for game in 0..100 {
-    var arena = Arena { rng: random.stream(seed, game), liar: game % replica_count }
+    var arena = Arena.new(random.stream(seed, game), game % replica_count)
     for view in 0..9 { arena.play_view(view) }
     completions += arena.completions
     undone += arena.audit.undone
@@ -161,6 +223,38 @@ test "no lie and no schedule undoes a completed request" (seed: u32) {
 
   // The games would show nothing if no request completed, or none was at risk.
   expect completions > 100 and undone > 20
+}
+
+// The audit fails this test if an execution is undone.
+test "in confirm mode, no lie and no schedule makes a replica undo or regret an execution" (
+  seed: u32,
+) {
+  set_time_limit(120s)
+  var completions = 0, dropped = 0
+  for game in 0..40 {
+    var arena = Arena.new(random.stream(seed, game), game % replica_count, :confirm)
+    for view in 0..9 {
+      arena.play_view(view)
+
+      // Whatever one replica has executed is in every later view, and never conflicts with
+      // another's.
+      for replica in arena.replicas {
+        executed = replica.witness.history[..replica.executed()]
+        for other in arena.replicas {
+          expect not conflict(executed, other.witness.history[..other.executed()])
+          if other.witness.history_view > replica.witness.history_view {
+            expect extends(other.witness.history, executed)
+          }
+        }
+      }
+    }
+
+    completions += arena.completions
+    dropped += arena.dropped
+  }
+
+  // The games would show nothing if no request completed, or none was at risk.
+  expect completions > 40 and dropped > 8
 }
 
 fn Arena.time_out(edit self) {
@@ -188,9 +282,10 @@ test "whatever state the enemy leaves, every request completes once messages get
   seed: u32,
 ) {
   set_time_limit(120s)
+  mode = each(Mode.all)
   var stranded = 0
   for game in 0..40 {
-    var arena = Arena { rng: random.stream(seed, game), liar: game % replica_count }
+    var arena = Arena.new(random.stream(seed, game), game % replica_count, mode)
     last_view = game % 5
     for view in 0..=last_view { arena.play_view(view) }
     stranded += arena.clients.count(client => client.is_waiting())
@@ -241,8 +336,9 @@ fn Arena.play_heckled_hop(edit self) {
 
 test "on a timely network, a lying backup can't stall an honest primary or unseat it" (seed: u32) {
   set_time_limit(120s)
+  mode = each(Mode.all)
   for game in 0..30 {
-    var arena = Arena { rng: random.stream(seed, game), liar: 2 + game % 2, is_liar_silent: true }
+    var arena = Arena.new(random.stream(seed, game), 2 + game % 2, mode, is_liar_silent: true)
 
     // View 0 loses messages, so the replicas come to view 1 with different histories.
     var outbox = Outbox {}
@@ -253,9 +349,9 @@ test "on a timely network, a lying backup can't stall an honest primary or unsea
     arena.flush(0.3)
     for to in 0..replica_count { arena.in_flight.push(:to_replica(to, complaints_before(1))) }
 
-    // A timeout lasts three hops. A client needs one to retry, and one to send its certificate.
+    // A client needs one timeout to retry, and may need one to send its certificate.
     for _ in 0..4 {
-      for _ in 0..3 { arena.play_heckled_hop() }
+      for _ in 0..mode.hops { arena.play_heckled_hop() }
       arena.time_out()
     }
 
@@ -265,7 +361,7 @@ test "on a timely network, a lying backup can't stall an honest primary or unsea
 }
 
 test "a backup that echoes one retry can't keep a request from completing" {
-  var arena = Arena { rng: random.new(1), liar: 3, is_liar_silent: true }
+  var arena = Arena.new(random.new(1), 3, each(Mode.all), is_liar_silent: true)
   var lost = Outbox {}, first_retry = Outbox {}
   arena.clients[0].submit(0, :approve, edit lost)
   arena.clients[0].on_timeout(edit first_retry)
@@ -287,7 +383,7 @@ test "a backup that echoes one retry can't keep a request from completing" {
 }
 
 test "a backup can't make an honest primary's order say that its view opened differently" {
-  var arena = Arena { rng: random.new(1), liar: 3, is_liar_silent: true }, lost = Outbox {}
+  var arena = Arena.new(random.new(1), 3, each(Mode.all), is_liar_silent: true), lost = Outbox {}
   for id in 0..2 { arena.clients[id].submit(0, :approve, edit lost) }
 
   // Replica 2 misses the order for "b", and the replies are lost.
@@ -334,7 +430,7 @@ fn Arena.change_view(edit self, take lie: Report, reporters: [ReplicaId]) {
 // The attack on Zyzzyva in Abraham and others' "Revisiting Fast Practical Byzantine Fault
 // Tolerance". It works if a certificate outranks matching histories from a later view.
 test "a hoarded certificate doesn't undo a later fast completion" {
-  var arena = Arena { rng: random.new(1), liar: 0 }, outbox = Outbox {}
+  var arena = Arena.new(random.new(1), 0), outbox = Outbox {}
   for id in 0..2 { arena.clients[id].submit(0, :approve, edit outbox) }
 
   // In view 0, the liar tells replicas 1 and 2 "a", and replica 3 "b". It keeps a's certificate.
