@@ -144,6 +144,7 @@ test "the table for a run that's worked out by hand" with scenarios {
 data Recount {
   fast_waits: List<Int> = [],
   certified_waits: List<Int> = [],
+  confirmed_waits: List<Int> = [],
   retried: Int = 0,
   replacements: Int = 0,
   undone: Int = 0,
@@ -159,7 +160,12 @@ fn Recount.add_run(edit self, trace: Str) {
       [_, "ms", "client", client, "retries"] => retrying.add(number(client))
       [now, "ms", "client", client, "completes", path, ..] => {
         wait = number(now) - (sent_at.put(number(client), number(now)) else 0)
-        if path == "fast" { @fast_waits.push(wait) } else { @certified_waits.push(wait) }
+        match path {
+          "fast" => @fast_waits.push(wait)
+          "confirmed" => @confirmed_waits.push(wait)
+          else => @certified_waits.push(wait)
+        }
+
         if retrying.swap_remove(number(client)) { @retried += 1 }
       }
       [_, "ms", "replica", _, "enters", "view", view, ..] => views.add(number(view))
@@ -202,6 +208,28 @@ test "the table agrees with a recount of the trace" (seed: u32) with scenarios {
 
       // With 36 waits, the median is the 18th, and the 99th percentile is the last.
       waits = (fast + certified).sorted()
+      expect cells(result, "mean wait (ms)") == [mean_of(waits)]
+      expect cells(result, "median wait (ms)") == ["{waits[17]}"]
+      expect cells(result, "99th percentile wait (ms)") == ["{waits[35]}"]
+      expect cells(result, "longest wait (ms)") == ["{waits[35]}"]
+    }
+  )
+}
+
+test "a confirm column agrees with a recount of the trace" (seed: u32) with scenarios {
+  set_time_limit(120s)
+  with_tool(
+    () => for primary in Behavior.all {
+      options = "--primary {primary.name.replace("_", "-")} --loss 15 --fault-after 2 --documents 4"
+      result = run_command("{options} --mode confirm --seed {seed} --runs 3 --trace")
+      var recount = Recount {}
+      for trace in traces(result) { recount.add_run(trace) }
+
+      waits = recount.confirmed_waits.sorted()
+      expect cells(result, "requests completed") == ["36/36"] and waits.size == 36
+      expect cells(result, "requests retried") == ["{recount.retried}"]
+      expect cells(result, "leader replacements") == ["{recount.replacements}"]
+      expect cells(result, "executions undone")[0].cut('/').0 == "0" and recount.undone == 0
       expect cells(result, "mean wait (ms)") == [mean_of(waits)]
       expect cells(result, "median wait (ms)") == ["{waits[17]}"]
       expect cells(result, "99th percentile wait (ms)") == ["{waits[35]}"]
