@@ -17,6 +17,8 @@ fn Replica.endorse_accepted(edit self, edit outbox: Outbox) {
   claim @forges_nothing(outbox, old self, old outbox, none)
 
   while @witness.endorse_next() is some(endorsement) {
+    invariant @forges_nothing(outbox, old self, old outbox, none)
+
     @longest_endorsement = endorsement
     outbox.broadcast(:endorsement(endorsement), sender: @witness.id)
     @on_endorsement(endorsement, edit outbox)
@@ -60,7 +62,7 @@ fn Replica.execute_if_confirmed(edit self, promised: Acknowledgment, edit outbox
 
   place = Place.of(promised.view, promised.history)
   promises = @acknowledgments.quorum(place, promised) else return
-  if not @witness.confirm(promised, promises) { return }
+  if not @witness.confirm(Confirmation { promise: promised, promises }) { return }
   @acknowledgments.close(place)
   @execute_until(@witness.confirmed_size, edit outbox)
 }

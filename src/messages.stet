@@ -39,6 +39,9 @@ pub type KeptCertificate = replies(Certificate) | endorsements(Endorsement, List
 // A replica's promise to bring a certificate for this history to every later leader change.
 pub data Acknowledgment { view: View, history: SharedHistory }
 
+// Three matching acknowledgments. Every later view opens with their history.
+pub data Confirmation { promise: Acknowledgment, promises: List<SignedAcknowledgment> }
+
 // A replica's wish to be done with this view, and any before it.
 pub data Complaint { view: View }
 
@@ -108,6 +111,8 @@ pub fn KeptCertificate.acknowledgment(self) -> Acknowledgment {
     :endorsements(endorsed, _) => endorsed.acknowledgment()
   }
 }
+
+pub fn Confirmation.is_valid(self) -> Bool { all_signed(@promises, quorum_size, @promise) }
 
 pub fn Report.is_valid(self) -> Bool {
   if @certificate is some(kept) and not (kept.is_valid() and kept.view() < @view) { return false }

@@ -1,7 +1,7 @@
 // A simulated network and clock. It delays, reorders and loses messages, as its seed decides.
 import random
 import ./history { ClientId }
-import ./messages { Envelope }
+import ./messages { Envelope, SignedOrder }
 import ./statement { Statement }
 
 // A single timeout can take 34 bits, so the clock and the sums of waits need more than an Int.
@@ -36,6 +36,12 @@ pub fn Network.new(max_delay: MaxDelay, loss: Percent, rng: random.Rng) -> Netwo
 
 pub spec fn Network.holds(self, statement: Statement) -> Bool {
   any scheduled in @queue.items() { scheduled.event.carries(statement) }
+}
+
+pub spec fn Network.has_order(self, order: SignedOrder) -> Bool {
+  any scheduled in @queue.items() {
+    scheduled.event is :delivery(:to_replica(_, :order(sent))) and sent == order
+  }
 }
 
 pub fn Network.send(edit self, take envelope: Envelope) {

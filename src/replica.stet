@@ -5,9 +5,9 @@ part confirming
 import ./approvals { Answer, Approvals }
 import ./history { ClientId, Request, extends }
 import ./messages {
-  Acknowledgment, Basis, Certificate, Complaint, Endorsement, Order, Outbox, Report, Retry,
-  SignedAcknowledgment, SignedComplaint, SignedEndorsement, SignedOrder, SignedReport, SignedRetry,
-  ToReplica, View, is_from_primary, primary_of,
+  Acknowledgment, Basis, Certificate, Complaint, Confirmation, Endorsement, Order, Outbox, Report,
+  Retry, SignedAcknowledgment, SignedComplaint, SignedEndorsement, SignedOrder, SignedReport,
+  SignedRetry, ToReplica, View, is_from_primary, primary_of,
 }
 import ./mode { Mode }
 import ./opening { Opening }
@@ -43,6 +43,12 @@ pub type Replica {
 }
   // Its answers come from the history that it holds, and never from one that it has rolled back.
   claim @approvals.history.is_prefix_of(@witness.history)
+  // In confirm mode, it executes only what's confirmed, and never undoes any of it.
+  claim if @witness.mode == :confirm { @approvals.history_size <= @witness.confirmed_size }
+  claim every method { @witness.mode == old @witness.mode }
+  claim every method {
+    if @witness.mode == :confirm { (old @approvals.history).is_prefix_of(@approvals.history) }
+  }
   // It signs orders and complaints in its own name, as its witness does all else.
   claim @order_key.owner == @witness.id and @complaint_key.owner == @witness.id
   claim every method { @witness.continues(old @witness) }
@@ -141,6 +147,7 @@ fn Replica.on_order(edit self, order: SignedOrder, edit outbox: Outbox) {
 
 // Executes whatever it hasn't yet of the history's first `size` requests, and replies to each.
 fn Replica.execute_until(edit self, size: Size, edit outbox: Outbox) {
+  proved require @witness.mode == :speculate or size <= @witness.confirmed_size
   claim @forges_nothing(outbox, old self, old outbox, none)
 
   while @approvals.history_size < size {

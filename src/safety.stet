@@ -5,13 +5,15 @@
 part proofs/safety
 
 import ./completion { Completion }
-import ./history { agree }
-import ./messages { KeptCertificate, Reply, SignedAcknowledgment, SignedReply, SignedReport }
+import ./history { Request, agree }
+import ./messages {
+  Acknowledgment, KeptCertificate, Reply, SignedAcknowledgment, SignedReply, SignedReport, View,
+}
 import ./opening { Evidence, Opening, is_agreement_of, is_certificate_of }
 import ./quorum { ReplicaId }
 import ./results { document_is_decided_once, gives, result_is_final }
 import ./statement { Statement }
-import ./witness { Witness, covers }
+import ./witness { Witness, covers, is_confirmed }
 
 // `witnesses[faulty]` is never looked at.
 pub spec data World { witnesses: List<Witness>, faulty: ReplicaId }
@@ -19,22 +21,35 @@ pub spec data World { witnesses: List<Witness>, faulty: ReplicaId }
 pub spec fn World.is_honest(self, id: Int) -> Bool { 0 <= id < @witnesses.size and id != @faulty }
 
 // The assumption: whatever bears an honest replica's signature was signed by that replica. It's
-// needed of the completion's grounds, and of the reports behind the views that honest ones entered.
+// needed of the completion's grounds, and of the evidence that honest replicas have acted on.
 // simulation.stet proves that its runs meet it.
 pub spec fn World.is_unforged(self, completion: Completion) -> Bool {
-  @witnesses.size == 4 and @has_real_grounds(completion) and every id in 0..@witnesses.size {
-    id == @faulty or every opening in @witnesses[id].openings { @are_real_reports(opening.reports) }
-  }
+  @has_real_evidence() and @has_real_grounds(completion)
+}
+
+pub spec fn World.has_real_evidence(self) -> Bool {
+  @witnesses.size == 4
+    and every id in 0..@witnesses.size { id == @faulty or @acted_on_real_evidence(@witnesses[id]) }
+}
+
+spec fn World.acted_on_real_evidence(self, witness: Witness) -> Bool {
+  (every opening in witness.openings { @are_real_reports(opening.reports) })
+    and (every certificate in witness.certificates { @is_real_certificate(certificate) })
+    and (every confirmation in witness.confirmations { @are_real_promises(confirmation.promises) })
 }
 
 spec fn World.has_real_grounds(self, completion: Completion) -> Bool {
   match completion.grounds {
     :four_replies(replies) | :two_replies(replies) => @are_real_replies(replies)
-    :certificate(certificate, promises) => @are_real_replies(certificate.replies)
-      and every promise in promises {
-        not @is_honest(promise.signer)
-          or @witnesses[promise.signer].acknowledgments().has(promise.content)
-      }
+    :certificate(certificate, promises) =>
+      @are_real_replies(certificate.replies) and @are_real_promises(promises)
+  }
+}
+
+spec fn World.are_real_promises(self, promises: [SignedAcknowledgment]) -> Bool {
+  every promise in promises {
+    not @is_honest(promise.signer)
+      or @witnesses[promise.signer].acknowledgments().has(promise.content)
   }
 }
 
@@ -54,7 +69,7 @@ spec fn World.is_real_certificate(self, certificate: KeptCertificate) -> Bool {
   }
 }
 
-spec fn World.are_real_reports(self, reports: [SignedReport]) -> Bool {
+pub spec fn World.are_real_reports(self, reports: [SignedReport]) -> Bool {
   every report in reports {
     (not @is_honest(report.signer) or @witnesses[report.signer].reports().has(report.content))
       and (if report.content.certificate is some(kept) { @is_real_certificate(kept) })
@@ -74,7 +89,8 @@ pub proof fn completed_is_never_rolled_back(world: World, completion: Completion
     completed.history.is_prefix_of(witness.history)
   }
 
-  later_views_keep(world, completion, witness.history_view + 1)
+  completion_is_final(world, completion)
+  final_history_is_held(world, completed.view, completed.history, id)
 }
 
 // No two completed requests have conflicting histories, whichever clients completed them.
@@ -83,16 +99,9 @@ pub proof fn completions_agree(world: World, a: Completion, b: Completion) {
 
   claim agree(a.reply.history, b.reply.history)
 
-  // Two honest replicas vouched for the later one, which therefore agrees with the earlier.
-  if a.reply.view <= b.reply.view {
-    later_views_keep(world, a, b.reply.view + 1)
-    completion_is_vouched_for(world, b)
-    vouched_agrees(world, a, b.reply, b.reply.view + 1)
-  } else {
-    later_views_keep(world, b, a.reply.view + 1)
-    completion_is_vouched_for(world, a)
-    vouched_agrees(world, b, a.reply, a.reply.view + 1)
-  }
+  completion_is_final(world, a)
+  completion_is_final(world, b)
+  final_histories_agree(world, a.reply.view, a.reply.history, b.reply.view, b.reply.history)
 }
 
 // A completed request's result is the one that running its history gives.
@@ -102,7 +111,7 @@ pub proof fn completed_result_is_right(world: World, completion: Completion) {
   claim gives(completion.reply.history, completion.reply.request, completion.reply.outcome)
 
   // An honest replica signed it, and those sign only results that their histories give.
-  completion_is_vouched_for(world, completion)
+  honest_replica_replied(world, completion)
 }
 
 // Only one vote on a document completes as its decision. So one client is never told that it
@@ -133,4 +142,34 @@ pub proof fn clients_hear_one_decision(world: World, a: Completion, b: Completio
   // It gives the second too.
   result_is_final(b.reply.history, longer, b.reply.request, b.reply.outcome)
   document_is_decided_once(longer, a.reply.request, b.reply.request)
+}
+
+// In confirm mode, a replica executes only what it takes as confirmed, and refuses a view that
+// opens without that. This shows that it never has to: any later view's opening keeps it all.
+pub proof fn every_opening_keeps_confirmed(world: World, id: Int, opening: Opening) {
+  require world.has_real_evidence(), world.is_honest(id)
+  require world.are_real_reports(opening.reports), opening.view > world.witnesses[id].history_view
+
+  spec witness = world.witnesses[id]
+  claim witness.confirmed().is_prefix_of(opening.history)
+
+  if witness.confirmed_size > 0 {
+    confirmed_is_final(world, id, witness.history_view, witness.confirmed())
+    final_history_is_kept(world, witness.history_view, witness.confirmed(), opening)
+  }
+}
+
+// So that no execution is ever regretted, no two honest replicas confirm conflicting histories.
+pub proof fn confirmed_histories_agree(world: World, i: Int, j: Int) {
+  require world.has_real_evidence(), world.is_honest(i), world.is_honest(j)
+
+  spec a = world.witnesses[i]
+  spec b = world.witnesses[j]
+  claim agree(a.confirmed(), b.confirmed())
+
+  if a.confirmed_size > 0 and b.confirmed_size > 0 {
+    confirmed_is_final(world, i, a.history_view, a.confirmed())
+    confirmed_is_final(world, j, b.history_view, b.confirmed())
+    final_histories_agree(world, a.history_view, a.confirmed(), b.history_view, b.confirmed())
+  }
 }

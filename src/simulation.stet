@@ -7,13 +7,13 @@ import ./client { Client }
 import ./completion { Completion }
 import ./fault { Behavior, Faulty, Victim, faulty_id }
 import ./history { ClientId, Verdict }
-import ./messages { Outbox, ToClient, ToReplica }
+import ./messages { Outbox, SignedOrder, ToClient, ToReplica }
 import ./mode { Mode }
 import ./network { MaxDelay, Milliseconds, Network, Percent }
 import ./news { News }
 import ./quorum { ReplicaId, replica_count }
 import ./replica { Replica }
-import ./safety { World, genuine_is_unforged }
+import ./safety { World, genuine_evidence_is_real, genuine_is_unforged, genuine_reports_are_real }
 import ./statement { Statement }
 import ./stats { Stats }
 
@@ -60,6 +60,9 @@ type Simulation {
   completions: ProofOnly<List<Completion>> = proof_only([]),
 }
   claim @replicas.size == 4 and every id, replica in @replicas { replica.witness.id == id }
+  // Every node follows the run's mode.
+  claim every replica in @replicas { replica.witness.mode == @scenario.mode }
+  claim every reviewer in @reviewers { reviewer.client.mode == @scenario.mode }
   claim if @faulty is some(faulty) { faulty.has_only_own_keys() }
   // Nothing is forged, whether it's on its way, kept by a node or behind a completion.
   claim every statement: Statement {
@@ -84,7 +87,27 @@ pub proof fn every_run_is_unforged(
 
   claim simulation.world(suspect).is_unforged(completion)
 
+  genuine_evidence_is_real(simulation.world(suspect))
   genuine_is_unforged(simulation.world(suspect), completion)
+}
+
+// The same goes for what safety.stet proves of executions, whether or not any request completes:
+// the replicas' evidence is real, and so are the reports in any order that's on its way.
+pub proof fn every_run_has_real_evidence(
+  simulation: Simulation,
+  order: SignedOrder,
+  suspect: ReplicaId,
+) {
+  require suspect == faulty_id or simulation.faulty is none
+
+  spec world = simulation.world(suspect)
+  claim world.has_real_evidence()
+  claim if simulation.network.has_order(order) { world.are_real_reports(order.content.basis.value) }
+
+  genuine_evidence_is_real(world)
+  if simulation.network.has_order(order) {
+    genuine_reports_are_real(world, order.content.basis.value)
+  }
 }
 
 // Fails as soon as the audit sees a rule broken.

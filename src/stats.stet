@@ -23,10 +23,19 @@ pub fn Waits.record(edit self, wait: Milliseconds) {
 }
 
 fn Waits.add(edit self, other: Waits) {
+  claim @is_sum_of(old self, other)
+
   @count += other.count
   @total += other.total
   @longest = max(@longest, other.longest)
-  for wait, count in other.counts { @counts.get_or_insert(wait, 0) += count }
+  for wait, count in other.counts {
+    invariant every each: Milliseconds {
+      @count_of(each)
+        == (old self).count_of(each) + if _rest.has(each) { 0 } else { other.count_of(each) }
+    }
+
+    @counts.get_or_insert(wait, 0) += count
+  }
 }
 
 // Returns the smallest wait that at least this percentage of the waits don't exceed.

@@ -3,12 +3,12 @@
 import ./approvals { Answer }
 import ./history { History, Request, agree, extends }
 import ./messages {
-  Acknowledgment, Certificate, Endorsement, KeptCertificate, Reply, Report, SignedAcknowledgment,
-  SignedEndorsement, SignedReply, SignedReport, View,
+  Acknowledgment, Certificate, Confirmation, Endorsement, KeptCertificate, Reply, Report,
+  SignedAcknowledgment, SignedEndorsement, SignedReply, SignedReport, View,
 }
 import ./mode { Mode }
 import ./opening { Opening }
-import ./quorum { ReplicaId, all_signed, quorum_size }
+import ./quorum { ReplicaId }
 import ./results { gives }
 import ./shared_history { SharedHistory }
 import ./signing { Key }
@@ -35,10 +35,21 @@ pub type Witness {
   report_key: Key<ReplicaId, Report>,
   // The opening of each view that it has entered.
   pub readonly openings: ProofOnly<List<Opening>> = proof_only([]),
+  // Each certificate that it has acknowledged, and each confirmation that it has acted on.
+  pub readonly certificates: ProofOnly<List<KeptCertificate>> = proof_only([]),
+  pub readonly confirmations: ProofOnly<List<Confirmation>> = proof_only([]),
 }
+  // It keeps to one mode.
+  claim every reply in @replies() { reply.mode == @mode }
+  claim if @mode == :speculate { @endorsements().size == 0 and @endorsed.requests().size == 0 }
+  claim every method { @mode == old @mode }
   // What it has said so far fits where it stands now.
   claim @history_view <= @view and @opening_size <= @history.size
   claim every reply in @replies() { covers(@history_view, @history, reply.view, reply.history) }
+  claim @endorsed.requests().is_prefix_of(@history)
+  claim every endorsement in @endorsements() {
+    covers(@history_view, @history, endorsement.view, endorsement.history.requests())
+  }
   claim every report in @reports() { report.view <= @view }
   claim every promise in @acknowledgments() { keeps_promise(@certificate, promise) }
   claim if @certificate is some(kept) {
@@ -49,6 +60,24 @@ pub type Witness {
     every b in @replies() {
       if a.view == b.view { agree(a.history, b.history) }
     }
+  }
+  // Nor does it endorse two.
+  claim every a in @endorsements() {
+    every b in @endorsements() {
+      if a.view == b.view { agree(a.history.requests(), b.history.requests()) }
+    }
+  }
+  // It acknowledges only what has a certificate.
+  claim every promise in @acknowledgments() { is_certified(@certificates, promise) }
+  // What it takes as confirmed has three acknowledgments, and is never taken back. In confirm mode,
+  // it replies with nothing else.
+  claim every confirmation in @confirmations { confirmation.is_valid() }
+  claim @confirmed_size <= @history.size
+    and (@confirmed_size == 0
+      or is_confirmed(@confirmations, @history_view, @history[..@confirmed_size]))
+  claim every method { (old self).confirmed().is_prefix_of(@confirmed()) }
+  claim every reply in @replies() {
+    reply.mode == :speculate or is_confirmed(@confirmations, reply.view, reply.history)
   }
   // Each reply has the result that its own history gives.
   claim every reply in @replies() { gives(reply.history, reply.request, reply.outcome) }
@@ -65,10 +94,15 @@ pub type Witness {
       if promise.view < report.view { keeps_promise(report.certificate, promise) }
     }
   }
-  // Every history that it holds, replies with or reports begins with its view's opening.
+  // Every history that it holds, speculates on, endorses or reports begins with its view's opening.
   claim @opening_size <= @history.size
     and begins_with_opening(@openings, @history_view, @history[..@opening_size])
-  claim every reply in @replies() { begins_with_opening(@openings, reply.view, reply.history) }
+  claim every reply in @replies() {
+    reply.mode == :confirm or begins_with_opening(@openings, reply.view, reply.history)
+  }
+  claim every endorsement in @endorsements() {
+    begins_with_opening(@openings, endorsement.view, endorsement.history.requests())
+  }
   claim every report in @reports() {
     begins_with_opening(@openings, report.history_view, report.history)
   }
@@ -92,6 +126,8 @@ pub spec fn Witness.replies(self) -> [Reply] { @reply_key.signed }
 pub spec fn Witness.endorsements(self) -> [Endorsement] { @endorsement_key.signed }
 pub spec fn Witness.acknowledgments(self) -> [Acknowledgment] { @acknowledgment_key.signed }
 pub spec fn Witness.reports(self) -> [Report] { @report_key.signed }
+
+pub spec fn Witness.confirmed(self) -> [Request] { @history[..@confirmed_size] }
 
 pub spec fn Witness.has_acknowledged(self, view: View, history: [Request]) -> Bool {
   any promise in @acknowledgments() {
@@ -118,6 +154,8 @@ pub spec fn Witness.continues(self, earlier: Witness) -> Bool {
 pub spec fn Witness.holds(self, statement: Statement) -> Bool {
   statement.is_in_certificate(@certificate)
     or any opening in @openings { statement.is_in_reports(opening.reports) }
+    or any certificate in @certificates { statement.is_in_certificate(certificate) }
+    or any confirmation in @confirmations { statement.is_in_acknowledgments(confirmation.promises) }
 }
 
 // True if the first history is of a later view than the second, or extends it in the same view.
@@ -128,6 +166,22 @@ pub spec fn covers(view: View, history: [Request], old_view: View, old_history: 
 pub spec fn keeps_promise(certificate: KeptCertificate?, promise: Acknowledgment) -> Bool {
   certificate is some(kept)
     and covers(kept.view(), kept.history(), promise.view, promise.history.requests())
+}
+
+pub spec fn is_certified(certificates: [KeptCertificate], promise: Acknowledgment) -> Bool {
+  any certificate in certificates {
+    certificate.is_valid()
+      and certificate.view() == promise.view
+      and certificate.history() == promise.history.requests()
+  }
+}
+
+// True if this history, or one that extends it, was confirmed in this view or an earlier one.
+pub spec fn is_confirmed(confirmations: [Confirmation], view: View, history: [Request]) -> Bool {
+  any confirmation in confirmations {
+    confirmation.promise.view <= view
+      and history.is_prefix_of(confirmation.promise.history.requests())
+  }
 }
 
 pub spec fn begins_with_opening(openings: [Opening], view: View, history: [Request]) -> Bool {
@@ -198,6 +252,7 @@ pub fn Witness.acknowledge(edit self, certificate: Certificate) -> SignedAcknowl
   if @mode != :speculate or not @is_active() or certified.view != @view { return none }
   if not extends(@history, certified.history) or not certificate.is_valid() { return none }
 
+  @certificates = proof_only(@certificates + [KeptCertificate.replies(certificate)])
   if not @has_certificate_for(certified.history.size) { @certificate = :replies(certificate) }
   @acknowledgment_key.sign(certificate.acknowledgment())
 }
@@ -213,20 +268,20 @@ pub fn Witness.acknowledge_endorsed(
     return none
   }
 
+  @certificates = proof_only(@certificates + [certificate])
   if not @has_certificate_for(endorsed.history.size()) { @certificate = certificate }
   @acknowledgment_key.sign(endorsed.acknowledgment())
 }
 
 // Takes three acknowledgments as confirming a history that it has endorsed, or returns false.
-pub fn Witness.confirm(
-  edit self,
-  promise: Acknowledgment,
-  promises: [SignedAcknowledgment],
-) -> Bool {
-  if not @has_endorsed(promise.view, promise.history) { return false }
-  if not all_signed(promises, quorum_size, promise) { return false }
+pub fn Witness.confirm(edit self, confirmation: Confirmation) -> Bool {
+  promise = confirmation.promise
+  if not @has_endorsed(promise.view, promise.history) or not confirmation.is_valid() {
+    return false
+  }
 
   @confirmed_size = max(@confirmed_size, promise.history.size())
+  @confirmations = proof_only(@confirmations + [confirmation])
   true
 }
 
