@@ -99,7 +99,10 @@ pub proof fn completions_agree(world: World, a: Completion, b: Completion) {
 
   claim agree(a.reply.history, b.reply.history)
 
+  // The first lies within a settled history.
   completion_is_final(world, a)
+
+  // So does the second.
   completion_is_final(world, b)
   final_histories_agree(world, a.reply.view, a.reply.history, b.reply.view, b.reply.history)
 }
@@ -168,7 +171,10 @@ pub proof fn confirmed_histories_agree(world: World, i: Int, j: Int) {
   claim agree(a.confirmed(), b.confirmed())
 
   if a.confirmed_size > 0 and b.confirmed_size > 0 {
+    // The first lies within a settled history.
     confirmed_is_final(world, i, a.history_view, a.confirmed())
+
+    // So does the second.
     confirmed_is_final(world, j, b.history_view, b.confirmed())
     final_histories_agree(world, a.history_view, a.confirmed(), b.history_view, b.confirmed())
   }

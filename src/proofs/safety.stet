@@ -64,25 +64,17 @@ proof fn certificate_vouches(world: World, certificate: KeptCertificate) {
 
   claim world.is_vouched_for(certificate.view(), certificate.history())
 
-  spec view = certificate.view()
-  spec history = certificate.history()
   match certificate {
     :replies(replied) => {
       spec replies = replied.replies
       prove replies[0].signer != replies[1].signer
         and replies[0].signer != replies[2].signer
         and replies[1].signer != replies[2].signer
-      prove every reply in replies {
-        reply.signer == world.faulty or world.has_speculated(reply.signer, view, history)
-      }
     }
     :endorsements(_, endorsements) => {
       prove endorsements[0].signer != endorsements[1].signer
         and endorsements[0].signer != endorsements[2].signer
         and endorsements[1].signer != endorsements[2].signer
-      prove every endorsement in endorsements {
-        endorsement.signer == world.faulty or world.has_endorsed(endorsement.signer, view, history)
-      }
     }
   }
 }
@@ -309,13 +301,8 @@ proof fn promises_settle(world: World, promise: Acknowledgment, promises: [Signe
   spec history = promise.history.requests()
   claim world.is_settled(Settled { view: promise.view, history, is_fast: false })
 
-  prove every signed in promises {
-    signed.signer == world.faulty or world.has_promised(signed.signer, promise.view, history)
-  }
-
   spec witness =
     world.witnesses[promises[if promises[0].signer == world.faulty { 1 } else { 0 }].signer]
-  prove witness.acknowledgments().has(promise)
   prove every certificate in witness.certificates {
     if certificate.is_valid() {
       world.is_vouched_for(certificate.view(), certificate.history())
@@ -377,17 +364,13 @@ proof fn completion_is_final(world: World, completion: Completion) {
         reply.signer == world.faulty or world.has_speculated(reply.signer, view, history)
       }
 
-      prove every id in 0..4 {
-        id == world.faulty or world.has_speculated(id, view, history)
-      }
-
       prove world.settles(Settled { view, history, is_fast: true }, view, history)
     }
     :certificate(certificate, promises) => {
       promises_settle(world, certificate.acknowledgment(), promises)
-      prove world.settles(Settled { view, history, is_fast: false }, view, history)
     }
     :two_replies(_) => {
+      // One of the two is honest, and replies only with what it has confirmed.
       honest_replica_replied(world, completion)
       prove every id in 0..4 {
         if world.is_honest(id) and world.witnesses[id].replies().has(completion.reply) {
@@ -438,6 +421,7 @@ proof fn settled_histories_agree(world: World, a: Settled, b: Settled) {
     later_views_keep(world, a, b.view + 1)
     vouched_agrees(world, a, b.view, b.history, b.view + 1)
   } else {
+    // The same, the other way around.
     later_views_keep(world, b, a.view + 1)
     vouched_agrees(world, b, a.view, a.history, a.view + 1)
   }
@@ -555,9 +539,6 @@ pub proof fn genuine_is_unforged(world: World, completion: Completion) {
 
   match completion.grounds {
     :four_replies(replies) | :two_replies(replies) => genuine_replies_are_real(world, replies)
-    :certificate(certificate, promises) => {
-      genuine_replies_are_real(world, certificate.replies)
-      genuine_promises_are_real(world, promises)
-    }
+    :certificate(_, promises) => genuine_promises_are_real(world, promises)
   }
 }
