@@ -28,7 +28,18 @@ expect_row 'requests completed 120/120 120/120 120/120'
 "$PROGRAM" --delay 4294967295 --loss 80 --runs 600 --primary silent > out
 expect_row 'requests completed 36000/36000'
 
+# The same in confirm mode. The two-faced primary's victim falls far behind, and then catches up.
+"$PROGRAM" --mode confirm --documents 700 --fault-after 1000 --loss 2 > out
+expect_row 'requests completed 2100/2100 2100/2100 2100/2100'
+expect_row 'leader replacements 0 1 1'
+"$PROGRAM" --mode confirm --clients 1000 --documents 1 > out
+expect_row 'requests completed 1000/1000 1000/1000 1000/1000'
+"$PROGRAM" --mode confirm --runs 1000 --documents 3 --fault-after 2 --loss 35 > out
+expect_row 'requests completed 9000/9000 9000/9000 9000/9000'
+"$PROGRAM" --mode confirm --delay 4294967295 --seed 4294967295 --runs 2 > out
+expect_row 'requests completed 120/120 120/120 120/120'
+
 # A seed repeats its run.
-"$PROGRAM" --trace --loss 20 --seed 7 > first
-"$PROGRAM" --trace --loss 20 --seed 7 > second
+"$PROGRAM" --mode both --trace --loss 20 --seed 7 > first
+"$PROGRAM" --mode both --trace --loss 20 --seed 7 > second
 cmp first second
