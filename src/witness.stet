@@ -319,8 +319,10 @@ pub fn Witness.report(edit self) -> SignedReport {
 
 pub fn Witness.can_enter(self, view: View) -> Bool { view >= @view and view > @history_view }
 
-// It takes two faulty replicas to make an opening that fails this.
+// It takes two faulty replicas to make an opening that fails this, as safety.stet proves.
 pub fn Witness.keeps_confirmed(self, opening: Opening) -> Bool {
+  claim result == @confirmed().is_prefix_of(opening.history)
+
   extends(opening.history, @history[..@confirmed_size])
 }
 
