@@ -1,59 +1,95 @@
 # speculate
 
-Shows what speculative replication costs. Four replicas run document approvals in the primary's order
-at once, and reply with their results and histories. A client finishes on four matching replies. If
-only three match, it sends them out as a certificate and finishes on three acknowledgments. If it's
-stuck, the replicas replace the primary, and roll back work that nobody relied on. The protocol is
-Zyzzyva's, with a leader change that ranks evidence by view first.
+Shows what speculative replication costs, and what it saves. Four replicas run document approvals in
+the primary's order, in one of two modes.
+- **Speculate.** They execute at once, and reply with their results and histories. A client finishes
+  on four matching replies. If only three match, it sends them out as a certificate and finishes on
+  three acknowledgments. If it's stuck, the replicas replace the primary, and roll back work that
+  nobody relied on. The protocol is Zyzzyva's, with a leader change that ranks evidence by view first.
+- **Confirm.** They first endorse the order to each other, and acknowledge three matching
+  endorsements. A replica executes only on three matching acknowledgments, and a client finishes on
+  two matching replies. The leader change is the same, and no execution is ever undone.
 
 ## Running it
-Build it with `stet build`, which writes tmp/main.
+Build it with `stet build`, which writes tmp/main. `--mode` is `speculate` by default.
 
-    $ tmp/main
-    first primary                honest  silent  two-faced
-    requests completed            60/60   60/60      60/60
-      fast, on four replies          60       0         56
-      on a certificate                0      60          4
-    requests retried                  0       3          3
-    leader replacements               0       1          1
-    executions undone             0/240   0/180      2/182
-    mean wait, fast (ms)           18.6       -       21.1
-    mean wait, certificate (ms)       -    51.9       47.5
-    longest wait (ms)                29     172        117
-    messages per completion         8.0    16.1       10.0
+    $ tmp/main --mode both
+    first primary                   honest   honest     silent   silent  two-faced  two-faced
+    mode                         speculate  confirm  speculate  confirm  speculate    confirm
+    requests completed               60/60    60/60      60/60    60/60      60/60      60/60
+      fast, on four replies             60        -          0        -         56          -
+      on a certificate                   0        -         60        -          4          -
+    requests retried                     0        0          3        3          3         20
+    leader replacements                  0        0          1        1          1          0
+    executions undone                0/240    0/240      0/180    0/180      2/182      0/120
+    mean wait, fast (ms)              18.6        -          -        -       21.1          -
+    mean wait, certificate (ms)          -        -       51.9        -       47.5          -
+    mean wait (ms)                    18.6     24.1       51.9     40.8       22.9       48.1
+    median wait (ms)                    19       24         46       31         19         32
+    99th percentile wait (ms)           29       31        172      239        117         94
+    longest wait (ms)                   29       31        172      239        117         94
+    messages per completion            8.0     32.0       16.1     27.2       10.0       32.7
 
 Each column is a run with the same votes, in simulated time. A silent primary stops for good. A
 two-faced one tells one backup a different order from the other two.
 
-    tmp/main --loss 10 --runs 100                                    # a lossy network, over 100 seeds
+With an honest primary, speculating saves two hops and three quarters of the messages. With a replica
+down, every speculative request waits for a timeout and a certificate, so confirming first is quicker
+on average. Here the two-faced primary stays on in confirm mode, since one retry gets each request past
+it.
+
+    tmp/main --mode both --loss 10 --runs 100                        # a lossy network, over 100 seeds
     tmp/main --primary two-faced --clients 2 --documents 2 --trace   # watch one lie play out
     tmp/main --help                                                  # every option
 
 It exits with 0 if every request completed, 1 if a run was given up, 2 for a bad option, and 3 if
-the audit saw a rule broken. Messages carry whole histories, so the time grows with the square of a
-run's requests: 3,000 take 2 seconds and 12,000 take 45. Memory grows with clients times requests,
-and 1,000 clients with one request each take 200 MB. For large totals, use `--runs`.
+the audit saw a rule broken.
+
+**A run is meant for up to 1,000 clients and 20,000 requests.** Larger ones aren't refused. Messages
+keep whole histories, so the time grows with the square of a run's requests, and memory with clients
+times requests. At 1,000 clients and 20,000 requests with no loss, a speculate column takes 25 to 90
+seconds and up to 5 GB, and a confirm column 30 to 45 seconds and up to 1.6 GB (slow/largest.sh). In
+confirm mode, a replica that catches up replies to all that it missed at once, which takes 1.6 GB for
+10,000 requests and four times that for 20,000. For large totals, use `--runs`, which adds up only the
+figures and a count of each different wait.
 
 ## What's proved
+### With one faulty replica at most
 These hold for any messages in any order, whatever one replica does. They assume that the other three
-replicas' replies, acknowledgments and reports aren't forged (src/safety.stet).
-- **A completed request is never rolled back.** Its whole history stays with every honest replica
-  that replied with it or acknowledged it, and is held by every honest replica that enters a later
-  view. Another replica may have run the request in a different order or an older view, and that work
-  can be undone.
+replicas' replies, endorsements, acknowledgments and reports aren't forged (src/safety.stet).
+
+In both modes:
+- **A completed request is never rolled back** from the place where it completed. Its whole history
+  stays with every honest replica that replied with it or acknowledged it, and is held by every honest
+  replica that enters a later view. In speculate mode, another replica may have run the request in a
+  different order or an older view, and that work can be undone.
 - **No two requests complete on conflicting histories.**
 - **A completed request has the result that its history gives,** by the rules in src/results.stet,
   which are written apart from the code. At most one vote on a document completes as the one that
   approved or rejected it.
 
+In confirm mode:
+- **No execution ever needs undoing.** Honest replicas never execute conflicting histories, and every
+  later view opens with all that each has executed.
+
 **Every run of the command meets that assumption,** at every moment and for every completion so far
 (src/simulation.stet). So those rules cover all four replicas until replica 0 goes bad, and the other
 three after that.
 
-These assume nothing.
+### Whatever the other nodes do
+In speculate mode:
 - A client closes a request only on four replicas' matching replies to it, or on three replicas'
-  acknowledgments of three such replies. Matching replies have the same result, view and entire
-  history (src/client.stet, src/completion.stet).
+  acknowledgments of three such replies (src/client.stet, src/completion.stet).
+
+In confirm mode:
+- A client closes a request only on two replicas' matching replies to it (the same files).
+- **An honest replica never undoes anything that it has executed.** It executes only within a history
+  that three replicas acknowledged. At each leader change it checks that the new view keeps that
+  history, and would refuse one that didn't. By the rule above, that takes two faulty replicas
+  (src/replica.stet, src/witness.stet).
+
+In both modes:
+- Matching replies have the same result, view and entire history (src/completion.stet).
 - A new view opens with all the evidence in three replicas' reports, except what conflicts with kept
   evidence that ranks at least as high. A later view always ranks higher (src/opening.stet).
 - The keys that a node is made with are in its own name, and stay so (src/client.stet,
@@ -71,21 +107,26 @@ The proofs stop there. They don't say that any request completes, or that the pr
 runs out of memory.
 
 ## What's only checked or tested
+These apply to both modes, unless they say otherwise.
 - **Forged requests, retries, orders and complaints** are ruled out by the compiler, not by a proof. A
   signature can only be made with a key, and each node's keys are private to it (src/signing.stet,
   package.stet). There's no cryptography.
-- **The audit** checks rollbacks, conflicts and results again on every run (src/audit.stet). That it
-  notices a broken rule, and that it sees each replica's steps, are only tested.
+- **The audit** checks rollbacks, conflicts and results again on every run, and in confirm mode that
+  no execution is undone (src/audit.stet). That it notices a broken rule, and that it sees each
+  replica's steps, are only tested.
 - **Progress** is only tested: with each kind of primary and up to 40% loss, at 80% with an honest
   one, and after any of the four replicas has attacked, once messages get through. So is that a backup
   can't unseat an honest primary on a timely network, by repeating or altering messages.
-- **The table's figures** are only tested, against a run that's worked out by hand and against a
-  recount of `--trace`. So are the seeds of `--runs`, the timeouts and the other exit codes.
-- src/attacks.tests plays a liar that also controls the network, and the published attack on
-  Zyzzyva's own leader change.
+- **What a replica sends in confirm mode, and when,** is only tested: each endorsement, one
+  acknowledgment for each history, keeping what arrives early, and what a retry repeats.
+- **The table's figures** are only tested, against runs with known answers and against a recount of
+  `--trace`. The median and the 99th percentile are also compared with their definition. The seeds of
+  `--runs`, the same votes in both modes, the timeouts and the other exit codes are only tested too.
+- src/attacks.tests plays a liar that also controls the network. In speculate mode, it also plays the
+  published attack on Zyzzyva's own leader change.
 
 ## Where things are
-The nodes' rules are in src/client.stet and src/replica.stet. The part of a replica that safety rests
-on is src/witness.stet. The simulator is src/simulation.stet, with src/network.stet and
-src/fault.stet. Only proofs use src/safety.stet, src/results.stet, src/statement.stet and src/proofs/.
-NOTES.md has the open questions and the smaller rules.
+The nodes' rules are in src/client.stet and src/replica.stet, and those of confirm mode alone in
+src/confirming.stet and src/poll.stet. The part of a replica that safety rests on is src/witness.stet.
+The simulator is src/simulation.stet, with src/network.stet and src/fault.stet. Only proofs use
+src/safety.stet, src/results.stet, src/statement.stet and src/proofs/. NOTES.md has the smaller rules.
