@@ -1,7 +1,10 @@
 # Notes
 
 ## Open questions about the spec
-None.
+- May a backup's bare word convict the primary? The ticket has any conflicting endorsement cause a
+  complaint. But then one lying backup could make up endorsements, unseat every honest primary and stop
+  the service, against rule 6. So the conflict has to bear the primary's signature, as below. The
+  command's liar never makes one up, so its runs are just as the ticket says.
 
 ## Rules that must always hold
 These hold in both modes, with one faulty replica at most, and clients that follow the rules.
@@ -28,8 +31,8 @@ These hold in both modes, with one faulty replica at most, and clients that foll
 - A client signs and numbers its retries. A replica ignores one unless it's the client's latest yet.
 - A replica complains once it has heard one request retried 3 times in view 0, 4 times in view 1, and
   so on. Two replicas' complaints end a view. The primary of view v is replica v mod 4.
-- So a primary is replaced for stalling a client, and not for lying as such. A liar whose clients all
-  get answers stays, as with `--clients 1`, and heavy loss can unseat an honest primary.
+- So a primary is replaced for stalling a client, or in confirm mode for being caught lying. Otherwise
+  a liar stays, as with `--clients 1` and no loss. Heavy loss can unseat an honest primary.
 - Only replica 0 goes bad. A two-faced one's second face talks to one backup, which the seed picks,
   and to the odd-numbered clients. It orders differently whenever it leads.
 - `--fault-after` counts the requests in the history that replica 0 has accepted, even if it has been
@@ -61,10 +64,22 @@ These hold in both modes, with one faulty replica at most, and clients that foll
 - A client times out after five times `--delay`, plus 1 ms, and then always retries.
 - On a retry, a replica that isn't changing leader first repeats its longest endorsement and its
   longest acknowledgment of this view. It replies only if it has executed the request.
+- An endorsement travels with the latest order that its sender has accepted, in the same message.
+- A backup catches the primary lying when it hears an endorsement of its current view that conflicts
+  with the history that it has accepted. Two histories conflict when neither begins with the other.
+- The primary must have signed the conflict: either the endorsement is its own, or the order that came
+  with it is its own, of this view, and conflicts too. That order is never followed.
+- A backup checks an endorsement only as it arrives, and not while changing leader. The primary doesn't.
+- A backup that catches the primary sends the usual complaint at once, and nothing more for the check.
+  It does so once in a view at most, whether or not retries have made it complain.
+- With no loss, a primary is replaced once two honest backups have caught it in one view, even if no
+  client retries.
 
 ### The output
 - With `--mode both`, each kind of primary has two columns, speculate first. Traces are in that order.
 - A confirm run's trace heading ends ", confirm first", as does its name in a broken rule's message.
+- A trace shows each catch by an honest replica as "replica 2 catches replica 0 lying", before any line
+  about that replica leaving or entering a view in the same step.
 - "Fast" counts every completion on four matching replies, even after a retry or a leader change.
 - A confirm column shows "-" in the four rows about fast and certificate completions.
 - "Requests retried" counts a request once, at its first retry, even if it never completes.
