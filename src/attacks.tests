@@ -167,7 +167,7 @@ fn Arena.lead_falsely(edit self, view: View) {
     var reports = @rng.sample(honest_reports, 2)
     if view > 0 { reports.push(@false_report(view)) }
     opening = if @rng.chance(0.9) { Opening.of(view, reports)?.history } else { none }
-    history = (opening else []) + @rng.sample(@requests(), @rng.between(0, 3))
+    history = Frozen.of((opening else []) + @rng.sample(@requests(), @rng.between(0, 3)))
     orders.push(:order(signed(@liar, Order { view, history, basis: Frozen.of(reports) })))
   }
 

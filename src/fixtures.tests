@@ -31,7 +31,7 @@ pub fn spelled(letters: Str) -> History { letters.bytes.map(request) }
 pub fn order(view: View, letters: Str, reports: [SignedReport] = []) -> SignedOrder {
   signed(primary_of(view), Order {
     view,
-    history: spelled(letters),
+    history: Frozen.of(spelled(letters)),
     basis: Frozen.of(copy reports),
   })
 }

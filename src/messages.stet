@@ -16,8 +16,8 @@ pub fn primary_of(view: View) -> ReplicaId { view % replica_count }
 pub data Retry { number: Size, request: Request }
 
 // The primary's proposal. It has the whole history and the view's basis, so any order brings a
-// replica that's behind up to date.
-pub data Order { view: View, history: History, basis: Basis }
+// replica that's behind up to date. Its copies share both.
+pub data Order { view: View, history: Frozen<History>, basis: Basis }
 
 // The reports that a view opened on, of which view 0 has none.
 pub type Basis = Frozen<List<SignedReport>>

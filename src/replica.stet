@@ -120,7 +120,7 @@ fn Replica.on_request(edit self, request: Request, edit outbox: Outbox) {
   claim @forges_nothing(outbox, old self, old outbox, none)
 
   if not @is_primary() or not @witness.is_active() or @has_accepted(request) { return }
-  history = @witness.history + [request]
+  history = Frozen.of(@witness.history + [request])
   @propose(Order { view: @witness.view, history, basis: @basis() }, edit outbox)
 }
 
@@ -136,7 +136,9 @@ fn Replica.on_order(edit self, order: SignedOrder, edit outbox: Outbox) {
 
   if not is_from_primary(order) { return }
   if @witness.can_enter(order.content.view) { return @enter_view(order, edit outbox) }
-  if order.content.view != @witness.view or not @witness.extend(order.content.history) { return }
+  if order.content.view != @witness.view or not @witness.extend(order.content.history.value) {
+    return
+  }
 
   @latest_order = order
   match @witness.mode {
@@ -253,7 +255,8 @@ fn Replica.on_report(edit self, report: SignedReport, edit outbox: Outbox) {
   @reports.put(report, content => content.view)
   reports = @reports.messages.filter(each => each.content.view == view)
   opening = Opening.of(view, reports) else return
-  @propose(Order { view, history: opening.history, basis: Frozen.of(reports) }, edit outbox)
+  history = Frozen.of(copy opening.history)
+  @propose(Order { view, history, basis: Frozen.of(reports) }, edit outbox)
 }
 
 // Follows a new primary, if its order begins with the history that the evidence calls for.
@@ -261,11 +264,11 @@ fn Replica.enter_view(edit self, order: SignedOrder, edit outbox: Outbox) {
   claim @forges_nothing(outbox, old self, old outbox, :order(order))
 
   opening = Opening.of(order.content.view, order.content.basis.value) else return
-  if not extends(order.content.history, opening.history) { return }
+  if not extends(order.content.history.value, opening.history) { return }
   if not @witness.keeps_confirmed(opening) { return }
 
   @witness.enter(opening)
-  _ = @witness.extend(order.content.history)
+  _ = @witness.extend(order.content.history.value)
   @latest_order = order
   @retries.clear()
   if @witness.mode == :confirm { return @start_confirming(edit outbox) }

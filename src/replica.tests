@@ -11,7 +11,7 @@ fn Replica.hear(edit self, message: ToReplica) -> List<Text> {
   outbox.envelopes.map(envelope => match envelope {
     :to_replica(to, :request(_)) => "request to {to}"
     :to_replica(to, :retry(_)) => "retry to {to}"
-    :to_replica(to, :order(sent)) => "order {spelling(sent.content.history)} to {to}"
+    :to_replica(to, :order(sent)) => "order {spelling(sent.content.history.value)} to {to}"
     :to_replica(to, :certificate(_)) => "certificate to {to}"
     :to_replica(to, :endorsement(sent)) =>
       "endorse {sent.content.view}:{spelling(sent.content.history.list())} to {to}"
