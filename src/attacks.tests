@@ -64,8 +64,8 @@ fn Arena.post(edit self, outbox: Outbox) {
       :to_client(to, :acknowledgment(promise)) => {
         @in_flight.push(:to_client(to, :acknowledgment(signed(@liar, promise.content))))
       }
-      :to_replica(to, :endorsement(endorsement)) => {
-        @in_flight.push(:to_replica(to, :endorsement(signed(@liar, endorsement.content))))
+      :to_replica(to, :endorsement(endorsement, shown)) => {
+        @in_flight.push(:to_replica(to, :endorsement(signed(@liar, endorsement.content), shown)))
         @in_flight.push(
           :to_replica(to, :acknowledgment(signed(@liar, endorsement.content.acknowledgment())))
         )
@@ -130,7 +130,7 @@ fn Arena.stolen_certificate(edit self) -> KeptCertificate? {
     })
   }
 
-  endorsements = Set.of(@sent.filter_map(sent => if sent is :to_replica(_, :endorsement(seen)) {
+  endorsements = Set.of(@sent.filter_map(sent => if sent is :to_replica(_, :endorsement(seen, _)) {
     seen
   } else {
     none
@@ -310,7 +310,7 @@ fn Arena.lookalikes(edit self, message: ToReplica) -> List<ToReplica> {
     }
     :request(_)
       | :certificate(_)
-      | :endorsement(_)
+      | :endorsement(_, _)
       | :acknowledgment(_)
       | :complaints(_)
       | :report(_) => {}

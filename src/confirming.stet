@@ -20,7 +20,7 @@ fn Replica.endorse_accepted(edit self, edit outbox: Outbox) {
     invariant @forges_nothing(outbox, old self, old outbox, none)
 
     @longest_endorsement = endorsement
-    outbox.broadcast(:endorsement(endorsement), sender: @witness.id)
+    outbox.broadcast(:endorsement(endorsement, @latest_order), sender: @witness.id)
     @on_endorsement(endorsement, edit outbox)
     @execute_if_confirmed(endorsement.content.acknowledgment(), edit outbox)
   }
@@ -28,7 +28,7 @@ fn Replica.endorse_accepted(edit self, edit outbox: Outbox) {
 
 // Acknowledges a history once, when it has three endorsements of it and has endorsed it itself.
 fn Replica.on_endorsement(edit self, endorsement: SignedEndorsement, edit outbox: Outbox) {
-  claim @forges_nothing(outbox, old self, old outbox, :endorsement(endorsement))
+  claim @forges_nothing(outbox, old self, old outbox, :endorsement(endorsement, none))
 
   endorsed = endorsement.content
   if @witness.mode != :confirm or endorsed.view < @witness.view { return }
@@ -70,7 +70,7 @@ fn Replica.execute_if_confirmed(edit self, promised: Acknowledgment, edit outbox
 // The longest of each makes up for any shorter one that was lost.
 fn Replica.repeat_longest(self, edit outbox: Outbox) {
   if @longest_endorsement is some(endorsement) {
-    outbox.broadcast(:endorsement(endorsement), sender: @witness.id)
+    outbox.broadcast(:endorsement(endorsement, @latest_order), sender: @witness.id)
   }
 
   if @longest_acknowledgment is some(promise) {

@@ -126,7 +126,8 @@ pub type ToReplica =
   | retry(SignedRetry)
   | order(SignedOrder)
   | certificate(Certificate)
-  | endorsement(SignedEndorsement)
+  // The order is the latest that the sender has accepted, which shows what the primary told it.
+  | endorsement(SignedEndorsement, order: SignedOrder?)
   | acknowledgment(SignedAcknowledgment)
   | complaints(List<SignedComplaint>)
   | report(SignedReport)

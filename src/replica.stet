@@ -95,7 +95,7 @@ pub fn Replica.receive(edit self, message: ToReplica, edit outbox: Outbox) {
     :retry(retry) => @on_retry(retry, edit outbox)
     :order(order) => @on_order(order, edit outbox)
     :certificate(certificate) => @on_certificate(certificate, edit outbox)
-    :endorsement(endorsement) => @on_endorsement(endorsement, edit outbox)
+    :endorsement(endorsement, _) => @on_endorsement(endorsement, edit outbox)
     :acknowledgment(promise) => @on_acknowledgment(promise, edit outbox)
     :complaints(complaints) => @on_complaints(complaints, edit outbox)
     :report(report) => @on_report(report, edit outbox)

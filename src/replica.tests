@@ -13,7 +13,7 @@ fn Replica.hear(edit self, message: ToReplica) -> List<Text> {
     :to_replica(to, :retry(_)) => "retry to {to}"
     :to_replica(to, :order(sent)) => "order {spelling(sent.content.history.value)} to {to}"
     :to_replica(to, :certificate(_)) => "certificate to {to}"
-    :to_replica(to, :endorsement(sent)) =>
+    :to_replica(to, :endorsement(sent, _)) =>
       "endorse {sent.content.view}:{spelling(sent.content.history.list())} to {to}"
     :to_replica(to, :acknowledgment(sent)) =>
       "acknowledge {sent.content.view}:{spelling(sent.content.history.list())} to {to}"
@@ -275,7 +275,7 @@ fn Replica.hear_endorsements(
   view: View,
   letters: Str,
 ) -> List<Text> {
-  signers.flat_map(signer => @hear(:endorsement(signed(signer, endorsement(view, letters)))))
+  signers.flat_map(signer => @hear(:endorsement(signed(signer, endorsement(view, letters)), none)))
 }
 
 test "three matching endorsements, counting its own, are acknowledged once" {
@@ -425,4 +425,23 @@ test "after an empty opening, there's no endorsement to repeat" {
   var backup = confirming_with("a")
   _ = backup.hear(:order(order(1, "", [report(0, ""), report(1, ""), report(2, "")])))
   expect backup.hear(retry('a')) == ["request to 1"]
+}
+
+test "an endorsement comes with the latest order that was accepted, and so does its repeat" {
+  var backup = confirming_with("a"), first = Outbox {}, repeat = Outbox {}
+  latest = order(0, "abc")
+  backup.receive(:order(latest), edit first)
+  expect first.envelopes.has(:to_replica(1, :endorsement(signed(3, endorsement(0, "ab")), latest)))
+
+  _ = backup.hear(first_order(each("ab", "c")))
+  backup.receive(retry('a'), edit repeat)
+  expect repeat.envelopes.has(
+    :to_replica(1, :endorsement(signed(3, endorsement(0, "abc")), latest))
+  )
+}
+
+test "an order that comes with an endorsement isn't followed" {
+  var backup = confirming_with("a")
+  expect backup.hear(:endorsement(signed(1, endorsement(0, "ab")), order(0, "ab"))).is_empty()
+  expect spelling(backup.witness.history) == "a"
 }

@@ -52,7 +52,8 @@ pub spec fn Statement.is_in_message(self, message: ToReplica) -> Bool {
   match message {
     :order(order) => @is_in_reports(order.content.basis.value)
     :certificate(certificate) => @is_in_replies(certificate.replies)
-    :endorsement(endorsement) => self is :endorsement(signed) and signed == endorsement
+    :endorsement(endorsement, shown) => (self is :endorsement(signed) and signed == endorsement)
+      or (shown is some(order) and @is_in_reports(order.content.basis.value))
     :acknowledgment(promise) => self is :acknowledgment(signed) and signed == promise
     :report(report) => @is_in_report(report)
     :request(_) | :retry(_) | :complaints(_) => false
