@@ -26,6 +26,36 @@ fn Replica.endorse_accepted(edit self, edit outbox: Outbox) {
   }
 }
 
+// A backup complains, once in a view, if an endorsement shows that the primary told two stories.
+fn Replica.check_for_lie(
+  edit self,
+  endorsement: SignedEndorsement,
+  shown: SignedOrder?,
+  edit outbox: Outbox,
+) {
+  claim @forges_nothing(outbox, old self, old outbox, none)
+
+  Endorsement { view, history } = endorsement.content
+  if @witness.mode != :confirm or @is_primary() or not @witness.is_active() { return }
+  if view != @witness.view or @caught_view == view { return }
+  if not history.conflicts_with(@witness.history) { return }
+
+  // A backup's word isn't enough, or one that lies could unseat every honest primary.
+  is_signed_by_primary =
+    endorsement.signer == primary_of(view) or (shown is some(order) and @is_contradicted_by(order))
+  if not is_signed_by_primary { return }
+
+  @caught_view = view
+  @complain(edit outbox)
+}
+
+// True if its own primary signed this order, for this view, against what it has accepted.
+fn Replica.is_contradicted_by(self, order: SignedOrder) -> Bool {
+  is_from_primary(order)
+    and order.content.view == @witness.view
+    and conflict(order.content.history.value, @witness.history)
+}
+
 // Acknowledges a history once, when it has three endorsements of it and has endorsed it itself.
 fn Replica.on_endorsement(edit self, endorsement: SignedEndorsement, edit outbox: Outbox) {
   claim @forges_nothing(outbox, old self, old outbox, :endorsement(endorsement, none))

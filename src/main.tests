@@ -338,16 +338,16 @@ test "confirming first undoes nothing where speculating does" with scenarios {
         requests completed                 2/2        2/2
           fast, on four replies              1          -
           on a certificate                   1          -
-        requests retried                     1          1
-        leader replacements                  1          0
-        executions undone                  1/7        0/4
+        requests retried                     1          2
+        leader replacements                  1          1
+        executions undone                  1/7        0/6
         mean wait, fast (ms)              17.0          -
         mean wait, certificate (ms)        6.0          -
-        mean wait (ms)                    11.5        8.0
-        median wait (ms)                     6          5
+        mean wait (ms)                    11.5       10.0
+        median wait (ms)                     6          9
         99th percentile wait (ms)           17         11
         longest wait (ms)                   17         11
-        messages per completion           55.5       38.0
+        messages per completion           55.5       76.5
 
         """,
     }

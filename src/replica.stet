@@ -3,7 +3,7 @@
 part confirming
 
 import ./approvals { Answer, Approvals }
-import ./history { ClientId, Request, extends }
+import ./history { ClientId, Request, conflict, extends }
 import ./messages {
   Acknowledgment, Basis, Certificate, Complaint, Confirmation, Endorsement, Order, Outbox, Report,
   Retry, SignedAcknowledgment, SignedComplaint, SignedEndorsement, SignedOrder, SignedReport,
@@ -40,6 +40,8 @@ pub type Replica {
   // Its own, of the last view that it entered.
   longest_endorsement: SignedEndorsement? = none,
   longest_acknowledgment: SignedAcknowledgment? = none,
+  // The last view whose primary it caught lying.
+  pub readonly caught_view: View? = none,
 }
   // Its answers come from the history that it holds, and never from one that it has rolled back.
   claim @approvals.history.is_prefix_of(@witness.history)
@@ -95,7 +97,10 @@ pub fn Replica.receive(edit self, message: ToReplica, edit outbox: Outbox) {
     :retry(retry) => @on_retry(retry, edit outbox)
     :order(order) => @on_order(order, edit outbox)
     :certificate(certificate) => @on_certificate(certificate, edit outbox)
-    :endorsement(endorsement, _) => @on_endorsement(endorsement, edit outbox)
+    :endorsement(endorsement, shown) => {
+      @check_for_lie(endorsement, shown, edit outbox)
+      @on_endorsement(endorsement, edit outbox)
+    }
     :acknowledgment(promise) => @on_acknowledgment(promise, edit outbox)
     :complaints(complaints) => @on_complaints(complaints, edit outbox)
     :report(report) => @on_report(report, edit outbox)

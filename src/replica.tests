@@ -289,7 +289,8 @@ test "three matching endorsements, counting its own, are acknowledged once" {
 
 test "a history that it hasn't endorsed in its current view gets no acknowledgment" {
   var backup = confirming_with("ab")
-  expect backup.hear_endorsements([0, 1, 2], 0, each("", "b", "abc")).is_empty()
+  expect backup.hear_endorsements([0, 1, 2], 0, each("", "abc")).is_empty()
+  expect backup.hear_endorsements([0, 1, 2], 0, "b") == to_all(["complaints"])
 
   // The view opens with "ab", so "a" is never endorsed alone.
   _ = backup.hear(second_order("ab"))
@@ -444,4 +445,88 @@ test "an order that comes with an endorsement isn't followed" {
   var backup = confirming_with("a")
   expect backup.hear(:endorsement(signed(1, endorsement(0, "ab")), order(0, "ab"))).is_empty()
   expect spelling(backup.witness.history) == "a"
+}
+
+// Replica 2's endorsement of this history, with the primary's order for it.
+fn vouched(view: View, letters: Str) -> ToReplica {
+  :endorsement(signed(2, endorsement(view, letters)), order(view, letters))
+}
+
+test "a backup that hears a conflicting endorsement complains at once, and goes on working" {
+  var backup = confirming_with("ab"), outbox = Outbox {}, usual = Outbox {}
+  backup.receive(vouched(0, each("b", "ac", "bac", "acb")), edit outbox)
+  usual.broadcast(complaint(3, 0), sender: 3)
+  expect outbox.envelopes == usual.envelopes
+  expect backup.hear(first_order("abc")) == to_all(["endorse 0:abc"])
+}
+
+test "being ahead or behind is no conflict, whatever order comes with it" {
+  var backup = confirming_with("ab")
+  letters = each("", "a", "ab", "abc")
+  shown = order(0, each(letters, "ac"))
+  expect backup.hear(:endorsement(signed(2, endorsement(0, letters)), shown)).is_empty()
+}
+
+test "a conflict counts only if the primary signed it, in an order or an endorsement" {
+  var backup = confirming_with("ab")
+  unsigned: List<SignedOrder?> = [
+    none,
+    order(0, "a"),
+    order(0, "abc"),
+    order(4, "b"),
+    signed(2, order(0, "b").content),
+  ]
+  for shown in unsigned {
+    expect backup.hear(:endorsement(signed(2, endorsement(0, "b")), shown)).is_empty()
+  }
+
+  own: ToReplica = :endorsement(signed(0, endorsement(0, "b")), none)
+  other_lie: ToReplica = :endorsement(signed(2, endorsement(0, "b")), order(0, "c"))
+  expect backup.hear(each(own, other_lie)) == to_all(["complaints"])
+}
+
+test "an endorsement is checked only as it arrives" {
+  var backup = confirming_with("")
+  for view in [0, 1] { expect backup.hear(vouched(view, "c")).is_empty() }
+  expect backup.hear(first_order("a")) == to_all(["endorse 0:a"])
+  expect backup.hear(second_order("ab")) == to_all(["endorse 1:ab"])
+
+  // A repeat is a new arrival.
+  expect backup.hear(vouched(1, "c")) == to_all(["complaints"])
+}
+
+test "an endorsement of another view isn't checked, nor any during a leader change" {
+  var backup = confirming_with("a")
+  _ = backup.hear(second_order("ab"))
+  expect backup.hear(vouched(each(0, 2, 5), "c")).is_empty()
+  for signer in [0, 1] { _ = backup.hear(complaint(signer, 1)) }
+  expect backup.hear(vouched(each(1, 2), "c")).is_empty()
+}
+
+test "the primary doesn't check, and nor does a replica that speculates" {
+  var replica = each(Replica.new(0, :confirm), Replica.new(3))
+  _ = replica.hear(first_order("a"))
+  expect replica.hear(vouched(0, "b")).is_empty()
+}
+
+test "a backup catches each view's primary once, whatever retries do before or after" {
+  var backup = confirming_with("a")
+  is_retried_first = each(false, true)
+  if is_retried_first { expect backup.retries_until_complaint() == 3 }
+  expect backup.hear(vouched(0, "b")) == to_all(["complaints"])
+  expect backup.hear(vouched(0, each("b", "c"))).is_empty()
+  expect backup.retries_until_complaint() == if is_retried_first { 1 } else { 3 }
+  expect backup.witness.view == 0
+
+  _ = backup.hear(second_order("ab"))
+  expect backup.hear(vouched(1, "b")) == to_all(["complaints"])
+}
+
+test "a catch and one other replica's complaint end the view, in either order" {
+  var first = confirming_with("a"), second = copy first
+  leaving = to_all(["complaints"]) + ["report a to 1"]
+  _ = first.hear(vouched(0, "b"))
+  expect first.hear(complaint(1, 0)) == leaving
+  _ = second.hear(complaint(1, 0))
+  expect second.hear(vouched(0, "b")) == to_all(["complaints"]) + leaving
 }

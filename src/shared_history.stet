@@ -2,7 +2,7 @@
 //
 // A replica that gets no orders keeps all that the others endorse and acknowledge. As plain lists,
 // those would take 25 GB in a run of 20,000 requests.
-import ./history { History, Request, extends }
+import ./history { History, Request, agree, conflict, extends }
 
 const block_size = 128
 
@@ -45,4 +45,11 @@ pub fn SharedHistory.is_prefix_of(self, history: [Request]) -> Bool {
   claim result == @requests().is_prefix_of(history)
 
   extends(history, @blocks.value) and extends(history[@blocks.value.size..], @rest)
+}
+
+pub fn SharedHistory.conflicts_with(self, history: [Request]) -> Bool {
+  claim result == not agree(@requests(), history)
+
+  split = @blocks.value.size
+  conflict(@blocks.value, history) or (split < history.size and conflict(@rest, history[split..]))
 }

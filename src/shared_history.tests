@@ -24,3 +24,15 @@ test "one request that differs, anywhere, keeps two histories from matching" {
     expect not kept.is_prefix_of(other) and not kept.is_prefix_of(history[..at])
   }
 }
+
+test "histories conflict if they differ anywhere that both reach, and not for being ahead or behind" {
+  history = long_history(block_size + 3)
+  kept = SharedHistory.of(history[..each(0, 2, block_size, block_size + 2)])
+  for at in 0..history.size {
+    var other = copy history
+    other[at] = request('z')
+    expect not kept.conflicts_with(other[..at])
+    expect kept.conflicts_with(other[..at + 1]) == (at < kept.size())
+    expect kept.conflicts_with(other) == (at < kept.size())
+  }
+}
