@@ -484,3 +484,185 @@ test "each column of both modes is what that mode gives alone" with scenarios {
       == alone.flat_map(result => cells(result, "messages per completion"))
   })
 }
+
+test "a trace tells who catches the lie, and then of the leader change" with scenarios {
+  with_tool(() => {
+    result =
+      run_command("--primary two-faced --mode confirm --delay 1 --clients 2 --documents 1 --trace")
+    expect result == CommandResult {
+      exit_code: 0,
+      stdout: """
+        two-faced primary, seed 1, confirm first
+             1 ms  replica 0 turns two-faced, and lies to replica 3
+             3 ms  replica 3 catches replica 0 lying
+             3 ms  replica 1 catches replica 0 lying
+             3 ms  replica 2 catches replica 0 lying
+             4 ms  replica 1 gives up on view 0
+             4 ms  replica 2 gives up on view 0
+             4 ms  replica 3 gives up on view 0
+             5 ms  replica 1 enters view 1 under replica 1
+             6 ms  client 0 retries
+             6 ms  client 1 retries
+             6 ms  replica 2 enters view 1 under replica 1
+             6 ms  replica 3 enters view 1 under replica 1
+             9 ms  client 0 completes confirmed in 9 ms: approve document 0 -> needs second
+            11 ms  client 1 completes confirmed in 11 ms: approve document 0 -> approved
+
+        first primary                two-faced
+        mode                           confirm
+        requests completed                 2/2
+          fast, on four replies              -
+          on a certificate                   -
+        requests retried                     2
+        leader replacements                  1
+        executions undone                  0/6
+        mean wait, fast (ms)                 -
+        mean wait, certificate (ms)          -
+        mean wait (ms)                    10.0
+        median wait (ms)                     9
+        99th percentile wait (ms)           11
+        longest wait (ms)                   11
+        messages per completion           76.5
+
+        """,
+    }
+  })
+}
+
+test "a caught primary costs confirm mode one leader change, and no retry after it" with scenarios {
+  with_tool(() => {
+    result = run_command("--primary two-faced --mode both --delay 1 --clients 2 --documents 10")
+    expect result == CommandResult {
+      exit_code: 0,
+      stdout: """
+        first primary                two-faced  two-faced
+        mode                         speculate    confirm
+        requests completed               20/20      20/20
+          fast, on four replies             18          -
+          on a certificate                   2          -
+        requests retried                     2          2
+        leader replacements                  1          1
+        executions undone                 1/61       0/60
+        mean wait, fast (ms)               4.0          -
+        mean wait, certificate (ms)        6.0          -
+        mean wait (ms)                     4.2        5.5
+        median wait (ms)                     3          5
+        99th percentile wait (ms)           17         11
+        longest wait (ms)                   17         11
+        messages per completion           13.5       36.5
+
+        """,
+    }
+  })
+}
+
+test "a primary that begins to lie later is caught too" with scenarios {
+  with_tool(() => {
+    result = run_command(
+      "--primary two-faced --mode confirm --delay 1 --clients 2 --documents 3 --fault-after 2"
+    )
+    expect result == CommandResult {
+      exit_code: 0,
+      stdout: """
+        first primary                two-faced
+        mode                           confirm
+        requests completed                 6/6
+          fast, on four replies              -
+          on a certificate                   -
+        requests retried                     2
+        leader replacements                  1
+        executions undone                 0/18
+        mean wait, fast (ms)                 -
+        mean wait, certificate (ms)          -
+        mean wait (ms)                     6.7
+        median wait (ms)                     5
+        99th percentile wait (ms)           11
+        longest wait (ms)                   11
+        messages per completion           46.8
+
+        """,
+    }
+  })
+}
+
+test "a two-faced primary is caught in each run" with scenarios {
+  with_tool(() => {
+    result =
+      run_command("--primary two-faced --mode confirm --delay 1 --clients 3 --documents 2 --runs 3")
+    expect result == CommandResult {
+      exit_code: 0,
+      stdout: """
+        first primary                two-faced
+        mode                           confirm
+        requests completed               18/18
+          fast, on four replies              -
+          on a certificate                   -
+        requests retried                     9
+        leader replacements                  3
+        executions undone                 0/54
+        mean wait, fast (ms)                 -
+        mean wait, certificate (ms)          -
+        mean wait (ms)                     7.3
+        median wait (ms)                     5
+        99th percentile wait (ms)           11
+        longest wait (ms)                   11
+        messages per completion           49.0
+
+        """,
+    }
+  })
+}
+
+test "a liar that only keeps one backup in the dark isn't caught" with scenarios {
+  with_tool(() => {
+    result = run_command("--primary two-faced --mode confirm --delay 1 --clients 1 --documents 3")
+    expect result == CommandResult {
+      exit_code: 0,
+      stdout: """
+        first primary                two-faced
+        mode                           confirm
+        requests completed                 3/3
+          fast, on four replies              -
+          on a certificate                   -
+        requests retried                     0
+        leader replacements                  0
+        executions undone                  0/6
+        mean wait, fast (ms)                 -
+        mean wait, certificate (ms)          -
+        mean wait (ms)                     5.0
+        median wait (ms)                     5
+        99th percentile wait (ms)            5
+        longest wait (ms)                    5
+        messages per completion           22.0
+
+        """,
+    }
+  })
+}
+
+test "on a lossy network, an honest primary is replaced only for stalling" with scenarios {
+  with_tool(() => {
+    result = run_command("--primary honest --mode confirm --loss 30 --runs 5")
+    expect result == CommandResult {
+      exit_code: 0,
+      stdout: """
+        first primary                 honest
+        mode                         confirm
+        requests completed           300/300
+          fast, on four replies            -
+          on a certificate                 -
+        requests retried                 208
+        leader replacements                3
+        executions undone             0/1198
+        mean wait, fast (ms)               -
+        mean wait, certificate (ms)        -
+        mean wait (ms)                  72.7
+        median wait (ms)                  66
+        99th percentile wait (ms)        209
+        longest wait (ms)                314
+        messages per completion         54.9
+
+        """,
+    }
+  })
+}

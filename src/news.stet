@@ -11,6 +11,7 @@ pub type News =
   | sent_certificate(ClientId)
   | retried(ClientId)
   | completed(Completion, wait: Milliseconds)
+  | caught_lie(ReplicaId, View)
   | left_view(ReplicaId, View)
   | entered_view(ReplicaId, View, undone: Size)
 
@@ -24,6 +25,7 @@ pub fn News.describe(self) -> Text {
       "client {client} has three matching replies, and sends a certificate"
     :retried(client) => "client {client} retries"
     :completed(completion, wait) => describe_completion(completion, wait)
+    :caught_lie(replica, view) => "replica {replica} catches replica {primary_of(view)} lying"
     :left_view(replica, view) => "replica {replica} gives up on view {view}"
     :entered_view(replica, view, undone) => {
       rollback = if undone == 0 {

@@ -227,7 +227,11 @@ fn Simulation.deliver_to_honest(edit self, id: ReplicaId, message: ToReplica, ed
 
   edit replica = @replicas[id]
   (old_view, old_history_view) = (replica.witness.view, replica.witness.history_view)
+  old_caught_view = replica.caught_view
   replica.receive(message, edit outbox)
+  if replica.caught_view is some(view) and view != old_caught_view {
+    @news.push(:caught_lie(id, view))
+  }
 
   witness = replica.witness
   undone = @audit.see_replica(id, witness.history_view, witness.history, replica.executed())

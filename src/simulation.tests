@@ -1,6 +1,6 @@
 import ./fixtures { endorsement, order, reply, signed }
 import ./history { Request }
-import ./messages { Reply }
+import ./messages { Complaint, Reply }
 
 const calm = Scenario {
   mode: :speculate,
@@ -223,4 +223,16 @@ test "the audit hears of an execution that's undone in confirm mode" {
 
   simulation.replicas[3] = unconfirmed
   expect simulation.deliver_to_replica(3, :order(order(0, "a"))) fails :undone
+}
+
+test "a catch is told before the view's end, when one step has both" {
+  var simulation = Simulation.new(Scenario { ..calm, mode: :confirm }, 1)
+  simulation.deliver_to_replica(2, :order(order(0, "a")))
+  simulation.deliver_to_replica(2, :complaints([signed(1, Complaint { view: 0 })]))
+  for _ in 0..2 {
+    simulation.deliver_to_replica(2, :endorsement(signed(3, endorsement(0, "b")), order(0, "b")))
+  }
+
+  expect simulation.news.map(news => news.describe())
+    == ["replica 2 catches replica 0 lying", "replica 2 gives up on view 0"]
 }
