@@ -3,11 +3,11 @@
 import random
 import ./audit { Audit }
 import ./client { Client }
-import ./fixtures { certificate, order, signed, spelled, spelling }
+import ./fixtures { certificate, endorsement, order, signed, spelled, spelling }
 import ./history { Request, conflict, extends, shared_size }
 import ./messages {
-  Complaint, Envelope, Certificate, KeptCertificate, Order, Outbox, Report, SignedReport, ToReplica,
-  View, primary_of,
+  Complaint, Envelope, Certificate, KeptCertificate, Order, Outbox, Report, SignedOrder,
+  SignedReport, ToReplica, View, primary_of,
 }
 import ./mode { Mode }
 import ./opening { Opening }
@@ -299,6 +299,15 @@ test "whatever state the enemy leaves, every request completes once messages get
   expect stranded > 20
 }
 
+// Returns the liar's endorsement of a history that nobody ordered. It comes bare, with an order of
+// the liar's own, and with any real one.
+fn Arena.frame_ups(edit self, view: View) -> List<ToReplica> {
+  made_up = signed(@liar, endorsement(view, "z"))
+  real = @sent.filter_map(sent => if sent is :to_replica(_, :order(seen)) { seen } else { none })
+  shown: List<SignedOrder?> = [none, signed(@liar, order(view, "z").content), @rng.choice(real)]
+  shown.map(order => :endorsement(made_up, order))
+}
+
 // Returns the message, and what the liar can make of it without anyone else's key.
 fn Arena.lookalikes(edit self, message: ToReplica) -> List<ToReplica> {
   var found: List<ToReplica> = [message, :complaints([signed(@liar, Complaint { view: 1000 })])]
@@ -308,12 +317,8 @@ fn Arena.lookalikes(edit self, message: ToReplica) -> List<ToReplica> {
       reports = @rng.sample(sent.content.basis.value, 2) + [@false_report(sent.content.view)]
       found.push(:order(signed(@liar, Order { ..sent.content, basis: Frozen.of(reports) })))
     }
-    :request(_)
-      | :certificate(_)
-      | :endorsement(_, _)
-      | :acknowledgment(_)
-      | :complaints(_)
-      | :report(_) => {}
+    :endorsement(sent, _) => found.append(@frame_ups(sent.content.view))
+    :request(_) | :certificate(_) | :acknowledgment(_) | :complaints(_) | :report(_) => {}
   }
 
   found
@@ -380,6 +385,60 @@ test "a backup that echoes one retry can't keep a request from completing" {
 
   expect not arena.clients[0].is_waiting()
   expect arena.replicas.all(replica => replica.witness.view == 0)
+}
+
+test "a backup that frames every primary can't keep a request from completing" (seed: u32) {
+  var arena = Arena.new(random.new(seed), each(1, 2, 3), :confirm, is_liar_silent: true)
+  var outbox = Outbox {}
+  arena.clients[0].submit(0, :approve, edit outbox)
+  arena.post(outbox)
+
+  // The liar complains of every view, so to fool one replica would be enough.
+  complaint = signed(arena.liar, Complaint { view: 1000 })
+  for _ in 0..20 {
+    for _ in 0..Mode.confirm.hops {
+      for envelope in replace(edit arena.in_flight, []) {
+        arena.deliver(envelope)
+        :to_replica(to, _) = envelope else continue
+        arena.deliver(:to_replica(to, :complaints([complaint])))
+        for lie in arena.frame_ups(arena.replicas[to].witness.view) {
+          arena.deliver(:to_replica(to, lie))
+        }
+      }
+    }
+
+    arena.time_out()
+  }
+
+  expect not arena.clients[0].is_waiting()
+  expect arena.replicas.all(replica => replica.witness.view == 0)
+}
+
+test "any replica that leads with two stories is replaced, though no client ever retries" (
+  seed: u32,
+) {
+  view = each(0..6)
+  var arena = Arena.new(random.new(seed), primary_of(view), :confirm, each(false, true))
+  if view > 0 {
+    for to in 0..replica_count { arena.deliver(:to_replica(to, complaints_before(view))) }
+  }
+
+  reports = arena.sent.filter_map(sent => {
+    if sent is :to_replica(_, :report(seen)) { seen } else { none }
+  })
+
+  // Each backup has its order before it hears from the others.
+  victim = primary_of(view + each(1, 2, 3))
+  for to in 0..replica_count {
+    arena.deliver(
+      :to_replica(to, :order(order(view, if to == victim { "b" } else { "a" }, reports)))
+    )
+  }
+
+  arena.flush(1.0)
+  for id, replica in arena.replicas {
+    expect id == arena.liar or replica.witness.history_view == view + 1
+  }
 }
 
 test "a backup can't make an honest primary's order say that its view opened differently" {

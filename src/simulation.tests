@@ -1,6 +1,6 @@
 import ./fixtures { endorsement, order, reply, signed }
 import ./history { Request }
-import ./messages { Complaint, Reply }
+import ./messages { Complaint, Reply, View, primary_of }
 
 const calm = Scenario {
   mode: :speculate,
@@ -235,4 +235,49 @@ test "a catch is told before the view's end, when one step has both" {
 
   expect simulation.news.map(news => news.describe())
     == ["replica 2 catches replica 0 lying", "replica 2 gives up on view 0"]
+}
+
+// Who caught each view's primary in a run, and the last view that each replica entered.
+data Catches { catchers: Map<View, List<ReplicaId>> = Map(), entered: Map<ReplicaId, View> = Map() }
+
+fn catches_in(scenario: Scenario, seed: Seed) -> Catches {
+  var found = Catches {}
+  _ = run(scenario, seed, (_, news) => {
+    if news is :caught_lie(id, view) { found.catchers.get_or_insert(view, []).push(id) }
+    if news is :entered_view(id, view, _) { found.entered[id] = view }
+  })
+
+  found
+}
+
+test "with no loss, a primary that two backups have caught is replaced" (
+  clients: Few,
+  documents: Few,
+  max_delay: MaxDelay,
+  seed: u32,
+) {
+  lying = Scenario { ..calm, mode: :confirm, primary: :two_faced, clients, documents, max_delay }
+  found = catches_in(Scenario { ..lying, fault_after: each(0, 1, 4) }, seed)
+  for view, catchers in found.catchers {
+    if catchers.size >= 2 { expect [1, 2, 3].all(id => found.entered[id] > view) }
+  }
+}
+
+test "a two-faced primary with clients on both sides is caught" (seed: u32) {
+  found = catches_in(Scenario { ..calm, mode: :confirm, primary: :two_faced }, seed)
+  expect found.catchers.keys() == [0] and found.entered.values() == [1, 1, 1]
+}
+
+test "only a two-faced primary in confirm mode is ever caught, once a view by each backup" (
+  clients: Few,
+  loss: SomeLoss,
+  fault_after: Few,
+  seed: u32,
+) {
+  (mode, primary) = (each(Mode.all), each(Behavior.all))
+  found = catches_in(Scenario { ..calm, mode, primary, clients, loss, fault_after }, seed)
+  for view, catchers in found.catchers {
+    expect (mode, primary, primary_of(view)) == (:confirm, :two_faced, faulty_id)
+    expect Set.of(catchers).size == catchers.size and not catchers.has(faulty_id)
+  }
 }
