@@ -26,6 +26,42 @@ fn Replica.endorse_accepted(edit self, edit outbox: Outbox) {
   }
 }
 
+// True if the message has this replica's signature on a history of this view that conflicts with
+// the given one.
+spec fn has_signed_against(message: ToReplica, signer: Int, view: Int, history: [Request]) -> Bool {
+  message is :endorsement(endorsement, shown)
+    and ((endorsement.signer == signer
+        and endorsement.content.view == view
+        and not agree(endorsement.content.history.requests(), history))
+      or (shown is some(order)
+        and order.signer == signer
+        and order.content.view == view
+        and not agree(order.content.history.value, history)))
+}
+
+spec fn Replica.is_due_to_catch(self, message: ToReplica) -> Bool {
+  view = @witness.view
+  @witness.mode == :confirm
+    and @witness.id != primary_of(view)
+    and @witness.history_view == view
+    and @caught_view != view
+    and message is :endorsement(endorsement, _)
+    and endorsement.content.view == view
+    and not agree(endorsement.content.history.requests(), @witness.history)
+    and has_signed_against(message, primary_of(view), view, @witness.history)
+}
+
+spec fn has_complaint_to_all(outbox: Outbox, sender: Int, view: Int) -> Bool {
+  every other in 0..4 {
+    other == sender or any envelope in outbox.envelopes {
+      envelope is :to_replica(to, :complaints([complaint]))
+        and to == other
+        and complaint.signer == sender
+        and complaint.content.view == view
+    }
+  }
+}
+
 // A backup complains, once in a view, if an endorsement shows that the primary told two stories.
 fn Replica.check_for_lie(
   edit self,

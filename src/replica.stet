@@ -3,7 +3,7 @@
 part confirming
 
 import ./approvals { Answer, Approvals }
-import ./history { ClientId, Request, conflict, extends }
+import ./history { ClientId, Request, agree, conflict, extends }
 import ./messages {
   Acknowledgment, Basis, Certificate, Complaint, Confirmation, Endorsement, Order, Outbox, Report,
   Retry, SignedAcknowledgment, SignedComplaint, SignedEndorsement, SignedOrder, SignedReport,
@@ -54,6 +54,16 @@ pub type Replica {
   // It signs orders and complaints in its own name, as its witness does all else.
   claim @order_key.owner == @witness.id and @complaint_key.owner == @witness.id
   claim every method { @witness.continues(old @witness) }
+  // The history that it has accepted is one that the view's primary signed.
+  claim match @latest_order {
+    some(order) => is_from_primary(order)
+      and order.content.view == @witness.history_view
+      and order.content.history.value == @witness.history
+    none => @witness.history.size == 0
+  }
+  // It never goes back to a view, so it can't catch the same one's primary again.
+  claim every method { @witness.view >= old @witness.view }
+  claim if @caught_view is some(view) { view <= @witness.view }
 
 pub fn Replica.new(id: ReplicaId, mode: Mode = :speculate) -> Replica {
   Replica { witness: Witness.new(id, mode), order_key: Key.new(id), complaint_key: Key.new(id) }
@@ -91,6 +101,23 @@ pub spec fn Replica.forges_nothing(
 pub fn Replica.receive(edit self, message: ToReplica, edit outbox: Outbox) {
   // It speaks in nobody else's name.
   claim @forges_nothing(outbox, old self, old outbox, message)
+
+  // It catches the primary just when the rule says so, and then complains to the other three.
+  claim @caught_view
+    == if (old self).is_due_to_catch(message) { old @witness.view } else { old @caught_view }
+  claim if @caught_view != old @caught_view {
+    has_complaint_to_all(outbox, @witness.id, old @witness.view)
+  }
+
+  // Nobody can frame a primary. One that's caught has signed two conflicting histories in its view.
+  claim if @caught_view != old @caught_view {
+    old @latest_order is some(accepted)
+      and accepted.content.view == @caught_view
+      and has_signed_against(
+        message, accepted.signer, accepted.content.view, accepted.content.history.value,
+      )
+      and accepted.signer == primary_of(accepted.content.view)
+  }
 
   match message {
     :request(request) => @on_request(request, edit outbox)
@@ -216,6 +243,7 @@ fn Replica.repeat_for(edit self, request: Request, edit outbox: Outbox) {
 // A replica that complains goes on working, since it may be the only one.
 fn Replica.complain(edit self, edit outbox: Outbox) {
   claim @forges_nothing(outbox, old self, old outbox, none)
+  claim has_complaint_to_all(outbox, @witness.id, old @witness.view)
 
   complaint = @complaint_key.sign(Complaint { view: @witness.view })
   outbox.broadcast(:complaints([complaint]), sender: @witness.id)
@@ -266,6 +294,7 @@ fn Replica.on_report(edit self, report: SignedReport, edit outbox: Outbox) {
 
 // Follows a new primary, if its order begins with the history that the evidence calls for.
 fn Replica.enter_view(edit self, order: SignedOrder, edit outbox: Outbox) {
+  proved require is_from_primary(order)
   claim @forges_nothing(outbox, old self, old outbox, :order(order))
 
   opening = Opening.of(order.content.view, order.content.basis.value) else return
