@@ -377,6 +377,18 @@ test "acknowledgments that come before their order, or their view, are kept" {
   expect backup.hear(second_order("ab")) == to_all(["endorse 1:ab"]) + ["b is approved in 1:ab"]
 }
 
+test "a backup that's far behind catches up on one order, and sees no lie in that" {
+  letters = "abcdefg".repeat(50)
+  var backup = confirming_with("a")
+  for size in 2..=letters.size {
+    expect backup.hear_endorsements([0, 1, 2], 0, letters[..size]).is_empty()
+    expect backup.hear_acknowledgments([0, 1, 2], 0, letters[..size]).is_empty()
+  }
+
+  _ = backup.hear(first_order(letters))
+  expect backup.executed() == letters.size
+}
+
 test "a new view drops what wasn't executed, and a reply in it ends at its request" {
   var backup = confirming_with("cb")
   _ = backup.hear(second_order("ab"))

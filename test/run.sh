@@ -28,7 +28,7 @@ expect_row 'requests completed 120/120 120/120 120/120'
 "$PROGRAM" --delay 4294967295 --loss 80 --runs 600 --primary silent > out
 expect_row 'requests completed 36000/36000'
 
-# The same in confirm mode. The two-faced primary's victim falls far behind, and then catches up.
+# The same in confirm mode. The two-faced primary is caught partway through.
 "$PROGRAM" --mode confirm --documents 700 --fault-after 1000 --loss 2 > out
 expect_row 'requests completed 2100/2100 2100/2100 2100/2100'
 expect_row 'leader replacements 0 1 1'
@@ -38,6 +38,12 @@ expect_row 'requests completed 1000/1000 1000/1000 1000/1000'
 expect_row 'requests completed 9000/9000 9000/9000 9000/9000'
 "$PROGRAM" --mode confirm --delay 4294967295 --seed 4294967295 --runs 2 > out
 expect_row 'requests completed 120/120 120/120 120/120'
+
+# A liar is caught in every run, unless it only keeps its victim in the dark.
+"$PROGRAM" --mode confirm --primary two-faced --runs 200 > out
+expect_row 'leader replacements 200'
+"$PROGRAM" --mode confirm --primary two-faced --clients 1 --documents 2100 > out
+expect_row 'leader replacements 0'
 
 # A seed repeats its run.
 "$PROGRAM" --mode both --trace --loss 20 --seed 7 > first
