@@ -8,7 +8,9 @@ the primary's order, in one of two modes.
   nobody relied on. The protocol is Zyzzyva's, with a leader change that ranks evidence by view first.
 - **Confirm.** They first endorse the order to each other, and acknowledge three matching
   endorsements. A replica executes only on three matching acknowledgments, and a client finishes on
-  two matching replies. The leader change is the same, and no execution is ever undone.
+  two matching replies. A backup that hears an endorsement conflicting with its own history has caught
+  the primary lying, and complains at once. The leader change is the same, and no execution is ever
+  undone.
 
 ## Running it
 Build it with `stet build`, which writes tmp/main. `--mode` is `speculate` by default.
@@ -19,24 +21,28 @@ Build it with `stet build`, which writes tmp/main. `--mode` is `speculate` by de
     requests completed               60/60    60/60      60/60    60/60      60/60      60/60
       fast, on four replies             60        -          0        -         56          -
       on a certificate                   0        -         60        -          4          -
-    requests retried                     0        0          3        3          3         20
-    leader replacements                  0        0          1        1          1          0
-    executions undone                0/240    0/240      0/180    0/180      2/182      0/120
+    requests retried                     0        0          3        3          3          1
+    leader replacements                  0        0          1        1          1          1
+    executions undone                0/240    0/240      0/180    0/180      2/182      0/180
     mean wait, fast (ms)              18.6        -          -        -       21.1          -
     mean wait, certificate (ms)          -        -       51.9        -       47.5          -
-    mean wait (ms)                    18.6     24.1       51.9     40.8       22.9       48.1
-    median wait (ms)                    19       24         46       31         19         32
-    99th percentile wait (ms)           29       31        172      239        117         94
-    longest wait (ms)                   29       31        172      239        117         94
-    messages per completion            8.0     32.0       16.1     27.2       10.0       32.7
+    mean wait (ms)                    18.6     24.1       51.9     40.8       22.9       26.1
+    median wait (ms)                    19       24         46       31         19         24
+    99th percentile wait (ms)           29       31        172      239        117         78
+    longest wait (ms)                   29       31        172      239        117         78
+    messages per completion            8.0     32.0       16.1     27.2       10.0       33.1
 
 Each column is a run with the same votes, in simulated time. A silent primary stops for good. A
 two-faced one tells one backup a different order from the other two.
 
 With an honest primary, speculating saves two hops and three quarters of the messages. With a replica
 down, every speculative request waits for a timeout and a certificate, so confirming first is quicker
-on average. Here the two-faced primary stays on in confirm mode, since one retry gets each request past
-it.
+on average. A two-faced primary is replaced in both modes: in speculate mode after a client's retries,
+and in confirm mode as soon as two backups have caught it. Over 200 runs, the mean wait is then 23.8 ms
+with speculation and 26.7 ms without, and the 99th percentile is 119 ms against 76 ms.
+
+**A liar that only keeps one backup in the dark isn't caught this way,** since being behind is no
+conflict. With `--clients 1` and no loss, the two-faced primary does just that, and keeps its job.
 
     tmp/main --mode both --loss 10 --runs 100                        # a lossy network, over 100 seeds
     tmp/main --primary two-faced --clients 2 --documents 2 --trace   # watch one lie play out
@@ -48,10 +54,8 @@ the audit saw a rule broken.
 **A run is meant for up to 1,000 clients and 20,000 requests.** Larger ones aren't refused. Messages
 keep whole histories, so the time grows with the square of a run's requests, and memory with clients
 times requests. At 1,000 clients and 20,000 requests with no loss, a speculate column takes 25 to 90
-seconds and up to 5 GB, and a confirm column 30 to 45 seconds and up to 1.6 GB (slow/largest.sh). In
-confirm mode, a replica that catches up replies to all that it missed at once, which takes 1.6 GB for
-10,000 requests and four times that for 20,000. For large totals, use `--runs`, which adds up only the
-figures and a count of each different wait.
+seconds and up to 5 GB, and a confirm column 35 to 70 seconds and up to 1.6 GB (slow/largest.sh). For
+large totals, use `--runs`, which adds up only the figures and a count of each different wait.
 
 ## What's proved
 ### With one faulty replica at most
@@ -87,6 +91,13 @@ In confirm mode:
   that three replicas acknowledged. At each leader change it checks that the new view keeps that
   history, and would refuse one that didn't. By the rule above, that takes two faulty replicas
   (src/replica.stet, src/witness.stet).
+- **A backup catches the primary lying** just when an endorsement of its current view arrives that
+  conflicts with its history, and the primary's signature is on that endorsement or on a conflicting
+  order that came with it. It then complains to the other three. That happens once in a view at most,
+  and never during a leader change, at the primary or in speculate mode (src/replica.stet,
+  src/confirming.stet).
+- **A primary that's caught has signed two conflicting histories** in its view, so a backup's word
+  can't convict it (the same files). That an honest primary never does so is only tested.
 
 In both modes:
 - Matching replies have the same result, view and entire history (src/completion.stet).
@@ -116,12 +127,17 @@ These apply to both modes, unless they say otherwise.
   replica's steps, are only tested.
 - **Progress** is only tested: with each kind of primary and up to 40% loss, at 80% with an honest
   one, and after any of the four replicas has attacked, once messages get through. So is that a backup
-  can't unseat an honest primary on a timely network, by repeating or altering messages.
-- **What a replica sends in confirm mode, and when,** is only tested: each endorsement, one
-  acknowledgment for each history, keeping what arrives early, and what a retry repeats.
+  can't unseat an honest primary on a timely network, by repeating or altering messages or by making up
+  endorsements.
+- **That a caught primary is replaced** is only tested: with no loss, once two honest backups have
+  caught it, even if no client retries. So is that the check sends nothing but the complaint.
+- **What a replica sends in confirm mode, and when,** is only tested: each endorsement and the order
+  that goes with it, one acknowledgment for each history, keeping what arrives early, and what a retry
+  repeats.
 - **The table's figures** are only tested, against runs with known answers and against a recount of
   `--trace`. The median and the 99th percentile are also compared with their definition. The seeds of
-  `--runs`, the same votes in both modes, the timeouts and the other exit codes are only tested too.
+  `--runs`, the same votes in both modes, the timeouts, the trace's lines and the other exit codes are
+  only tested too.
 - src/attacks.tests plays a liar that also controls the network. In speculate mode, it also plays the
   published attack on Zyzzyva's own leader change.
 
