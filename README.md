@@ -76,9 +76,8 @@ In confirm mode:
 - **No execution ever needs undoing.** Honest replicas never execute conflicting histories, and every
   later view opens with all that each has executed.
 
-**Every run of the command meets that assumption,** at every moment and for every completion so far
-(src/simulation.stet). So those rules cover all four replicas until replica 0 goes bad, and the other
-three after that.
+**No run of the command forges those messages** (src/simulation.stet). So in every run, those rules
+cover all four replicas until replica 0 goes bad, and the other three after that.
 
 ### Whatever the other nodes do
 In speculate mode:
@@ -91,20 +90,21 @@ In confirm mode:
   that three replicas acknowledged. At each leader change it checks that the new view keeps that
   history, and would refuse one that didn't. By the rule above, that takes two faulty replicas
   (src/replica.stet, src/witness.stet).
-- **A backup catches the primary lying** just when an endorsement of its current view arrives that
-  conflicts with its history, and the primary's signature is on that endorsement or on a conflicting
-  order that came with it. It then complains to the other three. That happens once in a view at most,
-  and never during a leader change, at the primary or in speculate mode (src/replica.stet,
-  src/confirming.stet).
-- **A primary that's caught has signed two conflicting histories** in its view, so a backup's word
-  can't convict it (the same files). That an honest primary never does so is only tested.
+- **A backup that's shown the primary's lie catches it, and complains to the other three.** It's shown
+  a lie when an endorsement of its current view conflicts with its history, and the primary signed
+  either that endorsement or a conflicting order that came with it. It catches each view's primary once
+  at most, and never during a leader change. Nothing else counts as a catch, and there are none in
+  speculate mode (src/replica.stet, src/confirming.stet).
+- **A primary that's caught has signed two conflicting histories** in its view (the same files). That
+  doesn't prove that an honest primary keeps its job: see "Needless complaints" below.
 
 In both modes:
 - Matching replies have the same result, view and entire history (src/completion.stet).
-- A new view opens with all the evidence in three replicas' reports, except what conflicts with kept
-  evidence that ranks at least as high. A later view always ranks higher (src/opening.stet).
-- The keys that a node is made with are in its own name, and stay so (src/client.stet,
-  src/replica.stet, src/witness.stet).
+- A new view starts from the evidence in three replicas' reports: their certificates, and the history
+  that each two share. It drops a piece only to keep a conflicting one that ranks at least as high.
+  Evidence from a later view always ranks higher (src/opening.stet).
+- A node's signing keys are always in its own name (src/client.stet, src/replica.stet,
+  src/witness.stet).
 - Every reply that an honest replica signs has the result that its history gives, even after a
   rollback (src/witness.stet).
 - **A vote counts once,** however often it's ordered. A request's result never changes as its history
@@ -126,8 +126,10 @@ These apply to both modes, unless they say otherwise.
   no execution is undone (src/audit.stet). That it notices a broken rule, and that it sees each
   replica's steps, are only tested.
 - **Progress** is only tested: with each kind of primary and up to 40% loss, at 80% with an honest
-  one, and after any of the four replicas has attacked, once messages get through. So is that a backup
-  can't unseat an honest primary on a timely network, by repeating or altering messages or by making up
+  one, and after any of the four replicas has attacked, once messages get through.
+- **Needless complaints** are only ruled out by tests. They check that a replica complains only after
+  retries or a catch, and that an honest primary is never caught. They also check that a backup can't
+  unseat an honest primary on a timely network, by repeating or altering messages or by making up
   endorsements.
 - **That a caught primary is replaced** is only tested: with no loss, once two honest backups have
   caught it, even if no client retries. So is that the check sends nothing but the complaint.
