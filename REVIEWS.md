@@ -44,3 +44,46 @@ One small bug, in memory use. No wrong answer, broken rule or panic was found.
 - **No claim says when a replica doesn't complain.** In a scratch copy, a backup was made to complain
   on another backup's bare word, without recording a catch. All 191 claims were still proved, though
   the tests failed. The committed code is right, but only tests guard it.
+
+## 2027-01-09, at 1f33e1c
+A second review, which looked where the first didn't. No new bug was found. The code hasn't changed, so
+the memory bug above still stands.
+
+### What was tried
+- The ticket's "print exactly what they do today": 6,023 random speculate, honest and silent commands
+  gave the same trace, table and exit code as a build of b806cff, from before the ticket.
+- NOTES.md's open question: 1,977 two-faced confirm commands printed the same with a scratch build that
+  convicts on a backup's bare word, as the ticket has it. So the answer changed none of those runs.
+- Whether giving up hides a deadlock: of 4,000 small commands at 80% to 95% loss, 1,617 were given up.
+  All of those completed in a scratch build that waits 3,000 times as long.
+- 216,000 runs with no loss, in both modes. An honest primary cost 8 or 32 messages a request, and no
+  retry. A bad one was replaced once a run, except that a two-faced one with one client always stayed.
+- The tests of src/attacks.tests with `--for 7m`, which played about 900,000 games.
+- The randomness: each backup is the victim a third of the time, 20% of votes are rejections, and no
+  two clients of 1,500 consecutive seeds voted alike.
+- 20,000 requests in confirm mode at 20% to 60% loss (at most 35 s and 1.1 GB), `--runs 300000`, a trace
+  of 113 MB through a pipe, a full or closed output, an interrupt, and odd spellings of options.
+
+### Gaps, for the owner to decide
+- **Which mode wins depends on the run's length and loss,** and README.md's comparison doesn't say so.
+  It says that with a replica down, "confirming first is quicker on average". With five documents or
+  fewer it's slower, since its longer timeouts delay the leader change. These are the mean waits in ms
+  with `--mode both --runs 200`, as speculate / confirm:
+
+  | Options | Honest | Silent | Two-faced |
+  |-|-|-|-|
+  | no others, as in README.md | 19.5 / 24.9 | 51.6 / 40.5 | 23.8 / 26.7 |
+  | `--documents 3` | 19.4 / 24.6 | 86.5 / 97.3 | 48.1 / 36.8 |
+  | `--loss 10` | 35.2 / 34.0 | 86.3 / 63.0 | 39.8 / 36.4 |
+
+- **A column that's given up can look the better one,** since its waits leave out what never completed,
+  as NOTES.md says. With `--primary silent --mode both --loss 90 --runs 50`, speculating completes 5 of
+  3,000 requests and confirming 1,665, yet their longest waits are 30,420 and 75,952 ms. The command
+  does exit with 1, but doesn't say which seeds it gave up.
+- **Modest loss can unseat an honest primary,** where NOTES.md says "heavy loss". With `--primary honest
+  --mode both --runs 200`, it's replaced once in each mode at `--loss 5`. At `--loss 10`, that's 9
+  times in speculate mode and once in confirm mode.
+- **Speculate mode's slowness with loss, noted above, needs neither many clients nor many requests.**
+  One of the two is enough. `--primary silent --clients 1 --documents 20000 --loss 60` took 3 minutes.
+  `--primary two-faced --clients 1000 --documents 1 --loss 95` used over 9 minutes of processor time,
+  for 27 million messages, and then gave up. Confirm mode gave that one up in 2 s.
