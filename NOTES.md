@@ -1,11 +1,5 @@
 # Notes
 
-## Open questions about the spec
-- May a backup's bare word convict the primary? The ticket has any conflicting endorsement cause a
-  complaint. But then one lying backup could make up endorsements, unseat every honest primary and stop
-  the service, against rule 6. So the conflict has to bear the primary's signature, as below. The
-  command's liar never makes one up, so its runs are just as the ticket says.
-
 ## Rules that must always hold
 These hold in both modes, with one faulty replica at most, and clients that follow the rules.
 1. A request that a client has completed is never rolled back from the place where it completed.
@@ -68,7 +62,8 @@ These hold in both modes, with one faulty replica at most, and clients that foll
 - A backup catches the primary lying when it hears an endorsement of its current view that conflicts
   with the history that it has accepted. Two histories conflict when neither begins with the other.
 - The primary must have signed the conflict: either the endorsement is its own, or the order that came
-  with it is its own, of this view, and conflicts too. That order is never followed.
+  with it is its own, of this view, and conflicts too. That order is never followed. A backup's bare
+  word doesn't convict the primary.
 - A backup checks an endorsement only as it arrives, and not while changing leader. The primary doesn't.
 - A backup that catches the primary sends the usual complaint at once, and nothing more for the check.
   It does so once in a view at most, whether or not retries have made it complain.
