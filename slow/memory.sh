@@ -1,7 +1,7 @@
 #!/bin/sh
 # Measures the peak memory of the largest runs with no loss. A column has to fit in 5 GB in speculate
 # mode, and in 2 GB in confirm mode. Run it from the project's top, after `stet build`. It needs GNU
-# time.
+# time, and takes about a quarter of an hour.
 set -eu
 
 peak=$(mktemp)
@@ -28,9 +28,19 @@ measure() {
 }
 
 crowd='--clients 1000 --documents 20'
-measure speculate $crowd --primary silent --delay 1
-measure speculate $crowd --primary silent --fault-after 18500
-measure speculate $crowd --primary two-faced --fault-after 18000 --delay 1
-measure confirm $crowd --primary honest --delay 1
+for mode in speculate confirm; do
+  # With a delay of 1, all the clients move in step. A late fault changes leader on a long history.
+  for delay in 1 10 4294967295; do
+    measure $mode $crowd --delay $delay --primary honest
+    for primary in silent two-faced; do
+      for fault_after in 0 18000 18500; do
+        measure $mode $crowd --delay $delay --primary $primary --fault-after $fault_after
+      done
+    done
+  done
+
+  # In confirm mode, the victim gets no orders, and keeps all that the others endorse and acknowledge.
+  measure $mode --clients 1 --documents 20000 --primary two-faced
+done
 
 [ "$failures" -eq 0 ]
