@@ -3,7 +3,7 @@
 import random
 import ./audit { Audit }
 import ./client { Client }
-import ./fixtures { certificate, endorsement, order, signed, spelled, spelling }
+import ./fixtures { certificate, endorsement, order, shared, signed, spelled, spelling }
 import ./history { Request, conflict, extends, shared_size }
 import ./messages {
   Complaint, Envelope, Certificate, KeptCertificate, Order, Outbox, Report, SignedOrder,
@@ -13,6 +13,7 @@ import ./mode { Mode }
 import ./opening { Opening }
 import ./quorum { ReplicaId, matching, replica_count }
 import ./replica { Replica }
+import ./shared_history { SharedHistory }
 
 const client_count = 3
 
@@ -151,7 +152,7 @@ fn Arena.false_report(edit self, view: View) -> SignedReport {
   signed(@liar, Report {
     view,
     history_view: if @rng.chance(0.5) { view - 1 } else { @rng.below(view) },
-    history: history[..size],
+    history: SharedHistory.of(history[..size]),
     certificate: if @rng.chance(0.5) { @stolen_certificate() } else { none },
   })
 }
@@ -167,7 +168,7 @@ fn Arena.lead_falsely(edit self, view: View) {
     var reports = @rng.sample(honest_reports, 2)
     if view > 0 { reports.push(@false_report(view)) }
     opening = if @rng.chance(0.9) { Opening.of(view, reports)?.history } else { none }
-    history = Frozen.of((opening else []) + @rng.sample(@requests(), @rng.between(0, 3)))
+    history = SharedHistory.of((opening else []) + @rng.sample(@requests(), @rng.between(0, 3)))
     orders.push(:order(signed(@liar, Order { view, history, basis: Frozen.of(reports) })))
   }
 
@@ -460,7 +461,13 @@ test "a backup can't make an honest primary's order say that its view opened dif
 
   // The liar puts its own report in place of replica 0's, which calls for "a". It has only its own
   // key to sign that with.
-  lie = signed(arena.liar, Report { view: 1, history_view: 0, history: [], certificate: none })
+  lie = signed(arena.liar, Report {
+    view: 1,
+    history_view: 0,
+    history: shared(""),
+    certificate: none,
+  })
+
   for envelope in copy arena.in_flight {
     :to_replica(3, :order(sent)) = envelope else continue
     reports = sent.content.basis.value.filter(report => report.signer != 0) + [lie]
@@ -502,14 +509,14 @@ test "a hoarded certificate doesn't undo a later fast completion" {
   expect hoarded.replies[1..].all(reply => arena.sent.has(:to_client(0, :reply(reply))))
 
   // In view 1, it sides with replica 3, and "b" completes.
-  arena.change_view(Report { view: 1, history_view: 0, history: spelled("b"), certificate: none }, [
+  arena.change_view(Report { view: 1, history_view: 0, history: shared("b"), certificate: none }, [
     1, 3,
   ])
   expect arena.clients[0].is_waiting() and not arena.clients[1].is_waiting()
 
   // In view 2, it brings out the certificate.
   arena.change_view(
-    Report { view: 2, history_view: 1, history: spelled("a"), certificate: :replies(hoarded) },
+    Report { view: 2, history_view: 1, history: shared("a"), certificate: :replies(hoarded) },
     [2, 3],
   )
   for replica in arena.replicas[1..] {

@@ -66,18 +66,19 @@ pub fn Audit.see_replica(
 }
 
 pub fn Audit.see_completion(edit self, reply: Reply) {
-  if conflict(reply.history, @completed) { fail Violation.conflict }
-  while reply.history.get(@completed.size) is some(request) {
+  history = reply.history.list()
+  if conflict(history, @completed) { fail Violation.conflict }
+  while history.get(@completed.size) is some(request) {
     @completed.push(request)
     if @approvals.execute(request) is some(answer) { @outcomes[request] = answer.outcome }
   }
 
-  if not reply.history.has(reply.request) or @outcomes.get(reply.request) != reply.outcome {
+  if not history.has(reply.request) or @outcomes.get(reply.request) != reply.outcome {
     fail Violation.wrong_outcome
   }
 
   edit size = @completed_sizes.get_or_insert(reply.view, 0)
-  size = max(size, reply.history.size)
+  size = max(size, history.size)
 
   // Slow replies can complete a request after the replicas have moved on.
   if not @replicas.all((_, seen) => @has_completed_work(seen.view, seen.history)) {

@@ -32,7 +32,7 @@ spec fn has_matching_reply(replies: [SignedReply], id: Int, reply: Reply) -> Boo
   any signed in replies {
     signed.signer == id
       and signed.content.outcome == reply.outcome
-      and signed.content.history == reply.history
+      and signed.content.history.requests() == reply.history.requests()
       and signed.content.view == reply.view
       and signed.content.request == reply.request
   }
@@ -41,7 +41,7 @@ spec fn has_matching_reply(replies: [SignedReply], id: Int, reply: Reply) -> Boo
 spec fn has_acknowledgment(promises: [SignedAcknowledgment], id: Int, reply: Reply) -> Bool {
   any signed in promises {
     signed.signer == id
-      and signed.content.history.requests() == reply.history
+      and signed.content.history.requests() == reply.history.requests()
       and signed.content.view == reply.view
   }
 }

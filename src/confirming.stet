@@ -20,7 +20,7 @@ fn Replica.endorse_accepted(edit self, edit outbox: Outbox) {
     invariant @forges_nothing(outbox, old self, old outbox, none)
 
     @longest_endorsement = endorsement
-    outbox.broadcast(:endorsement(endorsement, @latest_order), sender: @witness.id)
+    outbox.broadcast(:endorsement(endorsement, copy @latest_order), sender: @witness.id)
     @on_endorsement(endorsement, edit outbox)
     @execute_if_confirmed(endorsement.content.acknowledgment(), edit outbox)
   }
@@ -36,7 +36,7 @@ spec fn has_signed_against(message: ToReplica, signer: Int, view: Int, history: 
       or (shown is some(order)
         and order.signer == signer
         and order.content.view == view
-        and not agree(order.content.history.value, history)))
+        and not agree(order.content.history.requests(), history)))
 }
 
 spec fn Replica.is_due_to_catch(self, message: ToReplica) -> Bool {
@@ -89,7 +89,7 @@ fn Replica.check_for_lie(
 fn Replica.is_contradicted_by(self, order: SignedOrder) -> Bool {
   is_from_primary(order)
     and order.content.view == @witness.view
-    and conflict(order.content.history.value, @witness.history)
+    and order.content.history.conflicts_with(@witness.history)
 }
 
 // Acknowledges a history once, when it has three endorsements of it and has endorsed it itself.

@@ -6,7 +6,7 @@ fn Faulty.orders_after(edit self, message: ToReplica) -> List<Text> {
   @receive(message, edit outbox)
   outbox.envelopes.filter_map(envelope => {
     :to_replica(to, :order(sent)) = envelope else return none
-    "{spelling(sent.content.history.value)} to {to}"
+    "{spelling(sent.content.history.list())} to {to}"
   })
 }
 

@@ -28,12 +28,10 @@ pub fn retry(letter: u8, number: Size = 0) -> ToReplica {
 
 pub fn spelled(letters: Str) -> History { letters.bytes.map(request) }
 
+pub fn shared(letters: Str) -> SharedHistory { SharedHistory.of(spelled(letters)) }
+
 pub fn order(view: View, letters: Str, reports: [SignedReport] = []) -> SignedOrder {
-  signed(primary_of(view), Order {
-    view,
-    history: Frozen.of(spelled(letters)),
-    basis: Frozen.of(copy reports),
-  })
+  signed(primary_of(view), Order { view, history: shared(letters), basis: Frozen.of(copy reports) })
 }
 
 // The inverse of `spelled`.
@@ -43,7 +41,7 @@ pub fn spelling(history: [Request]) -> Text {
 
 // A reply to request 'a'.
 pub fn reply(view: View, letters: Str, mode: Mode = :speculate) -> Reply {
-  Reply { view, history: spelled(letters), request: request('a'), outcome: :needs_second, mode }
+  Reply { view, history: shared(letters), request: request('a'), outcome: :needs_second, mode }
 }
 
 pub fn certificate(view: View, letters: Str, signers: [ReplicaId] = [0, 1, 2]) -> Certificate {
@@ -52,7 +50,7 @@ pub fn certificate(view: View, letters: Str, signers: [ReplicaId] = [0, 1, 2]) -
 }
 
 pub fn endorsement(view: View, letters: Str) -> Endorsement {
-  Endorsement { view, history: SharedHistory.of(spelled(letters)) }
+  Endorsement { view, history: shared(letters) }
 }
 
 // A certificate of endorsements.

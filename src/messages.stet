@@ -1,6 +1,6 @@
 // What nodes say to each other.
 import ./approvals { Outcome }
-import ./history { ClientId, History, Request }
+import ./history { ClientId, Request }
 import ./mode { Mode }
 import ./quorum { ReplicaId, all_signed, quorum_size, replica_count }
 import ./shared_history { SharedHistory }
@@ -17,7 +17,7 @@ pub data Retry { number: Size, request: Request }
 
 // The primary's proposal. It has the whole history and the view's basis, so any order brings a
 // replica that's behind up to date. Its copies share both.
-pub data Order { view: View, history: Frozen<History>, basis: Basis }
+pub data Order { view: View, history: SharedHistory, basis: Basis }
 
 // The reports that a view opened on, of which view 0 has none.
 pub type Basis = Frozen<List<SignedReport>>
@@ -25,7 +25,13 @@ pub type Basis = Frozen<List<SignedReport>>
 // A replica's word that it has run this history in this view, and that the request had this
 // outcome. Replies match only if they're equal in every field. The mode is signed too, so that one
 // mode's replies can't serve as the other's evidence.
-pub data Reply { view: View, history: History, request: Request, outcome: Outcome, mode: Mode }
+pub data Reply {
+  view: View,
+  history: SharedHistory,
+  request: Request,
+  outcome: Outcome,
+  mode: Mode,
+}
 
 // Three matching speculative replies. No conflicting history can have one in the same view.
 pub data Certificate { reply: Reply, replies: List<SignedReply> }
@@ -47,7 +53,12 @@ pub data Complaint { view: View }
 
 // What a replica tells the primary of `view`, once it has stopped taking part in earlier ones.
 // `history_view` is the last view whose orders it followed.
-pub data Report { view: View, history_view: View, history: History, certificate: KeptCertificate? }
+pub data Report {
+  view: View,
+  history_view: View,
+  history: SharedHistory,
+  certificate: KeptCertificate?,
+}
 
 pub type SignedRetry = Signed<ClientId, Retry>
 pub type SignedOrder = Signed<ReplicaId, Order>
@@ -66,7 +77,7 @@ pub fn Certificate.is_valid(self) -> Bool {
 }
 
 pub fn Certificate.acknowledgment(self) -> Acknowledgment {
-  Acknowledgment { view: @reply.view, history: SharedHistory.of(@reply.history) }
+  Acknowledgment { view: @reply.view, history: @reply.history }
 }
 
 pub fn Endorsement.acknowledgment(self) -> Acknowledgment {
@@ -89,7 +100,7 @@ pub fn KeptCertificate.view(self) -> View {
 
 pub spec fn KeptCertificate.history(self) -> [Request] {
   match self {
-    :replies(certificate) => certificate.reply.history
+    :replies(certificate) => certificate.reply.history.requests()
     :endorsements(endorsed, _) => endorsed.history.requests()
   }
 }
@@ -98,7 +109,7 @@ pub fn KeptCertificate.history_size(self) -> Size {
   claim result == @history().size
 
   match self {
-    :replies(certificate) => certificate.reply.history.size
+    :replies(certificate) => certificate.reply.history.size()
     :endorsements(endorsed, _) => endorsed.history.size()
   }
 }

@@ -21,7 +21,7 @@ pub spec fn is_as_strong(a: Evidence, b: Evidence) -> Bool {
 pub spec fn is_agreement_of(a: Report, b: Report, item: Evidence) -> Bool {
   not item.is_certificate
     and item.view == min(a.history_view, b.history_view)
-    and is_shared(a.history, b.history, item.history)
+    and is_shared(a.history.requests(), b.history.requests(), item.history)
 }
 
 pub spec fn is_certificate_of(report: Report, item: Evidence) -> Bool {
@@ -59,11 +59,12 @@ pub spec fn respects(history: [Request], item: Evidence, evidence: [Evidence]) -
 fn agreement(a: Report, b: Report) -> Evidence {
   claim is_agreement_of(a, b, result)
 
+  history = a.history.list()
   Evidence {
     // One of the two may be lying about its view, so only the earlier can be believed.
     view: min(a.history_view, b.history_view),
     is_certificate: false,
-    history: a.history[..shared_size(a.history, b.history)],
+    history: history[..shared_size(history, b.history.list())],
   }
 }
 

@@ -1,10 +1,10 @@
-import ./fixtures { endorsed, endorsement, replied, reply, signed, spelled, spelling }
+import ./fixtures { endorsed, endorsement, replied, reply, shared, signed, spelled, spelling }
 import ./messages { Certificate, KeptCertificate }
 import ./quorum { ReplicaId }
 
 // A report for view 9, by a replica that last followed `history_view`.
 fn ran(history_view: View, letters: Str, kept: KeptCertificate? = none) -> Report {
-  Report { view: 9, history_view, history: spelled(letters), certificate: kept }
+  Report { view: 9, history_view, history: shared(letters), certificate: kept }
 }
 
 // Tries both kinds.

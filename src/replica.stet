@@ -3,7 +3,7 @@
 part confirming
 
 import ./approvals { Answer, Approvals }
-import ./history { ClientId, Request, agree, conflict, extends }
+import ./history { ClientId, Request, agree }
 import ./messages {
   Acknowledgment, Basis, Certificate, Complaint, Confirmation, Endorsement, Order, Outbox, Report,
   Retry, SignedAcknowledgment, SignedComplaint, SignedEndorsement, SignedOrder, SignedReport,
@@ -13,6 +13,7 @@ import ./mode { Mode }
 import ./opening { Opening }
 import ./poll { Place, Poll }
 import ./quorum { ReplicaId, Tally }
+import ./shared_history { SharedHistory }
 import ./signing { Key }
 import ./statement { Statement }
 import ./witness { Witness }
@@ -58,7 +59,7 @@ pub type Replica {
   claim match @latest_order {
     some(order) => is_from_primary(order)
       and order.content.view == @witness.history_view
-      and order.content.history.value == @witness.history
+      and order.content.history.requests() == @witness.history
     none => @witness.history.size == 0
   }
   // It never goes back to a view, so it can't catch the same one's primary again.
@@ -114,7 +115,10 @@ pub fn Replica.receive(edit self, message: ToReplica, edit outbox: Outbox) {
     old @latest_order is some(accepted)
       and accepted.content.view == @caught_view
       and has_signed_against(
-        message, accepted.signer, accepted.content.view, accepted.content.history.value,
+        message,
+        accepted.signer,
+        accepted.content.view,
+        accepted.content.history.requests(),
       )
       and accepted.signer == primary_of(accepted.content.view)
   }
@@ -152,7 +156,8 @@ fn Replica.on_request(edit self, request: Request, edit outbox: Outbox) {
   claim @forges_nothing(outbox, old self, old outbox, none)
 
   if not @is_primary() or not @witness.is_active() or @has_accepted(request) { return }
-  history = Frozen.of(@witness.history + [request])
+  var history = copy @witness.shared_history
+  history.push(request)
   @propose(Order { view: @witness.view, history, basis: @basis() }, edit outbox)
 }
 
@@ -168,9 +173,7 @@ fn Replica.on_order(edit self, order: SignedOrder, edit outbox: Outbox) {
 
   if not is_from_primary(order) { return }
   if @witness.can_enter(order.content.view) { return @enter_view(order, edit outbox) }
-  if order.content.view != @witness.view or not @witness.extend(order.content.history.value) {
-    return
-  }
+  if order.content.view != @witness.view or not @witness.extend(order.content.history) { return }
 
   @latest_order = order
   match @witness.mode {
@@ -288,7 +291,7 @@ fn Replica.on_report(edit self, report: SignedReport, edit outbox: Outbox) {
   @reports.put(report, content => content.view)
   reports = @reports.messages.filter(each => each.content.view == view)
   opening = Opening.of(view, reports) else return
-  history = Frozen.of(copy opening.history)
+  history = SharedHistory.of(opening.history)
   @propose(Order { view, history, basis: Frozen.of(reports) }, edit outbox)
 }
 
@@ -298,11 +301,11 @@ fn Replica.enter_view(edit self, order: SignedOrder, edit outbox: Outbox) {
   claim @forges_nothing(outbox, old self, old outbox, :order(order))
 
   opening = Opening.of(order.content.view, order.content.basis.value) else return
-  if not extends(order.content.history.value, opening.history) { return }
+  if not order.content.history.begins_with(opening.history) { return }
   if not @witness.keeps_confirmed(opening) { return }
 
   @witness.enter(opening)
-  _ = @witness.extend(order.content.history.value)
+  _ = @witness.extend(order.content.history)
   @latest_order = order
   @retries.clear()
   if @witness.mode == :confirm { return @start_confirming(edit outbox) }

@@ -1,6 +1,6 @@
 import ./fixtures {
-  certificate, endorsed, endorsement, order, replied, reply, request, retry, signed, spelled,
-  spelling,
+  certificate, endorsed, endorsement, order, replied, reply, request, retry, shared, signed,
+  spelled, spelling,
 }
 import ./messages { KeptCertificate }
 
@@ -11,18 +11,18 @@ fn Replica.hear(edit self, message: ToReplica) -> List<Text> {
   outbox.envelopes.map(envelope => match envelope {
     :to_replica(to, :request(_)) => "request to {to}"
     :to_replica(to, :retry(_)) => "retry to {to}"
-    :to_replica(to, :order(sent)) => "order {spelling(sent.content.history.value)} to {to}"
+    :to_replica(to, :order(sent)) => "order {spelling(sent.content.history.list())} to {to}"
     :to_replica(to, :certificate(_)) => "certificate to {to}"
     :to_replica(to, :endorsement(sent, _)) =>
       "endorse {sent.content.view}:{spelling(sent.content.history.list())} to {to}"
     :to_replica(to, :acknowledgment(sent)) =>
       "acknowledge {sent.content.view}:{spelling(sent.content.history.list())} to {to}"
     :to_replica(to, :complaints(_)) => "complaints to {to}"
-    :to_replica(to, :report(sent)) => "report {spelling(sent.content.history)} to {to}"
+    :to_replica(to, :report(sent)) => "report {spelling(sent.content.history.list())} to {to}"
     :to_client(_, :acknowledgment(sent)) => "acknowledge {spelling(sent.content.history.list())}"
     :to_client(_, :reply(sent)) => {
       said = sent.content
-      "{spelling([said.request])} is {said.outcome.name} in {said.view}:{spelling(said.history)}"
+      "{spelling([said.request])} is {said.outcome.name} in {said.view}:{spelling(said.history.list())}"
     }
   })
 }
@@ -97,7 +97,7 @@ fn complaint(signer: ReplicaId, view: View) -> ToReplica {
 
 // A report for view 1.
 fn report(signer: ReplicaId, letters: Str, kept: KeptCertificate? = none) -> SignedReport {
-  signed(signer, Report { view: 1, history_view: 0, history: spelled(letters), certificate: kept })
+  signed(signer, Report { view: 1, history_view: 0, history: shared(letters), certificate: kept })
 }
 
 // An order of view 1, whose basis calls for "ab".
@@ -204,7 +204,7 @@ test "replaying an old complaint doesn't take back a later one" {
 test "a report for a distant view doesn't keep the new primary from opening this one" {
   var primary = Replica.new(1)
   distant: SignedReport =
-    signed(0, Report { view: 5, history_view: 0, history: [], certificate: none })
+    signed(0, Report { view: 5, history_view: 0, history: shared(""), certificate: none })
   for sent in [distant, report(2, "a"), report(3, "a")] { _ = primary.hear(:report(sent)) }
   _ = primary.hear(complaint(2, 0))
   expect primary.hear(complaint(3, 0)).has("order a to 2")

@@ -84,34 +84,44 @@ pub proof fn completed_is_never_rolled_back(world: World, completion: Completion
   spec witness = world.witnesses[id]
   spec completed = completion.reply
   claim if witness.replies().has(completed)
-      or witness.has_acknowledged(completed.view, completed.history)
+      or witness.has_acknowledged(completed.view, completed.history.requests())
       or witness.history_view > completed.view {
-    completed.history.is_prefix_of(witness.history)
+    completed.history.requests().is_prefix_of(witness.history)
   }
 
   completion_is_final(world, completion)
-  final_history_is_held(world, completed.view, completed.history, id)
+  final_history_is_held(world, completed.view, completed.history.requests(), id)
 }
 
 // No two completed requests have conflicting histories, whichever clients completed them.
 pub proof fn completions_agree(world: World, a: Completion, b: Completion) {
   require world.is_unforged(a), world.is_unforged(b)
 
-  claim agree(a.reply.history, b.reply.history)
+  claim agree(a.reply.history.requests(), b.reply.history.requests())
 
   // The first lies within a settled history.
   completion_is_final(world, a)
 
   // So does the second.
   completion_is_final(world, b)
-  final_histories_agree(world, a.reply.view, a.reply.history, b.reply.view, b.reply.history)
+  final_histories_agree(
+    world,
+    a.reply.view,
+    a.reply.history.requests(),
+    b.reply.view,
+    b.reply.history.requests(),
+  )
 }
 
 // A completed request's result is the one that running its history gives.
 pub proof fn completed_result_is_right(world: World, completion: Completion) {
   require world.is_unforged(completion)
 
-  claim gives(completion.reply.history, completion.reply.request, completion.reply.outcome)
+  claim gives(
+    completion.reply.history.requests(),
+    completion.reply.request,
+    completion.reply.outcome,
+  )
 
   // An honest replica signed it, and those sign only results that their histories give.
   honest_replica_replied(world, completion)
@@ -133,17 +143,17 @@ pub proof fn clients_hear_one_decision(world: World, a: Completion, b: Completio
 
   // So is the second.
   completed_result_is_right(world, b)
-  spec longer = if a.reply.history.is_prefix_of(b.reply.history) {
-    b.reply.history
+  spec longer = if a.reply.history.requests().is_prefix_of(b.reply.history.requests()) {
+    b.reply.history.requests()
   } else {
-    a.reply.history
+    a.reply.history.requests()
   }
 
   // The longer history gives the first result.
-  result_is_final(a.reply.history, longer, a.reply.request, a.reply.outcome)
+  result_is_final(a.reply.history.requests(), longer, a.reply.request, a.reply.outcome)
 
   // It gives the second too.
-  result_is_final(b.reply.history, longer, b.reply.request, b.reply.outcome)
+  result_is_final(b.reply.history.requests(), longer, b.reply.request, b.reply.outcome)
   document_is_decided_once(longer, a.reply.request, b.reply.request)
 }
 

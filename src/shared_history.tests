@@ -13,6 +13,18 @@ test "a history is the same whether it grew or was made at once" {
   }
 }
 
+test "each beginning of a history is the same as one that's made from its requests" {
+  history = long_history(each(2 * block_size, 2 * block_size + 3))
+  whole = SharedHistory.of(history)
+  for size in 0..=history.size {
+    expect whole.prefix(size) == SharedHistory.of(history[..size])
+    expect whole.begins_with(history[..size])
+    expect whole.prefix(size).begins_with(history) == (size == history.size)
+  }
+
+  expect List.filled_by(history.size, at => whole.request_at(at)) == history
+}
+
 test "one request that differs, anywhere, keeps two histories from matching" {
   history = long_history(block_size + 2)
   kept = SharedHistory.of(history)
@@ -20,7 +32,7 @@ test "one request that differs, anywhere, keeps two histories from matching" {
   for at in 0..history.size {
     var other = copy history
     other[at] = request('z')
-    expect kept != SharedHistory.of(other)
+    expect kept != SharedHistory.of(other) and not kept.begins_with(other)
     expect not kept.is_prefix_of(other) and not kept.is_prefix_of(history[..at])
   }
 }

@@ -21,6 +21,8 @@ pub type Witness {
   // The last view whose orders it followed. It's behind `view` during a leader change.
   pub readonly history_view: View = 0,
   pub readonly history: History = [],
+  // The same requests, in the form that its messages share.
+  pub readonly shared_history: SharedHistory = SharedHistory.of([]),
   // How much of the history that view opened with.
   opening_size: Size = 0,
   // The longest history that it has endorsed in that view.
@@ -39,13 +41,16 @@ pub type Witness {
   pub readonly certificates: ProofOnly<List<KeptCertificate>> = proof_only([]),
   pub readonly confirmations: ProofOnly<List<Confirmation>> = proof_only([]),
 }
+  claim @shared_history.requests() == @history
   // It keeps to one mode.
   claim every reply in @replies() { reply.mode == @mode }
   claim if @mode == :speculate { @endorsements().size == 0 and @endorsed.requests().size == 0 }
   claim every method { @mode == old @mode }
   // What it has said so far fits where it stands now.
   claim @history_view <= @view and @opening_size <= @history.size
-  claim every reply in @replies() { covers(@history_view, @history, reply.view, reply.history) }
+  claim every reply in @replies() {
+    covers(@history_view, @history, reply.view, reply.history.requests())
+  }
   claim @endorsed.requests().is_prefix_of(@history)
   claim every endorsement in @endorsements() {
     covers(@history_view, @history, endorsement.view, endorsement.history.requests())
@@ -58,7 +63,7 @@ pub type Witness {
   // It never replies with two conflicting histories in one view.
   claim every a in @replies() {
     every b in @replies() {
-      if a.view == b.view { agree(a.history, b.history) }
+      if a.view == b.view { agree(a.history.requests(), b.history.requests()) }
     }
   }
   // Nor does it endorse two.
@@ -77,15 +82,17 @@ pub type Witness {
       or is_confirmed(@confirmations, @history_view, @history[..@confirmed_size]))
   claim every method { (old self).confirmed().is_prefix_of(@confirmed()) }
   claim every reply in @replies() {
-    reply.mode == :speculate or is_confirmed(@confirmations, reply.view, reply.history)
+    reply.mode == :speculate or is_confirmed(@confirmations, reply.view, reply.history.requests())
   }
   // Each reply has the result that its own history gives.
-  claim every reply in @replies() { gives(reply.history, reply.request, reply.outcome) }
+  claim every reply in @replies() {
+    gives(reply.history.requests(), reply.request, reply.outcome)
+  }
   // A report owns up to every reply and acknowledgment of an earlier view.
   claim every report in @reports() {
     every reply in @replies() {
       if reply.view < report.view {
-        covers(report.history_view, report.history, reply.view, reply.history)
+        covers(report.history_view, report.history.requests(), reply.view, reply.history.requests())
       }
     }
   }
@@ -98,13 +105,13 @@ pub type Witness {
   claim @opening_size <= @history.size
     and begins_with_opening(@openings, @history_view, @history[..@opening_size])
   claim every reply in @replies() {
-    reply.mode == :confirm or begins_with_opening(@openings, reply.view, reply.history)
+    reply.mode == :confirm or begins_with_opening(@openings, reply.view, reply.history.requests())
   }
   claim every endorsement in @endorsements() {
     begins_with_opening(@openings, endorsement.view, endorsement.history.requests())
   }
   claim every report in @reports() {
-    begins_with_opening(@openings, report.history_view, report.history)
+    begins_with_opening(@openings, report.history_view, report.history.requests())
   }
   // It never goes back to an earlier view, and only rolls back as it enters a later one.
   claim every method {
@@ -204,11 +211,12 @@ pub fn Witness.new(id: ReplicaId, mode: Mode) -> Witness {
 pub fn Witness.is_active(self) -> Bool { @history_view == @view }
 
 // Takes on a history that extends its own, or returns false. Within a view, nothing is taken back.
-pub fn Witness.extend(edit self, history: [Request]) -> Bool {
+pub fn Witness.extend(edit self, history: SharedHistory) -> Bool {
   require @is_active()
 
-  if not extends(history, @history) { return false }
-  @history.extend(history[@history.size..])
+  if not history.begins_with(@history) { return false }
+  while @history.size < history.size() { @history.push(history.request_at(@history.size)) }
+  @shared_history = history
   true
 }
 
@@ -226,7 +234,7 @@ pub fn Witness.reply(edit self, answer: Answer) -> SignedReply {
 
   @reply_key.sign(Reply {
     view: @view,
-    history: @history[..size],
+    history: @shared_history.prefix(size),
     request: answer.request,
     outcome: answer.outcome,
     mode: @mode,
@@ -238,7 +246,7 @@ pub fn Witness.endorse_next(edit self) -> SignedEndorsement? {
   if @mode != :confirm or not @is_active() { return none }
 
   if @endorsed.size() < @opening_size {
-    @endorsed = SharedHistory.of(@history[..@opening_size])
+    @endorsed = @shared_history.prefix(@opening_size)
   } else {
     @endorsed.push(try @history.get(@endorsed.size()))
   }
@@ -250,10 +258,10 @@ pub fn Witness.endorse_next(edit self) -> SignedEndorsement? {
 pub fn Witness.acknowledge(edit self, certificate: Certificate) -> SignedAcknowledgment? {
   certified = certificate.reply
   if @mode != :speculate or not @is_active() or certified.view != @view { return none }
-  if not extends(@history, certified.history) or not certificate.is_valid() { return none }
+  if not certified.history.is_prefix_of(@history) or not certificate.is_valid() { return none }
 
   @certificates = proof_only(@certificates + [KeptCertificate.replies(certificate)])
-  if not @has_certificate_for(certified.history.size) { @certificate = :replies(certificate) }
+  if not @has_certificate_for(certified.history.size()) { @certificate = :replies(certificate) }
   @acknowledgment_key.sign(certificate.acknowledgment())
 }
 
@@ -312,7 +320,7 @@ pub fn Witness.report(edit self) -> SignedReport {
   @report_key.sign(Report {
     view: @view,
     history_view: @history_view,
-    history: @history,
+    history: @shared_history,
     certificate: @certificate,
   })
 }
@@ -333,6 +341,7 @@ pub fn Witness.enter(edit self, opening: Opening) {
   @view = opening.view
   @history_view = opening.view
   @history = opening.history
+  @shared_history = SharedHistory.of(opening.history)
   @opening_size = opening.history.size
   @endorsed = SharedHistory.of([])
   @openings = proof_only(@openings + [opening])

@@ -45,6 +45,11 @@ expect_row 'leader replacements 200'
 "$PROGRAM" --mode confirm --primary two-faced --clients 1 --documents 2100 > out
 expect_row 'leader replacements 0'
 
+# The largest run, with a leader change once the history is long.
+"$PROGRAM" --clients 1000 --documents 20 --primary two-faced --fault-after 18000 --delay 1 > out
+expect_row 'requests completed 20000/20000'
+expect_row 'leader replacements 1'
+
 # A seed repeats its run.
 "$PROGRAM" --mode both --trace --loss 20 --seed 7 > first
 "$PROGRAM" --mode both --trace --loss 20 --seed 7 > second

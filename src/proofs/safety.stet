@@ -7,7 +7,7 @@ spec data Settled { view: View, history: List<Request>, is_fast: Bool }
 
 spec fn World.has_speculated(self, id: Int, view: View, history: [Request]) -> Bool {
   @is_honest(id) and any reply in @witnesses[id].replies() {
-    reply.mode == :speculate and reply.view == view and reply.history == history
+    reply.mode == :speculate and reply.view == view and reply.history.requests() == history
   }
 }
 
@@ -120,7 +120,7 @@ proof fn honest_report_has_it(world: World, settled: Settled, opening: Opening, 
   spec report = opening.reports[at].content
   claim if settled.is_fast { report.history_view >= settled.view }
   claim if settled.is_fast or report.history_view > settled.view {
-    settled.history.is_prefix_of(report.history)
+    settled.history.is_prefix_of(report.history.requests())
   }
 
   spec id = opening.reports[at].signer
@@ -355,7 +355,7 @@ proof fn completion_is_final(world: World, completion: Completion) {
   require world.is_unforged(completion)
 
   spec view = completion.reply.view
-  spec history = completion.reply.history
+  spec history = completion.reply.history.requests()
   claim world.is_final(view, history)
 
   match completion.grounds {
