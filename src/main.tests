@@ -666,3 +666,106 @@ test "on a lossy network, an honest primary is replaced only for stalling" with 
     }
   })
 }
+
+test "a column that was given up shows no waits, and the one beside it keeps its own"
+    with scenarios {
+  with_tool(() => {
+    result = run_command(
+      "--primary silent --mode both --loss 84 --clients 1 --documents 2 --seed 4 --runs 2"
+    )
+    expect result == CommandResult {
+      exit_code: 1,
+      stdout: """
+        first primary                   silent   silent
+        mode                         speculate  confirm
+        requests completed                 1/4      4/4
+          fast, on four replies              0        -
+          on a certificate                   1        -
+        requests retried                     3        4
+        leader replacements                 15       16
+        executions undone                  0/9     0/10
+        mean wait, fast (ms)                 -        -
+        mean wait, certificate (ms)          -        -
+        mean wait (ms)                       -  38543.3
+        median wait (ms)                     -    44230
+        99th percentile wait (ms)            -    50552
+        longest wait (ms)                    -    50552
+        messages per completion        20263.0   5159.5
+
+        """,
+      stderr: """
+        speculate: gave up after 1000 timeouts with no completion
+        speculate: silent, speculate: 2 of 2 runs given up, the first with seed 4
+
+        """,
+    }
+  })
+}
+
+test "a column shows no waits though some of its runs finished, and names the first that didn't"
+    with scenarios {
+  with_tool(() => {
+    result = run_command(
+      "--primary silent --mode confirm --loss 84 --clients 1 --documents 2 --seed 4 --runs 4"
+    )
+    expect result == CommandResult {
+      exit_code: 1,
+      stdout: """
+        first primary                 silent
+        mode                         confirm
+        requests completed               4/8
+          fast, on four replies            -
+          on a certificate                 -
+        requests retried                   6
+        leader replacements               30
+        executions undone               0/11
+        mean wait, fast (ms)               -
+        mean wait, certificate (ms)        -
+        mean wait (ms)                     -
+        median wait (ms)                   -
+        99th percentile wait (ms)          -
+        longest wait (ms)                  -
+        messages per completion       8383.3
+
+        """,
+      stderr: """
+        speculate: gave up after 1000 timeouts with no completion
+        speculate: silent, confirm: 2 of 4 runs given up, the first with seed 6
+
+        """,
+    }
+  })
+}
+
+test "the column that completed least doesn't look the quicker one" with scenarios {
+  with_tool(() => {
+    result = run_command("--primary silent --mode both --loss 90 --runs 50")
+    expect result == CommandResult {
+      exit_code: 1,
+      stdout: """
+        first primary                   silent     silent
+        mode                         speculate    confirm
+        requests completed              5/3000  1665/3000
+          fast, on four replies              0          -
+          on a certificate                   5          -
+        requests retried                   155       1741
+        leader replacements                313        734
+        executions undone               40/505     0/5049
+        mean wait, fast (ms)                 -          -
+        mean wait, certificate (ms)          -          -
+        mean wait (ms)                       -          -
+        median wait (ms)                     -          -
+        99th percentile wait (ms)            -          -
+        longest wait (ms)                    -          -
+        messages per completion       194898.8     2744.6
+
+        """,
+      stderr: """
+        speculate: gave up after 1000 timeouts with no completion
+        speculate: silent, speculate: 50 of 50 runs given up, the first with seed 1
+        speculate: silent, confirm: 32 of 50 runs given up, the first with seed 1
+
+        """,
+    }
+  })
+}
