@@ -769,3 +769,48 @@ test "the column that completed least doesn't look the quicker one" with scenari
     }
   })
 }
+
+// Each column's name, as standard error gives it.
+fn column_names(result: CommandResult) -> List<Text> {
+  primaries = cells(result, "first primary")
+  modes = cells(result, "mode")
+  List.filled_by(modes.size, at => "{primaries[at]}, {modes[at]}")
+}
+
+fn error_lines(result: CommandResult, phrase: Str) -> List<Text> {
+  result.stderr.lines().filter(line => line.contains(phrase)).map(line => "{line}")
+}
+
+type HeavyLoss = Int where 78 <= it <= 88
+
+test "a column shows waits only if no run was given up, and otherwise says which were" (
+  seed: u32,
+  loss: HeavyLoss,
+) with scenarios {
+  set_time_limit(120s)
+  with_tool(() => {
+    options = "--primary silent --mode both --clients 1 --documents 2 --loss {loss}"
+    result = run_command("{options} --seed {seed} --runs 2")
+    seeds: List<u32> = [seed, seed +% 1]
+    singles = seeds.map(one => (one, run_command("{options} --seed {one}")))
+    wait_rows = result.stdout.lines().filter(line => line.contains("wait"))
+    expect wait_rows.size == 6
+
+    var lines = List<Text>()
+    for at, name in column_names(result) {
+      given_up = singles.filter(((_, single)) => cells(single, "requests completed")[at] != "2/2")
+      waits = wait_rows.map(row => row.cut(')').1?.words().get(at) else "")
+      if given_up.first() is some((first, _)) {
+        expect waits.all(wait => wait == "-")
+        lines.push(
+          "speculate: {name}: {given_up.size} of 2 runs given up, the first with seed {first}"
+        )
+      } else {
+        expect waits[2..].all(wait => wait.to_float() is not none)
+      }
+    }
+
+    expect result.exit_code == if lines.is_empty() { 0 } else { 1 }
+    expect error_lines(result, "given up") == lines
+  })
+}

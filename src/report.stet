@@ -24,6 +24,9 @@ table Row        | label: Str {
 }
 
 fn Row.cell(self, mode: Mode, stats: Stats) -> Text {
+  // Waits that leave out a request would flatter the column, so no row shows those.
+  claim if @label.contains("wait") and stats.completed() < stats.requests { result == "-" }
+
   if mode == :confirm and self is :fast | :certified | :fast_wait | :certified_wait { return "-" }
 
   match self {
