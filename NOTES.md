@@ -12,6 +12,7 @@ These hold in both modes, with one faulty replica at most, and clients that foll
 5. Nobody can speak in another's name, and no vote counts twice, however often it's sent or ordered.
 6. One bad replica can't stop the service: if messages get through, every request completes.
 7. In confirm mode, no honest replica ever undoes anything that it has executed.
+8. A column shows waits only if every one of its requests completed.
 
 ## Other rules
 ### In both modes
@@ -78,8 +79,9 @@ These hold in both modes, with one faulty replica at most, and clients that foll
 - "Fast" counts every completion on four matching replies, even after a retry or a leader change.
 - A confirm column shows "-" in the four rows about fast and certificate completions.
 - "Requests retried" counts a request once, at its first retry, even if it never completes.
-- The waits are those of all runs' completed requests together, and show "-" if there are none. So a
-  request that's given up isn't the "longest wait".
+- The waits are those of all runs' requests together, and a mean of none shows "-".
+- Standard error has the line "gave up after 1000 timeouts with no completion" once, and then a line for
+  each column that was given up, in the columns' order. Its "first" seed is the first that ran.
 - The median is the smallest wait that at least half of the waits don't exceed, and likewise for 99%.
 - "Leader replacements" counts the views after 0 that an honest replica entered.
 - "Executions undone" is out of all executions, at replicas that were honest at the time. Rebuilding

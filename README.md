@@ -49,7 +49,10 @@ conflict. With `--clients 1` and no loss, the two-faced primary does just that, 
     tmp/main --help                                                  # every option
 
 It exits with 0 if every request completed, 1 if a run was given up, 2 for a bad option, and 3 if
-the audit saw a rule broken.
+the audit saw a rule broken. If any run of a column was given up, its six wait rows show "-", and
+standard error says which seed to look at:
+
+    speculate: silent, confirm: 32 of 50 runs given up, the first with seed 1
 
 **A run is meant for up to 1,000 clients and 20,000 requests.** Larger ones aren't refused. Messages
 keep whole histories, so the time grows with the square of a run's requests, and memory with clients
@@ -111,7 +114,8 @@ In both modes:
   grows, and a document is approved only on two different clients' approvals (src/approvals.stet,
   src/results.stet).
 - The audit is shown every completion. If it objects to anything, the command exits with 3 and prints
-  no table (src/simulation.stet, src/main.stet).
+  no table or warning (src/simulation.stet, src/main.stet).
+- A wait row shows "-" if its column's figures have fewer completions than requests (src/report.stet).
 - Adding one run's figures to the total loses none of them (src/stats.stet).
 
 The proofs stop there. They don't say that any request completes, or that the program never panics or
@@ -138,8 +142,8 @@ These apply to both modes, unless they say otherwise.
   repeats.
 - **The table's figures** are only tested, against runs with known answers and against a recount of
   `--trace`. The median and the 99th percentile are also compared with their definition. The seeds of
-  `--runs`, the same votes in both modes, the timeouts, the trace's lines and the other exit codes are
-  only tested too.
+  `--runs`, the same votes in both modes, the timeouts, the trace's lines, the warnings and the other
+  exit codes are only tested too.
 - src/attacks.tests plays a liar that also controls the network. In speculate mode, it also plays the
   published attack on Zyzzyva's own leader change.
 

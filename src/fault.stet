@@ -9,7 +9,7 @@ import ./quorum { ReplicaId }
 import ./replica { Replica }
 import ./statement { Statement }
 
-pub table Behavior | title: Str {
+pub table Behavior | title: LogLine {
   honest           | "honest"
   silent           | "silent"
   two_faced        | "two-faced"

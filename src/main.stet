@@ -5,9 +5,8 @@ import ./audit { Violation }
 import ./fault { Behavior }
 import ./mode { Mode }
 import ./network { MaxDelay, Percent }
-import ./report { Column, comparison }
-import ./simulation { Count, Scenario, Seed, run, timeouts_before_giving_up }
-import ./stats { Stats }
+import ./report { Column, comparison, warnings }
+import ./simulation { Count, Scenario, Seed, run }
 
 type ModeChoice = speculate | confirm | both
 
@@ -41,9 +40,10 @@ fn BrokenRule.report(self) -> u8 {
   io.report(3, "speculate: {@primary.title}, seed {@seed}{@mode.suffix}: {@violation.message}")
 }
 
-fn total_of_runs(options: Options, primary: Behavior, mode: Mode) -> Stats {
+fn total_of_runs(options: Options, primary: Behavior, mode: Mode) -> Column {
   // A broken rule is reported with the seed that repeats it.
   claim if fails broken { run(seed: broken.seed) failed _ }
+  claim if succeeds { run never failed }
 
   scenario = Scenario {
     mode,
@@ -55,7 +55,7 @@ fn total_of_runs(options: Options, primary: Behavior, mode: Mode) -> Stats {
     fault_after: options.fault_after,
   }
 
-  var total = Stats {}
+  var total = Column { primary, mode }
   for index in 0..options.runs {
     seed = options.seed +% u32(index)
     if options.trace {
@@ -71,36 +71,26 @@ fn total_of_runs(options: Options, primary: Behavior, mode: Mode) -> Stats {
     }
 
     if options.trace { Console.print("") }
-    total.add(stats)
+    total.add_run(seed, stats)
   }
 
   total
 }
 
 fn main() -> u8 {
-  // If a run breaks a rule, the exit code is 3 and there's no table. Nothing else exits with 3.
+  // If a run breaks a rule, the exit code is 3 with no table or warning. Nothing else exits with 3.
   claim (result == 3) == run failed _
-  claim if run failed _ { comparison never called }
+  claim if run failed _ { comparison never called and warnings never called }
 
   options = cli.read<Options>("speculate") catch e { return cli.report(e) }
   primaries = Behavior.all.filter(primary => options.primary is none or options.primary == primary)
   kinds = primaries.flat_map(primary => options.mode.modes().map(mode => (primary, mode)))
-  columns = kinds.map(((primary, mode)) => Column {
-    title: primary.title,
-    mode,
-    stats: total_of_runs(options, primary, mode),
-  }) catch broken {
+  columns = kinds.map(((primary, mode)) => total_of_runs(options, primary, mode)) catch broken {
     return broken.report()
   }
 
   Console.print(comparison(columns).trim_end())
+  for warning in warnings(columns) { Log.line("speculate: {warning}") }
 
-  if columns.any(column => column.stats.completed() < column.stats.requests) {
-    return io.report(
-      1,
-      "speculate: gave up after {timeouts_before_giving_up} timeouts with no completion",
-    )
-  }
-
-  0
+  if columns.any(column => column.stats.is_given_up()) { 1 } else { 0 }
 }

@@ -27,7 +27,11 @@ test "a run that's given up says so, and exits with 1" with scenarios {
     result = run_command("--primary honest --loss 100 --clients 1")
     expect result.exit_code == 1 and cells(result, "requests completed") == ["0/20"]
     expect cells(result, "requests retried") == ["1"]
-    expect result.stderr == "speculate: gave up after 1000 timeouts with no completion\n"
+    expect result.stderr == """
+      speculate: gave up after 1000 timeouts with no completion
+      speculate: honest, speculate: 1 of 1 runs given up, the first with seed 1
+
+      """
   })
 }
 
@@ -460,7 +464,12 @@ test "with no completions, both modes show dashes and exit with 1" with scenario
         messages per completion              -        -
 
         """,
-      stderr: "speculate: gave up after 1000 timeouts with no completion\n",
+      stderr: """
+        speculate: gave up after 1000 timeouts with no completion
+        speculate: honest, speculate: 1 of 1 runs given up, the first with seed 1
+        speculate: honest, confirm: 1 of 1 runs given up, the first with seed 1
+
+        """,
     }
   })
 }
@@ -812,5 +821,13 @@ test "a column shows waits only if no run was given up, and otherwise says which
 
     expect result.exit_code == if lines.is_empty() { 0 } else { 1 }
     expect error_lines(result, "given up") == lines
+  })
+}
+
+test "the first seed that was given up is the first that ran, and not the smallest" with scenarios {
+  with_tool(() => {
+    result = run_command("--primary honest --loss 100 --clients 1 --seed 4294967295 --runs 2")
+    expect error_lines(result, "given up")
+      == ["speculate: honest, speculate: 2 of 2 runs given up, the first with seed 4294967295"]
   })
 }

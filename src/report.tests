@@ -9,7 +9,7 @@ fn waits(times: [Milliseconds]) -> Waits {
 
 test "each row shows its own figure, and a mean of nothing is a dash" {
   stats = Stats {
-    requests: 9,
+    requests: 4,
     fast: waits([30, 8, 12]),
     certified: waits([20]),
     retried: 5,
@@ -20,16 +20,18 @@ test "each row shows its own figure, and a mean of nothing is a dash" {
   }
 
   expect Row.all.map(row => row.cell(:speculate, stats)) == [
-    "speculate", "4/9", "3", "1", "5", "2", "6/17", "16.7", "20.0", "17.5", "12", "30", "30",
+    "speculate", "4/4", "3", "1", "5", "2", "6/17", "16.7", "20.0", "17.5", "12", "30", "30",
     "10.5",
   ]
+  expect Row.all.map(row => row.cell(:speculate, Stats { ..stats, requests: 9 }))
+    == ["speculate", "4/9", "3", "1", "5", "2", "6/17", "-", "-", "-", "-", "-", "-", "10.5"]
   expect Row.all.map(row => row.cell(:speculate, Stats { requests: 9, messages: 42 }))
     == ["speculate", "0/9", "0", "0", "0", "0", "0/0", "-", "-", "-", "-", "-", "-", "-"]
 }
 
 test "a confirm column has dashes in the rows about fast and certificate completions" {
   stats = Stats {
-    requests: 9,
+    requests: 3,
     confirmed: waits([30, 8, 12]),
     retried: 5,
     messages: 42,
@@ -37,5 +39,5 @@ test "a confirm column has dashes in the rows about fast and certificate complet
   }
 
   expect Row.all.map(row => row.cell(:confirm, stats))
-    == ["confirm", "3/9", "-", "-", "5", "0", "0/17", "-", "-", "16.7", "12", "30", "30", "14.0"]
+    == ["confirm", "3/3", "-", "-", "5", "0", "0/17", "-", "-", "16.7", "12", "30", "30", "14.0"]
 }

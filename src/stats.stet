@@ -64,6 +64,8 @@ pub data Stats {
 
 pub fn Stats.completed(self) -> Size { @fast.count + @certified.count + @confirmed.count }
 
+pub fn Stats.is_given_up(self) -> Bool { @completed() < @requests }
+
 pub fn Stats.all_waits(self) -> Waits {
   var all = copy @fast
   all.add(@certified)
