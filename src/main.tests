@@ -831,3 +831,35 @@ test "the first seed that was given up is the first that ran, and not the smalle
       == ["speculate: honest, speculate: 2 of 2 runs given up, the first with seed 4294967295"]
   })
 }
+
+test "a primary that never went bad isn't passed off as a bad one" with scenarios {
+  with_tool(() => {
+    result = run_command("--delay 1 --fault-after 100 --runs 2")
+    expect result == CommandResult {
+      exit_code: 0,
+      stdout: """
+        first primary                   honest     silent  two-faced
+        mode                         speculate  speculate  speculate
+        requests completed             120/120    120/120    120/120
+          fast, on four replies            120        120        120
+          on a certificate                   0          0          0
+        requests retried                     0          0          0
+        leader replacements                  0          0          0
+        executions undone                0/480      0/480      0/480
+        mean wait, fast (ms)               3.0        3.0        3.0
+        mean wait, certificate (ms)          -          -          -
+        mean wait (ms)                     3.0        3.0        3.0
+        median wait (ms)                     3          3          3
+        99th percentile wait (ms)            3          3          3
+        longest wait (ms)                    3          3          3
+        messages per completion            8.0        8.0        8.0
+
+        """,
+      stderr: """
+        speculate: silent, speculate: the primary never went bad in 2 of 2 runs
+        speculate: two-faced, speculate: the primary never went bad in 2 of 2 runs
+
+        """,
+    }
+  })
+}
