@@ -863,3 +863,43 @@ test "a primary that never went bad isn't passed off as a bad one" with scenario
     }
   })
 }
+
+type AroundTheEnd = Int where 0 <= it <= 6
+
+test "standard error counts each bad column's runs whose trace has no fault" (
+  seed: u32,
+  fault_after: AroundTheEnd,
+) with scenarios {
+  set_time_limit(120s)
+  with_tool(() => {
+    options = "--mode both --clients 2 --documents 2 --runs 3 --loss {each(0, 30)} --trace"
+    result = run_command("{options} --seed {seed} --fault-after {fault_after}")
+    runs = traces(result)
+    var lines = List<Text>()
+    for at, name in column_names(result) {
+      faultless = runs[3 * at..3 * at + 3].count(trace => not trace.contains("replica 0 turns"))
+      if faultless > 0 and not name.starts_with("honest") {
+        lines.push("speculate: {name}: the primary never went bad in {faultless} of 3 runs\n")
+      }
+    }
+
+    expect result.exit_code == 0 and result.stderr == lines.join("")
+  })
+}
+
+test "a primary that hears nothing never goes bad, which is told after what was given up"
+    with scenarios {
+  with_tool(() => {
+    result = run_command("--loss 100 --clients 1")
+    expect result.exit_code == 1
+    expect result.stderr == """
+      speculate: gave up after 1000 timeouts with no completion
+      speculate: honest, speculate: 1 of 1 runs given up, the first with seed 1
+      speculate: silent, speculate: 1 of 1 runs given up, the first with seed 1
+      speculate: two-faced, speculate: 1 of 1 runs given up, the first with seed 1
+      speculate: silent, speculate: the primary never went bad in 1 of 1 runs
+      speculate: two-faced, speculate: the primary never went bad in 1 of 1 runs
+
+      """
+  })
+}
