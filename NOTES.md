@@ -31,8 +31,8 @@ These hold in both modes, with one faulty replica at most, and clients that foll
 - Only replica 0 goes bad. A two-faced one's second face talks to one backup, which the seed picks,
   and to the odd-numbered clients. It orders differently whenever it leads.
 - `--fault-after` counts the requests in the history that replica 0 has accepted, even if it has been
-  replaced by then. If the run ends first, nothing goes bad, and the silent and two-faced columns are
-  the same as the honest one.
+  replaced by then. It turns bad at the next message that reaches it, even one that comes after the
+  last completion. If none does, the run is the same as an honest one, and counts as "never went bad".
 - With `--runs`, the seed after 4294967295 is 0.
 - A run is given up after 1,000 timeouts' worth of simulated time with no completion.
 
@@ -82,6 +82,7 @@ These hold in both modes, with one faulty replica at most, and clients that foll
 - The waits are those of all runs' requests together, and a mean of none shows "-".
 - Standard error has the line "gave up after 1000 timeouts with no completion" once, and then a line for
   each column that was given up, in the columns' order. Its "first" seed is the first that ran.
+  The "never went bad" lines follow, in the same order.
 - The median is the smallest wait that at least half of the waits don't exceed, and likewise for 99%.
 - "Leader replacements" counts the views after 0 that an honest replica entered.
 - "Executions undone" is out of all executions, at replicas that were honest at the time. Rebuilding

@@ -54,6 +54,11 @@ standard error says which seed to look at:
 
     speculate: silent, confirm: 32 of 50 runs given up, the first with seed 1
 
+A run can also end before its primary goes bad, as with `--fault-after 100`. It then has the honest
+figures, so standard error says so for each silent or two-faced column that has such a run:
+
+    speculate: two-faced, speculate: the primary never went bad in 1 of 1 runs
+
 **A run is meant for up to 1,000 clients and 20,000 requests.** Larger ones aren't refused. Messages
 keep whole histories, so the time grows with the square of a run's requests, and memory with clients
 times requests. At 1,000 clients and 20,000 requests with no loss, a speculate column takes 25 to 90

@@ -40,6 +40,12 @@ pub fn warnings(columns: [Column]) -> List<LogLine> {
     lines.push("{column.name()}: {share} given up, the first with seed {seed}")
   }
 
+  for column in columns {
+    faultless = column.runs - column.stats.went_bad
+    if column.primary == :honest or faultless == 0 { continue }
+    lines.push("{column.name()}: the primary never went bad in {faultless} of {column.runs} runs")
+  }
+
   lines
 }
 

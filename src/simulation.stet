@@ -134,6 +134,7 @@ pub fn run(scenario: Scenario, seed: Seed, tell: fn(Milliseconds, News)) -> Stat
     ..simulation.stats,
     messages: simulation.network.sent,
     leader_replacements: simulation.audit.leader_replacements(),
+    went_bad: if simulation.faulty is none { 0 } else { 1 },
     executed: simulation.audit.executed,
     undone: simulation.audit.undone,
   }

@@ -57,6 +57,8 @@ pub data Stats {
   retried: Size = 0,
   messages: Size = 0,
   leader_replacements: Size = 0,
+  // How many runs had replica 0 turn bad.
+  went_bad: Size = 0,
   // These two are summed over the honest replicas.
   executed: Size = 0,
   undone: Size = 0,
@@ -89,6 +91,7 @@ pub fn Stats.add(edit self, other: Stats) {
     and @retried == old @retried + other.retried
     and @messages == old @messages + other.messages
     and @leader_replacements == old @leader_replacements + other.leader_replacements
+    and @went_bad == old @went_bad + other.went_bad
     and @executed == old @executed + other.executed
     and @undone == old @undone + other.undone
 
@@ -99,6 +102,7 @@ pub fn Stats.add(edit self, other: Stats) {
   @retried += other.retried
   @messages += other.messages
   @leader_replacements += other.leader_replacements
+  @went_bad += other.went_bad
   @executed += other.executed
   @undone += other.undone
 }
