@@ -903,3 +903,16 @@ test "a primary that hears nothing never goes bad, which is told after what was 
       """
   })
 }
+
+test "a run that's too large is refused before it starts, and the limit is named" with scenarios {
+  (options, limit, other_limit) = each(
+    ("--clients 1001 --documents 1", "1000", "20000"),
+    ("--clients 3 --documents 6667 --trace", "20000", "1000"),
+    ("--clients 4294967295 --documents 4294967295", "1000", "20000"),
+  )
+  with_tool(() => {
+    result = run_command(options)
+    expect result.exit_code == 2 and result.stdout == ""
+    expect result.stderr.contains(limit) and not result.stderr.contains(other_limit)
+  })
+}
