@@ -40,6 +40,11 @@ fn BrokenRule.report(self) -> u8 {
   io.report(3, "speculate: {@primary.title}, seed {@seed}{@mode.suffix}: {@violation.message}")
 }
 
+// No run starts unless it's within the limits, which are what its memory was measured for.
+claim before run(scenario, _, _) {
+  scenario.clients <= 1000 and scenario.clients * scenario.documents <= 20_000
+}
+
 fn total_of_runs(options: Options, primary: Behavior, mode: Mode) -> Column {
   // A broken rule is reported with the seed that repeats it.
   claim if fails broken { run(seed: broken.seed) failed _ }
