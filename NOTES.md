@@ -13,6 +13,7 @@ These hold in both modes, with one faulty replica at most, and clients that foll
 6. One bad replica can't stop the service: if messages get through, every request completes.
 7. In confirm mode, no honest replica ever undoes anything that it has executed.
 8. A column shows waits only if every one of its requests completed.
+9. No run starts with more than 1,000 clients or 20,000 requests.
 
 ## Other rules
 ### In both modes
@@ -33,6 +34,7 @@ These hold in both modes, with one faulty replica at most, and clients that foll
 - `--fault-after` counts the requests in the history that replica 0 has accepted, even if it has been
   replaced by then. It turns bad at the next message that reaches it, even one that comes after the
   last completion. If none does, the run is the same as an honest one, and counts as "never went bad".
+- If both limits are passed, the one on clients is named. A number past 2^63 is only "out of range".
 - With `--runs`, the seed after 4294967295 is 0.
 - A run is given up after 1,000 timeouts' worth of simulated time with no completion.
 

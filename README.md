@@ -59,7 +59,8 @@ figures, so standard error says so for each silent or two-faced column that has 
 
     speculate: two-faced, speculate: the primary never went bad in 1 of 1 runs
 
-**A run is meant for up to 1,000 clients and 20,000 requests.** Larger ones aren't refused. Messages
+**A run can have up to 1,000 clients and 20,000 requests,** which is clients times documents. A larger
+one is refused with exit code 2, and `--runs` doesn't count toward either limit. Messages
 keep whole histories, so the time grows with the square of a run's requests, and memory with clients
 times requests. At 1,000 clients and 20,000 requests with no loss, a speculate column takes 25 to 90
 seconds and up to 5 GB, and a confirm column 35 to 70 seconds and up to 1.6 GB (slow/largest.sh). For
@@ -121,6 +122,7 @@ In both modes:
 - The audit is shown every completion. If it objects to anything, the command exits with 3 and prints
   no table or warning (src/simulation.stet, src/main.stet).
 - A wait row shows "-" if its column's figures have fewer completions than requests (src/report.stet).
+- No run starts with more than 1,000 clients or 20,000 requests (src/main.stet).
 - Adding one run's figures to the total loses none of them (src/stats.stet).
 
 The proofs stop there. They don't say that any request completes, or that the program never panics or
@@ -148,7 +150,7 @@ These apply to both modes, unless they say otherwise.
 - **The table's figures** are only tested, against runs with known answers and against a recount of
   `--trace`. The median and the 99th percentile are also compared with their definition. The seeds of
   `--runs`, the same votes in both modes, the timeouts, the trace's lines, the warnings and the other
-  exit codes are only tested too.
+  exit codes are only tested too, as is that every run within the limits is accepted.
 - src/attacks.tests plays a liar that also controls the network. In speculate mode, it also plays the
   published attack on Zyzzyva's own leader change.
 

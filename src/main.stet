@@ -18,19 +18,28 @@ fn ModeChoice.modes(self) -> List<Mode> {
   }
 }
 
+const max_clients = 1000
+const max_requests = 20_000
+
+// This is wider than a Count, so that a number past 32 bits is refused by the limit that it breaks.
+type Wanted = Int where it >= 1, "must be at least 1"
+
 // Simulates four replicas that answer first and confirm later, and reports what that costs.
 data Options {
   mode: ModeChoice = :speculate,  // whether replicas execute at once or confirm first
-  primary: Behavior?,             // simulate only this kind of first primary, and not all three
-  fault_after: u32 = 0,           // how many requests the primary accepts before it goes bad
-  clients: Count = 3,             // how many clients vote at the same time
-  documents: Count = 20,          // how many documents each client votes on
-  delay: MaxDelay = 10,           // the longest that a message takes, in milliseconds
-  loss: Percent = 0,              // the percentage of messages that are lost
-  seed: Seed = 1,                 // the same seed repeats a run exactly
-  runs: Count = 1,                // add up this many runs, with consecutive seeds
-  trace: Bool,                    // print what happens as it happens
+  primary: Behavior?,  // simulate only this kind of first primary, and not all three
+  fault_after: u32 = 0,  // how many requests the primary accepts before it goes bad
+  clients: Wanted = 3,  // how many clients vote at the same time, up to 1000
+  documents: Wanted = 20,  // how many documents each client votes on, up to 20000 requests in a run
+  delay: MaxDelay = 10,  // the longest that a message takes, in milliseconds
+  loss: Percent = 0,  // the percentage of messages that are lost
+  seed: Seed = 1,  // the same seed repeats a run exactly
+  runs: Count = 1,  // add up this many runs, with consecutive seeds
+  trace: Bool,  // print what happens as it happens
 }
+  where clients <= max_clients, "a run can have at most 1000 clients",
+    documents <= max_requests / clients,
+    "a run can have at most 20000 requests (clients times documents)"
 
 Options is cli.Cli { mode as "--mode", primary as "--primary" }
 
@@ -52,8 +61,8 @@ fn total_of_runs(options: Options, primary: Behavior, mode: Mode) -> Column {
 
   scenario = Scenario {
     mode,
-    clients: options.clients,
-    documents: options.documents,
+    clients: u32(options.clients),
+    documents: u32(options.documents),
     max_delay: options.delay,
     loss: options.loss,
     primary,

@@ -909,10 +909,62 @@ test "a run that's too large is refused before it starts, and the limit is named
     ("--clients 1001 --documents 1", "1000", "20000"),
     ("--clients 3 --documents 6667 --trace", "20000", "1000"),
     ("--clients 4294967295 --documents 4294967295", "1000", "20000"),
+    ("--documents 20001 --clients 1001", "1000", "20000"),
+    ("--clients 1 --documents 20001", "20000", "1000"),
+    ("--clients 1000 --documents 21", "20000", "1000"),
+    ("--clients 2 --documents 2147483648", "20000", "1000"),
+    ("--clients 9223372036854775807", "1000", "20000"),
+    ("--documents 9223372036854775807", "20000", "1000"),
   )
   with_tool(() => {
     result = run_command(options)
     expect result.exit_code == 2 and result.stdout == ""
     expect result.stderr.contains(limit) and not result.stderr.contains(other_limit)
+  })
+}
+
+test "each number of clients may have as many documents as make 20,000 requests, and no more" {
+  for clients in 1..=1000 {
+    most = 20_000 / clients
+    expect cli.parse<Options>("", [
+      "--clients={clients}",
+      "--documents={most}",
+      "--runs=9",
+    ]) succeeds
+    expect cli.parse<Options>("", ["--clients={clients}", "--documents={most + 1}"]) fails _
+  }
+}
+
+test "the help gives both limits" with scenarios {
+  with_tool(() => {
+    help = run_command("--help").stdout
+    expect help.contains("up to 1000") and help.contains("up to 20000 requests")
+  })
+}
+
+test "the limits are for one run, so --runs doesn't count toward them" with scenarios {
+  with_tool(() => {
+    result = run_command("--primary honest --delay 1 --clients 1000 --documents 1 --runs 21")
+    expect result == CommandResult {
+      exit_code: 0,
+      stdout: """
+        first primary                     honest
+        mode                           speculate
+        requests completed           21000/21000
+          fast, on four replies            21000
+          on a certificate                     0
+        requests retried                       0
+        leader replacements                    0
+        executions undone                0/84000
+        mean wait, fast (ms)                 3.0
+        mean wait, certificate (ms)            -
+        mean wait (ms)                       3.0
+        median wait (ms)                       3
+        99th percentile wait (ms)              3
+        longest wait (ms)                      3
+        messages per completion              8.0
+
+        """,
+    }
   })
 }
