@@ -28,7 +28,7 @@ These hold in both modes, with one faulty replica at most, and clients that foll
 - A replica complains once it has heard one request retried 3 times in view 0, 4 times in view 1, and
   so on. Two replicas' complaints end a view. The primary of view v is replica v mod 4.
 - So a primary is replaced for stalling a client, or in confirm mode for being caught lying. Otherwise
-  a liar stays, as with `--clients 1` and no loss. Heavy loss can unseat an honest primary.
+  a liar stays, as with `--clients 1` and no loss. Even 5% loss can unseat an honest primary.
 - Only replica 0 goes bad. A two-faced one's second face talks to one backup, which the seed picks,
   and to the odd-numbered clients. It orders differently whenever it leads.
 - `--fault-after` counts the requests in the history that replica 0 has accepted, even if it has been

@@ -35,15 +35,6 @@ Build it with `stet build`, which writes tmp/main. `--mode` is `speculate` by de
 Each column is a run with the same votes, in simulated time. A silent primary stops for good. A
 two-faced one tells one backup a different order from the other two.
 
-With an honest primary, speculating saves two hops and three quarters of the messages. With a replica
-down, every speculative request waits for a timeout and a certificate, so confirming first is quicker
-on average. A two-faced primary is replaced in both modes: in speculate mode after a client's retries,
-and in confirm mode as soon as two backups have caught it. Over 200 runs, the mean wait is then 23.8 ms
-with speculation and 26.7 ms without, and the 99th percentile is 119 ms against 76 ms.
-
-**A liar that only keeps one backup in the dark isn't caught this way,** since being behind is no
-conflict. With `--clients 1` and no loss, the two-faced primary does just that, and keeps its job.
-
     tmp/main --mode both --loss 10 --runs 100                        # a lossy network, over 100 seeds
     tmp/main --primary two-faced --clients 2 --documents 2 --trace   # watch one lie play out
     tmp/main --help                                                  # every option
@@ -65,6 +56,48 @@ keep whole histories, so the time grows with the square of a run's requests, and
 times requests. At 1,000 clients and 20,000 requests with no loss, a speculate column takes 25 to 90
 seconds and up to 5 GB, and a confirm column 35 to 70 seconds and up to 1.6 GB (slow/largest.sh). For
 large totals, use `--runs`, which adds up only the figures and a count of each different wait.
+
+## Which mode is quicker
+That depends on the run's length and on loss, so try figures like your own.
+
+    $ tmp/main --mode both --runs 200 | grep -E 'first|mode|four|^mean wait [(]|99th|messages'
+    first primary                     honest       honest       silent       silent    two-faced    two-faced
+    mode                           speculate      confirm    speculate      confirm    speculate      confirm
+      fast, on four replies            12000            -            0            -        11199            -
+    mean wait (ms)                      19.5         24.9         51.6         40.5         23.8         26.7
+    99th percentile wait (ms)             28           34          172          236          119           76
+    messages per completion              8.0         32.0         16.1         27.3         10.0         33.5
+
+With an honest primary and no loss, speculating saves two hops and three quarters of the messages.
+With a replica down, every speculative request waits for a timeout and a certificate, so over these 20
+documents confirming first is quicker on average. A two-faced primary is replaced in both modes: in
+speculate mode after a client's retries, and in confirm mode as soon as two backups have caught it. The
+mean wait is then 23.8 ms with speculation and 26.7 ms without, and the 99th percentile is 119 ms
+against 76 ms.
+
+**A liar that only keeps one backup in the dark isn't caught this way,** since being behind is no
+conflict. With `--clients 1` and no loss, the two-faced primary does just that, and keeps its job.
+
+**The two-faced figures favor speculation because a replaced liar does no more harm as a backup.** It
+answers like an honest one, so 11,199 of those 12,000 requests are fast. For a replica that goes on
+withholding its replies, read the silent columns.
+
+**In a short run with a replica down, confirming first is slower:** 97.3 ms against 86.5 ms with three
+documents. Its longer timeouts delay the leader change, and few requests follow to make up for that.
+Under a two-faced primary, it's then the quicker one.
+
+    $ tmp/main --mode both --runs 200 --documents 3 | grep -E 'first|mode|^mean wait [(]'
+    first primary                   honest     honest     silent     silent  two-faced  two-faced
+    mode                         speculate    confirm  speculate    confirm  speculate    confirm
+    mean wait (ms)                    19.4       24.6       86.5       97.3       48.1       36.8
+
+**With 10% loss, confirming first is quicker even under an honest primary:** 34.0 ms against 35.2 ms.
+A fast completion needs all four replies, where a confirmed one needs any two.
+
+    $ tmp/main --mode both --runs 200 --loss 10 | grep -E 'first|mode|^mean wait [(]'
+    first primary                     honest       honest       silent       silent    two-faced    two-faced
+    mode                           speculate      confirm    speculate      confirm    speculate      confirm
+    mean wait (ms)                      35.2         34.0         86.3         63.0         39.8         36.4
 
 ## What's proved
 ### With one faulty replica at most
@@ -151,6 +184,7 @@ These apply to both modes, unless they say otherwise.
   `--trace`. The median and the 99th percentile are also compared with their definition. The seeds of
   `--runs`, the same votes in both modes, the timeouts, the trace's lines, the warnings and the other
   exit codes are only tested too, as is that every run within the limits is accepted.
+- test/readme.sh runs the commands whose output is shown here, and checks the waits that are quoted.
 - src/attacks.tests plays a liar that also controls the network. In speculate mode, it also plays the
   published attack on Zyzzyva's own leader change.
 
