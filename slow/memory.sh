@@ -43,4 +43,7 @@ for mode in speculate confirm; do
   measure $mode --clients 1 --documents 20000 --primary two-faced
 done
 
+# --runs has no limit, and with so long a delay, nearly every wait is different.
+measure confirm --clients 1 --documents 10 --primary honest --delay 4294967295 --runs 2000000
+
 [ "$failures" -eq 0 ]
