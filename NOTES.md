@@ -14,6 +14,8 @@ These hold in both modes, with one faulty replica at most, and clients that foll
 7. In confirm mode, no honest replica ever undoes anything that it has executed.
 8. A column shows waits only if every one of its requests completed.
 9. No run starts with more than 1,000 clients or 20,000 requests.
+10. With no loss, a column fits in 5 GB in speculate mode and 2 GB in confirm mode, whatever the delay,
+    the primary, `--fault-after` and `--runs`.
 
 ## Other rules
 ### In both modes

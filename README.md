@@ -51,11 +51,21 @@ figures, so standard error says so for each silent or two-faced column that has 
     speculate: two-faced, speculate: the primary never went bad in 1 of 1 runs
 
 **A run can have up to 1,000 clients and 20,000 requests,** which is clients times documents. A larger
-one is refused with exit code 2, and `--runs` doesn't count toward either limit. Messages
-keep whole histories, so the time grows with the square of a run's requests, and memory with clients
-times requests. At 1,000 clients and 20,000 requests with no loss, a speculate column takes 25 to 90
-seconds and up to 5 GB, and a confirm column 35 to 70 seconds and up to 1.6 GB (slow/largest.sh). For
-large totals, use `--runs`, which adds up only the figures and a count of each different wait.
+one is refused with exit code 2, and `--runs` doesn't count toward either limit.
+
+With no loss, a column has to fit in 5 GB in speculate mode and 2 GB in confirm mode. These are the
+most that slow/memory.sh measured for 20,000 requests, over each kind of primary, short and long
+delays, and early and late faults:
+
+| | Speculate | Confirm |
+|-|-|-|
+| 1,000 clients | 50 MB, 4 s | 100 MB, 22 s |
+| 1 client, and a two-faced primary | 10 MB, 3 s | 300 MB, 10 s |
+
+Messages share their histories but are compared whole, so the time grows with the square of a run's
+requests. For large totals, use `--runs`, which adds up only the figures and a count of each different
+wait. That took 650 MB for 5,000,000 requests with the longest delay. Past that many requests, with a
+`--delay` over 100,000, a column goes through its runs twice, to find its percentiles in less memory.
 
 ## Which mode is quicker
 That depends on the run's length and on loss, so try figures like your own.
@@ -156,7 +166,9 @@ In both modes:
   no table or warning (src/simulation.stet, src/main.stet).
 - A wait row shows "-" if its column's figures have fewer completions than requests (src/report.stet).
 - No run starts with more than 1,000 clients or 20,000 requests (src/main.stet).
-- Adding one run's figures to the total loses none of them (src/stats.stet).
+- Adding one run's figures to the total loses none of them. Where a column is run twice, its waits are
+  rounded first, and that keeps them in order (src/stats.stet). That its table is still exact is only
+  tested.
 
 The proofs stop there. They don't say that any request completes, or that the program never panics or
 runs out of memory.
@@ -184,6 +196,7 @@ These apply to both modes, unless they say otherwise.
   `--trace`. The median and the 99th percentile are also compared with their definition. The seeds of
   `--runs`, the same votes in both modes, the timeouts, the trace's lines, the warnings and the other
   exit codes are only tested too, as is that every run within the limits is accepted.
+- **Memory** is only measured, by running slow/memory.sh by hand.
 - test/readme.sh runs the commands whose output is shown here, and checks the waits that are quoted.
 - src/attacks.tests plays a liar that also controls the network. In speculate mode, it also plays the
   published attack on Zyzzyva's own leader change.

@@ -1,5 +1,5 @@
 #!/bin/sh
-# Runs the largest runs that README.md names, in both modes, which takes about five minutes and 5 GB.
+# Runs the largest runs that README.md names, in both modes, which takes about a minute and a half.
 # Run it from the project's top, after `stet build`. The program exits with 0 only if every request
 # completed and the audit passed.
 set -eu

@@ -7,6 +7,7 @@ import ./mode { Mode }
 import ./network { MaxDelay, Percent }
 import ./report { Column, comparison, warnings }
 import ./simulation { Count, Scenario, Seed, run }
+import ./stats { Rounding, Step }
 
 type ModeChoice = speculate | confirm | both
 
@@ -54,7 +55,26 @@ claim before run(scenario, _, _) {
   scenario.clients <= 1000 and scenario.clients * scenario.documents <= 20_000
 }
 
-fn total_of_runs(options: Options, primary: Behavior, mode: Mode) -> Column {
+// A count of each different wait fits in memory unless both the requests and the delay pass these.
+const max_counted_requests = 5_000_000
+const max_steps_in_delay = 100_000
+
+fn Options.wait_step(self) -> Step {
+  if @clients * @documents * @runs <= max_counted_requests { return 1 }
+  Int(@delay).ceil_div(max_steps_in_delay)
+}
+
+// Counts the waits in steps, which shows which step each percentile lies in. If a step is over 1
+// ms, it then repeats the runs, to count those steps' waits exactly.
+fn exact_column(options: Options, primary: Behavior, mode: Mode, step: Step) -> Column {
+  rough = total_of_runs(options, primary, mode, Rounding { step })
+  if step == 1 or rough.stats.is_given_up() { return rough }
+
+  rounding = Rounding { step, exact: rough.percentiles() }
+  total_of_runs(Options { ..options, trace: false }, primary, mode, rounding)
+}
+
+fn total_of_runs(options: Options, primary: Behavior, mode: Mode, rounding: Rounding) -> Column {
   // A broken rule is reported with the seed that repeats it.
   claim if fails broken { run(seed: broken.seed) failed _ }
   claim if succeeds { run never failed }
@@ -76,7 +96,7 @@ fn total_of_runs(options: Options, primary: Behavior, mode: Mode) -> Column {
       Console.print("{primary.title} primary, seed {seed}{mode.suffix}")
     }
 
-    stats = run(scenario, seed, (now, news) => {
+    var stats = run(scenario, seed, (now, news) => {
       if options.trace {
         Console.print("{"{now}".pad_start(6)} ms  {news.describe()}")
       }
@@ -85,6 +105,7 @@ fn total_of_runs(options: Options, primary: Behavior, mode: Mode) -> Column {
     }
 
     if options.trace { Console.print("") }
+    stats.round_waits(rounding)
     total.add_run(seed, stats)
   }
 
@@ -99,7 +120,10 @@ fn main() -> u8 {
   options = cli.read<Options>("speculate") catch e { return cli.report(e) }
   primaries = Behavior.all.filter(primary => options.primary is none or options.primary == primary)
   kinds = primaries.flat_map(primary => options.mode.modes().map(mode => (primary, mode)))
-  columns = kinds.map(((primary, mode)) => total_of_runs(options, primary, mode)) catch broken {
+  step = options.wait_step()
+  columns = kinds.map(
+    ((primary, mode)) => exact_column(options, primary, mode, step)
+  ) catch broken {
     return broken.report()
   }
 

@@ -968,3 +968,54 @@ test "the limits are for one run, so --runs doesn't count toward them" with scen
     }
   })
 }
+
+type SomeStep = Int where 2 <= it <= 5000
+
+test "a column whose waits are counted in steps has the same figures, from fewer counts" (
+  seed: u32,
+  step: SomeStep,
+) {
+  options = Options {
+    documents: 12,
+    delay: 1000,
+    loss: 10,
+    seed,
+    runs: 3,
+    primary: none,
+    trace: false,
+  }
+
+  mode = each(Mode.all)
+  stepped = exact_column(options, :two_faced, mode, step)
+  plain = exact_column(options, :two_faced, mode, 1)
+  expect comparison([stepped]) == comparison([plain])
+
+  // Only the two percentiles' steps are counted by the millisecond.
+  exact = stepped.stats.all_waits().counts.keys().filter(wait => wait % step != 0)
+  expect Set.of(exact.map(wait => wait / step)).size <= 2
+}
+
+test "repeating the runs doesn't repeat their trace" with scenarios {
+  options = Options { documents: 1, primary: none, trace: true }
+  scenarios.run(
+    () => u8(exact_column(options, :honest, :speculate, 7).runs),
+    autostart: false,
+    () => { expect traces(run_command("")).size == 1 },
+  )
+}
+
+test "runs are repeated only past 5,000,000 requests and a delay of 100,000 ms" {
+  most = Options {
+    clients: 1000,
+    documents: 20,
+    delay: 4294967295,
+    runs: 250,
+    primary: none,
+    trace: false,
+  }
+
+  expect most.wait_step() == 1
+  expect Options { ..most, runs: 251 }.wait_step() == 42_950
+  expect Options { ..most, runs: 4294967295, delay: 100_000 }.wait_step() == 1
+  expect Options { ..most, runs: 4294967295, delay: 100_001 }.wait_step() == 2
+}

@@ -2,9 +2,12 @@
 import unicode
 import ./fault { Behavior }
 import ./mode { Mode }
-import ./network { Percent }
+import ./network { Milliseconds, Percent }
 import ./simulation { Seed, timeouts_before_giving_up }
 import ./stats { Stats }
+
+const median: Percent = 50
+const tail: Percent = 99
 
 // The runs of one kind of primary in one mode, added up.
 pub data Column {
@@ -23,6 +26,11 @@ pub fn Column.add_run(edit self, seed: Seed, stats: Stats) {
     @given_up += 1
     if @first_given_up is none { @first_given_up = seed }
   }
+}
+
+// Returns the percentiles that the table shows.
+pub fn Column.percentiles(self) -> List<Milliseconds> {
+  [median, tail].filter_map(percent => @stats.all_waits().percentile(percent))
 }
 
 fn Column.name(self) -> LogLine { "{@primary.title}, {@mode.name}" }
@@ -84,8 +92,8 @@ fn Row.cell(self, mode: Mode, stats: Stats) -> Text {
     :fast_wait => mean(stats.fast.total, stats.fast.count)
     :certified_wait => mean(stats.certified.total, stats.certified.count)
     :mean_wait => mean(stats.all_waits().total, stats.completed())
-    :median_wait => percentile(stats, 50)
-    :tail_wait => percentile(stats, 99)
+    :median_wait => percentile(stats, median)
+    :tail_wait => percentile(stats, tail)
     :longest_wait => if stats.completed() == 0 { "-" } else { "{stats.all_waits().longest}" }
     :messages => mean(stats.messages, stats.completed())
   }
