@@ -59,8 +59,8 @@ delays, and early and late faults:
 
 | | Speculate | Confirm |
 |-|-|-|
-| 1,000 clients | 50 MB, 4 s | 100 MB, 22 s |
-| 1 client, and a two-faced primary | 10 MB, 3 s | 300 MB, 10 s |
+| 1,000 clients | 50 MB, 4 s | 100 MB, 23 s |
+| 1 client, and a two-faced primary | 10 MB, 3 s | 300 MB, 12 s |
 
 Messages share their histories but are compared whole, so the time grows with the square of a run's
 requests. For large totals, use `--runs`, which adds up only the figures and a count of each different
