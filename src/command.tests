@@ -100,3 +100,5 @@ pub fn summary(result: CommandResult) -> Text {
 
   lines.join("\n")
 }
+
+pub fn number(word: Str) -> Int { word.to_int() else panic("the output has a number here") }
