@@ -122,3 +122,34 @@ test "a liar that only keeps one backup in the dark isn't caught" with scenarios
       waits: mean 5.0, median 5, 99th 5, longest 5
     """
 }
+
+// A history's first block is full at 128 requests.
+test "a primary that goes silent on a long history is replaced once" with scenarios {
+  result = run_cleanly(
+    "--primary silent --mode both --delay 1 --clients 1 --documents 130 --fault-after 128"
+  )
+  expect cells(result, "leader replacements") == ["1", "1"]
+  expect summary(result) == """
+    silent, speculate: completed 130/130, fast 128, certified 2
+      retried 1, replacements 1, undone 0/518, messages 8.5
+      waits: fast 3.0, certified 14.0, mean 3.2, median 3, 99th 6, longest 22
+    silent, confirm: completed 130/130
+      retried 1, replacements 1, undone 0/517, messages 32.9
+      waits: mean 5.2, median 5, 99th 5, longest 29
+    """
+}
+
+test "a lie that ends a history's first block is undone, or never executed" with scenarios {
+  result = run_cleanly(
+    "--primary two-faced --mode both --delay 1 --clients 2 --documents 70 --fault-after 126"
+  )
+  expect cells(result, "executions undone") == ["1/547", "0/544"]
+  expect summary(result) == """
+    two-faced, speculate: completed 140/140, fast 138, certified 2
+      retried 2, replacements 1, undone 1/547, messages 8.8
+      waits: fast 3.1, certified 6.0, mean 3.2, median 3, 99th 7, longest 17
+    two-faced, confirm: completed 140/140
+      retried 2, replacements 1, undone 0/544, messages 32.6
+      waits: mean 5.1, median 5, 99th 9, longest 11
+    """
+}

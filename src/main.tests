@@ -21,10 +21,11 @@ test "a broken rule is reported with the run that repeats it, and exits with 3" 
   })
 }
 
-test "a number out of range is refused" with scenarios {
+test "a number out of range is refused, and its option is named" with scenarios {
   for option in ["--clients 0", "--documents 0", "--delay 0", "--loss 101", "--runs 0"] {
     result = run_tool(option)
     expect result.exit_code == 2 and result.stdout == ""
+    expect result.stderr.contains(option.cut(' ').0)
   }
 }
 

@@ -31,25 +31,32 @@ test "a trace tells when a primary goes silent" with scenarios {
 
 test "a trace tells of the lie, the certificate, the leader change and the rollback"
     with scenarios {
-  result = run_tool("--primary two-faced --trace --clients 2 --documents 1 --delay 1")
-  expect result.stdout.starts_with("""
-    two-faced primary, seed 1
-         1 ms  replica 0 turns two-faced, and lies to replica 3
-         4 ms  client 0 has three matching replies, and sends a certificate
-         4 ms  client 1 retries
-         6 ms  client 0 completes on a certificate in 6 ms: approve document 0 -> needs second
-         8 ms  client 1 retries
-        12 ms  client 1 retries
-        14 ms  replica 1 gives up on view 0
-        14 ms  replica 2 gives up on view 0
-        14 ms  replica 3 gives up on view 0
-        15 ms  replica 1 enters view 1 under replica 1
-        16 ms  client 1 retries
-        16 ms  replica 2 enters view 1 under replica 1
-        16 ms  replica 3 enters view 1 under replica 1, and undoes 1 request
-        17 ms  client 1 completes fast in 17 ms: approve document 0 -> approved
-    """)
+  result = run_cleanly("--primary two-faced --delay 1 --clients 2 --documents 1 --trace")
+  expect traces(result) == [
+    """
+      two-faced primary, seed 1
+           1 ms  replica 0 turns two-faced, and lies to replica 3
+           4 ms  client 0 has three matching replies, and sends a certificate
+           4 ms  client 1 retries
+           6 ms  client 0 completes on a certificate in 6 ms: approve document 0 -> needs second
+           8 ms  client 1 retries
+          12 ms  client 1 retries
+          14 ms  replica 1 gives up on view 0
+          14 ms  replica 2 gives up on view 0
+          14 ms  replica 3 gives up on view 0
+          15 ms  replica 1 enters view 1 under replica 1
+          16 ms  client 1 retries
+          16 ms  replica 2 enters view 1 under replica 1
+          16 ms  replica 3 enters view 1 under replica 1, and undoes 1 request
+          17 ms  client 1 completes fast in 17 ms: approve document 0 -> approved
+      """,
+  ]
   expect cells(result, "executions undone") == ["1/7"]
+  expect summary(result) == """
+    two-faced, speculate: completed 2/2, fast 1, certified 1
+      retried 1, replacements 1, undone 1/7, messages 55.5
+      waits: fast 17.0, certified 6.0, mean 11.5, median 6, 99th 17, longest 17
+    """
 }
 
 test "a trace tells who catches the lie, and then of the leader change" with scenarios {

@@ -137,6 +137,18 @@ test "the first seed that was given up is the first that ran, and not the smalle
     == ["speculate: honest, speculate: 2 of 2 runs given up, the first with seed 4294967295"]
 }
 
+test "runs that were given up add up past the largest seed" with scenarios {
+  result = run_tool("--primary silent --delay 1 --loss 100 --clients 1 --seed 4294967295 --runs 2")
+  expect cells(result, "requests completed") == ["0/40"]
+  expect result.exit_code == 1
+  expect result.stderr.contains("2 of 2 runs given up, the first with seed 4294967295")
+  expect summary(result) == """
+    silent, speculate: completed 0/40, fast 0, certified 0
+      retried 2, replacements 0, undone 0/0
+      waits: none
+    """
+}
+
 test "a primary that never went bad isn't passed off as a bad one" with scenarios {
   result = run_tool("--delay 1 --fault-after 100 --runs 2")
   expect cells(result, "leader replacements") == ["0", "0", "0"]
@@ -190,5 +202,21 @@ test "a primary that hears nothing never goes bad, which is told after what was 
     speculate: silent, speculate: the primary never went bad in 1 of 1 runs
     speculate: two-faced, speculate: the primary never went bad in 1 of 1 runs
 
+    """
+}
+
+test "a primary can go bad in one mode, and not in the other" with scenarios {
+  result =
+    run_tool("--primary silent --mode both --delay 1 --clients 1 --documents 2 --fault-after 2")
+  expect result.exit_code == 0
+  expect result.stderr
+    == "speculate: silent, speculate: the primary never went bad in 1 of 1 runs\n"
+  expect summary(result) == """
+    silent, speculate: completed 2/2, fast 2, certified 0
+      retried 0, replacements 0, undone 0/8, messages 8.0
+      waits: fast 3.0, mean 3.0, median 3, 99th 3, longest 3
+    silent, confirm: completed 2/2
+      retried 0, replacements 0, undone 0/7, messages 30.0
+      waits: mean 5.0, median 5, 99th 5, longest 5
     """
 }

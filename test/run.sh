@@ -45,6 +45,24 @@ expect_row 'leader replacements 200'
 "$PROGRAM" --mode confirm --primary two-faced --clients 1 --documents 2100 > out
 expect_row 'leader replacements 0'
 
+# The largest run, with nothing wrong.
+"$PROGRAM" --primary honest --delay 1 --clients 1000 --documents 20 > out
+expect_row 'first primary honest'
+expect_row 'mode speculate'
+expect_row 'requests completed 20000/20000'
+expect_row ' fast, on four replies 20000'
+expect_row ' on a certificate 0'
+expect_row 'requests retried 0'
+expect_row 'leader replacements 0'
+expect_row 'executions undone 0/80000'
+expect_row 'mean wait, fast (ms) 3.0'
+expect_row 'mean wait, certificate (ms) -'
+expect_row 'mean wait (ms) 3.0'
+expect_row 'median wait (ms) 3'
+expect_row '99th percentile wait (ms) 3'
+expect_row 'longest wait (ms) 3'
+expect_row 'messages per completion 8.0'
+
 # The largest run, with a leader change once the history is long.
 "$PROGRAM" --clients 1000 --documents 20 --primary two-faced --fault-after 18000 --delay 1 > out
 expect_row 'requests completed 20000/20000'
