@@ -2,10 +2,11 @@
 import cli
 import io
 import ./audit { Violation }
+import ./column { Column }
 import ./fault { Behavior }
 import ./mode { Mode }
 import ./network { MaxDelay, Percent }
-import ./report { Column, comparison, warnings }
+import ./report { comparison, warnings }
 import ./simulation { Count, Scenario, Seed, run }
 import ./stats { Rounding, Step }
 
@@ -70,7 +71,7 @@ fn exact_column(options: Options, primary: Behavior, mode: Mode, step: Step) -> 
   rough = total_of_runs(options, primary, mode, Rounding { step })
   if step == 1 or rough.stats.is_given_up() { return rough }
 
-  rounding = Rounding { step, exact: rough.percentiles() }
+  rounding = Rounding { step, exact: rough.stats.percentiles() }
   total_of_runs(Options { ..options, trace: false }, primary, mode, rounding)
 }
 
@@ -96,7 +97,7 @@ fn total_of_runs(options: Options, primary: Behavior, mode: Mode, rounding: Roun
       Console.print("{primary.title} primary, seed {seed}{mode.suffix}")
     }
 
-    var stats = run(scenario, seed, (now, news) => {
+    var finished = run(scenario, seed, (now, news) => {
       if options.trace {
         Console.print("{"{now}".pad_start(6)} ms  {news.describe()}")
       }
@@ -105,8 +106,8 @@ fn total_of_runs(options: Options, primary: Behavior, mode: Mode, rounding: Roun
     }
 
     if options.trace { Console.print("") }
-    stats.round_waits(rounding)
-    total.add_run(seed, stats)
+    finished.stats.round_waits(rounding)
+    total.add_run(seed, finished)
   }
 
   total

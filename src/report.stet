@@ -1,39 +1,10 @@
 // Lays out what runs cost as a table, and warns of what it leaves out.
 import unicode
-import ./fault { Behavior }
+import ./column { Column }
 import ./mode { Mode }
-import ./network { Milliseconds, Percent }
-import ./simulation { Seed, timeouts_before_giving_up }
-import ./stats { Stats }
-
-const median: Percent = 50
-const tail: Percent = 99
-
-// The runs of one kind of primary in one mode, added up.
-pub data Column {
-  primary: Behavior,
-  mode: Mode,
-  stats: Stats = Stats {},
-  runs: Size = 0,
-  given_up: Size = 0,
-  first_given_up: Seed? = none,
-}
-
-pub fn Column.add_run(edit self, seed: Seed, stats: Stats) {
-  @stats.add(stats)
-  @runs += 1
-  if stats.is_given_up() {
-    @given_up += 1
-    if @first_given_up is none { @first_given_up = seed }
-  }
-}
-
-// Returns the percentiles that the table shows.
-pub fn Column.percentiles(self) -> List<Milliseconds> {
-  [median, tail].filter_map(percent => @stats.all_waits().percentile(percent))
-}
-
-fn Column.name(self) -> LogLine { "{@primary.title}, {@mode.name}" }
+import ./network { Percent }
+import ./simulation { timeouts_before_giving_up }
+import ./stats { Stats, median, tail }
 
 // Returns what the table alone would hide.
 pub fn warnings(columns: [Column]) -> List<LogLine> {
@@ -49,7 +20,7 @@ pub fn warnings(columns: [Column]) -> List<LogLine> {
   }
 
   for column in columns {
-    faultless = column.runs - column.stats.went_bad
+    faultless = column.runs - column.went_bad
     if column.primary == :honest or faultless == 0 { continue }
     lines.push("{column.name()}: the primary never went bad in {faultless} of {column.runs} runs")
   }
@@ -57,21 +28,21 @@ pub fn warnings(columns: [Column]) -> List<LogLine> {
   lines
 }
 
-table Row        | label: Str                    | is_wait: Bool {
-  mode           | "mode"                        | false
-  completed      | "requests completed"          | false
-  fast           | "  fast, on four replies"     | false
-  certified      | "  on a certificate"          | false
-  retried        | "requests retried"            | false
-  replacements   | "leader replacements"         | false
-  undone         | "executions undone"           | false
-  fast_wait      | "mean wait, fast (ms)"        | true
-  certified_wait | "mean wait, certificate (ms)" | true
-  mean_wait      | "mean wait (ms)"              | true
-  median_wait    | "median wait (ms)"            | true
-  tail_wait      | "99th percentile wait (ms)"   | true
-  longest_wait   | "longest wait (ms)"           | true
-  messages       | "messages per completion"     | false
+table Row        | label: Str                    | is_wait: Bool | is_speculate_only: Bool {
+  mode           | "mode"                        | false         | false
+  completed      | "requests completed"          | false         | false
+  fast           | "  fast, on four replies"     | false         | true
+  certified      | "  on a certificate"          | false         | true
+  retried        | "requests retried"            | false         | false
+  replacements   | "leader replacements"         | false         | false
+  undone         | "executions undone"           | false         | false
+  fast_wait      | "mean wait, fast (ms)"        | true          | true
+  certified_wait | "mean wait, certificate (ms)" | true          | true
+  mean_wait      | "mean wait (ms)"              | true          | false
+  median_wait    | "median wait (ms)"            | true          | false
+  tail_wait      | "99th percentile wait (ms)"   | true          | false
+  longest_wait   | "longest wait (ms)"           | true          | false
+  messages       | "messages per completion"     | false         | false
 }
 
 fn Row.cell(self, mode: Mode, stats: Stats) -> Text {
@@ -79,7 +50,7 @@ fn Row.cell(self, mode: Mode, stats: Stats) -> Text {
   claim if @label.contains("wait") and stats.completed() < stats.requests { result == "-" }
 
   if @is_wait and stats.is_given_up() { return "-" }
-  if mode == :confirm and self is :fast | :certified | :fast_wait | :certified_wait { return "-" }
+  if @is_speculate_only and mode != :speculate { return "-" }
 
   match self {
     :mode => mode.name

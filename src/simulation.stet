@@ -110,8 +110,11 @@ pub proof fn every_run_has_real_evidence(
   }
 }
 
+// What one run cost, and whether replica 0 turned bad in it.
+pub data Run { stats: Stats, went_bad: Bool }
+
 // Fails as soon as the audit sees a rule broken.
-pub fn run(scenario: Scenario, seed: Seed, tell: fn(Milliseconds, News)) -> Stats {
+pub fn run(scenario: Scenario, seed: Seed, tell: fn(Milliseconds, News)) -> Run {
   claim if succeeds {
     Audit.see_completion never failed and Audit.see_replica never failed
   }
@@ -130,14 +133,15 @@ pub fn run(scenario: Scenario, seed: Seed, tell: fn(Milliseconds, News)) -> Stat
     for news in replace(edit simulation.news, []) { tell(simulation.network.now, news) }
   }
 
-  Stats {
+  stats = Stats {
     ..simulation.stats,
     messages: simulation.network.sent,
     leader_replacements: simulation.audit.leader_replacements(),
-    went_bad: if simulation.faulty is none { 0 } else { 1 },
     executed: simulation.audit.executed,
     undone: simulation.audit.undone,
   }
+
+  Run { stats, went_bad: simulation.faulty is not none }
 }
 
 fn Simulation.new(scenario: Scenario, seed: Seed) -> Simulation {

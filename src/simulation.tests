@@ -13,7 +13,7 @@ const calm = Scenario {
 }
 
 fn run_quietly(scenario: Scenario, seed: Seed) -> Stats {
-  run(scenario, seed, (_, _) => {})
+  run(scenario, seed, (_, _) => {}).stats
 }
 
 test "with nothing wrong, every request is fast and takes three hops" (seed: u32) {
@@ -44,7 +44,7 @@ test "in confirm mode, a silent primary is replaced once, and the rest execute e
 
 test "a seed repeats its run" (seed: u32) {
   lossy = Scenario { ..calm, mode: each(Mode.all), loss: 10 }
-  expect run_quietly(lossy, seed) == run_quietly(lossy, seed)
+  expect run(lossy, seed, (_, _) => {}) == run(lossy, seed, (_, _) => {})
 }
 
 test "every request completes though messages are lost" (seed: u32) {
@@ -119,11 +119,12 @@ test "on a very bad network, primaries are given longer until requests complete"
 test "a client times out after three or five delays and 1 ms, and is given 1,000 timeouts" {
   (mode, timeout) = each((Mode.speculate, 31), (Mode.confirm, 51))
   var retried_at = List<Milliseconds>()
-  stats = run(Scenario { ..calm, mode, clients: 1, loss: 100 }, 1, (now, _) => retried_at.push(now))
+  cut_off = Scenario { ..calm, mode, clients: 1, loss: 100 }
+  finished = run(cut_off, 1, (now, _) => retried_at.push(now))
   expect retried_at == List.filled_by(1000, index => Milliseconds(timeout * (index + 1)))
 
   // Lost messages are counted too: the request, and then each retry to all four replicas.
-  expect stats.messages == 1 + 1000 * 4
+  expect finished.stats.messages == 1 + 1000 * 4
 }
 
 test "a completion starts the 1,000 timeouts again" {

@@ -1,6 +1,10 @@
 // What a run cost.
 import ./network { Milliseconds, Percent }
 
+// The two percentiles that the table shows.
+pub const median: Percent = 50
+pub const tail: Percent = 99
+
 // A group of completed requests, and how long their clients waited.
 pub data Waits {
   count: Size = 0,
@@ -80,8 +84,6 @@ pub data Stats {
   retried: Size = 0,
   messages: Size = 0,
   leader_replacements: Size = 0,
-  // How many runs had replica 0 turn bad.
-  went_bad: Size = 0,
   // These two are summed over the honest replicas.
   executed: Size = 0,
   undone: Size = 0,
@@ -96,6 +98,11 @@ pub fn Stats.all_waits(self) -> Waits {
   all.add(@certified)
   all.add(@confirmed)
   all
+}
+
+// Returns the percentiles that the table shows.
+pub fn Stats.percentiles(self) -> List<Milliseconds> {
+  [median, tail].filter_map(percent => @all_waits().percentile(percent))
 }
 
 // Leaves fewer different waits to count. Only the percentiles change.
@@ -122,7 +129,6 @@ pub fn Stats.add(edit self, other: Stats) {
     and @retried == old @retried + other.retried
     and @messages == old @messages + other.messages
     and @leader_replacements == old @leader_replacements + other.leader_replacements
-    and @went_bad == old @went_bad + other.went_bad
     and @executed == old @executed + other.executed
     and @undone == old @undone + other.undone
 
@@ -133,7 +139,6 @@ pub fn Stats.add(edit self, other: Stats) {
   @retried += other.retried
   @messages += other.messages
   @leader_replacements += other.leader_replacements
-  @went_bad += other.went_bad
   @executed += other.executed
   @undone += other.undone
 }
