@@ -1,8 +1,15 @@
-// Adds up the runs that make one column of the table.
+// Makes the runs for one column of the table, and adds them up.
+import ./audit { Violation }
 import ./fault { Behavior }
 import ./mode { Mode }
-import ./simulation { Run, Seed }
+import ./simulation { Count, Run, Scenario, Seed, run }
 import ./stats { Stats }
+import ./trace { run_traced }
+
+// The runs to make for one column, which have consecutive seeds.
+pub data Series { scenario: Scenario, first_seed: Seed, runs: Count, is_traced: Bool }
+
+pub data BrokenRule { violation: Violation, primary: Behavior, mode: Mode, seed: Seed }
 
 // The runs of one kind of primary in one mode, added up.
 pub data Column {
@@ -18,7 +25,36 @@ pub data Column {
 
 pub fn Column.name(self) -> LogLine { "{@primary.title}, {@mode.name}" }
 
-pub fn Column.add_run(edit self, seed: Seed, finished: Run) {
+// `prepare` gets each run's figures before they're added.
+pub fn Column.of(series: Series, prepare: fn(edit Stats)) -> Column {
+  // A broken rule is reported with the seed that repeats it.
+  claim if fails broken { run(seed: broken.seed) failed _ }
+  claim if succeeds { run never failed }
+
+  Scenario { primary, mode, .. } = series.scenario
+  var column = Column { primary, mode }
+  for index in 0..series.runs {
+    seed = series.first_seed +% u32(index)
+    var finished = series.run_one(seed) catch violation {
+      fail BrokenRule { violation, primary, mode, seed }
+    }
+
+    prepare(edit finished.stats)
+    column.add_run(seed, finished)
+  }
+
+  column
+}
+
+fn Series.run_one(self, seed: Seed) -> Run {
+  if @is_traced {
+    run_traced(@scenario, seed)
+  } else {
+    run(@scenario, seed, (_, _) => {})
+  }
+}
+
+fn Column.add_run(edit self, seed: Seed, finished: Run) {
   // No run drops out of a count.
   claim @runs == old @runs + 1
     and @went_bad == old @went_bad + (if finished.went_bad { 1 } else { 0 })

@@ -1,14 +1,13 @@
 // The command. It reads the options, runs the simulation and prints what it cost.
 import cli
 import io
-import ./audit { Violation }
-import ./column { Column }
+import ./column { BrokenRule, Series }
 import ./fault { Behavior }
 import ./mode { Mode }
 import ./network { MaxDelay, Percent }
 import ./report { comparison, warnings }
+import ./rounding { column_within_memory }
 import ./simulation { Count, Scenario, Seed, run }
-import ./stats { Rounding, Step }
 
 type ModeChoice = speculate | confirm | both
 
@@ -45,72 +44,34 @@ data Options {
 
 Options is cli.Cli { mode as "--mode", primary as "--primary" }
 
-type BrokenRule { violation: Violation, primary: Behavior, mode: Mode, seed: Seed }
+// Returns the runs to make for each column, in the table's order.
+fn Options.all_series(self) -> List<Series> {
+  primaries = Behavior.all.filter(primary => @primary is none or @primary == primary)
+  primaries.flat_map(primary => @mode.modes().map(mode => @series(primary, mode)))
+}
 
-fn BrokenRule.report(self) -> u8 {
-  io.report(3, "speculate: {@primary.title}, seed {@seed}{@mode.suffix}: {@violation.message}")
+fn Options.series(self, primary: Behavior, mode: Mode) -> Series {
+  scenario = Scenario {
+    mode,
+    clients: u32(@clients),
+    documents: u32(@documents),
+    max_delay: @delay,
+    loss: @loss,
+    primary,
+    fault_after: @fault_after,
+  }
+
+  Series { scenario, first_seed: @seed, runs: @runs, is_traced: @trace }
+}
+
+fn report_broken(broken: BrokenRule) -> u8 {
+  BrokenRule { violation, primary, mode, seed } = broken
+  io.report(3, "speculate: {primary.title}, seed {seed}{mode.suffix}: {violation.message}")
 }
 
 // No run starts unless it's within the limits, which are what its memory was measured for.
 claim before run(scenario, _, _) {
   scenario.clients <= 1000 and scenario.clients * scenario.documents <= 20_000
-}
-
-// A count of each different wait fits in memory unless both the requests and the delay pass these.
-const max_counted_requests = 5_000_000
-const max_steps_in_delay = 100_000
-
-fn Options.wait_step(self) -> Step {
-  if @clients * @documents * @runs <= max_counted_requests { return 1 }
-  Int(@delay).ceil_div(max_steps_in_delay)
-}
-
-// Counts the waits in steps, which shows which step each percentile lies in. If a step is over 1
-// ms, it then repeats the runs, to count those steps' waits exactly.
-fn exact_column(options: Options, primary: Behavior, mode: Mode, step: Step) -> Column {
-  rough = total_of_runs(options, primary, mode, Rounding { step })
-  if step == 1 or rough.stats.is_given_up() { return rough }
-
-  rounding = Rounding { step, exact: rough.stats.percentiles() }
-  total_of_runs(Options { ..options, trace: false }, primary, mode, rounding)
-}
-
-fn total_of_runs(options: Options, primary: Behavior, mode: Mode, rounding: Rounding) -> Column {
-  // A broken rule is reported with the seed that repeats it.
-  claim if fails broken { run(seed: broken.seed) failed _ }
-  claim if succeeds { run never failed }
-
-  scenario = Scenario {
-    mode,
-    clients: u32(options.clients),
-    documents: u32(options.documents),
-    max_delay: options.delay,
-    loss: options.loss,
-    primary,
-    fault_after: options.fault_after,
-  }
-
-  var total = Column { primary, mode }
-  for index in 0..options.runs {
-    seed = options.seed +% u32(index)
-    if options.trace {
-      Console.print("{primary.title} primary, seed {seed}{mode.suffix}")
-    }
-
-    var finished = run(scenario, seed, (now, news) => {
-      if options.trace {
-        Console.print("{"{now}".pad_start(6)} ms  {news.describe()}")
-      }
-    }) catch violation {
-      fail BrokenRule { violation, primary, mode, seed }
-    }
-
-    if options.trace { Console.print("") }
-    finished.stats.round_waits(rounding)
-    total.add_run(seed, finished)
-  }
-
-  total
 }
 
 fn main() -> u8 {
@@ -119,13 +80,8 @@ fn main() -> u8 {
   claim if run failed _ { comparison never called and warnings never called }
 
   options = cli.read<Options>("speculate") catch e { return cli.report(e) }
-  primaries = Behavior.all.filter(primary => options.primary is none or options.primary == primary)
-  kinds = primaries.flat_map(primary => options.mode.modes().map(mode => (primary, mode)))
-  step = options.wait_step()
-  columns = kinds.map(
-    ((primary, mode)) => exact_column(options, primary, mode, step)
-  ) catch broken {
-    return broken.report()
+  columns = options.all_series().map(series => column_within_memory(series)) catch broken {
+    return report_broken(broken)
   }
 
   Console.print(comparison(columns).trim_end())

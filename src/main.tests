@@ -13,7 +13,7 @@ test "one request that doesn't complete, in any column, is enough to exit with 1
 test "a broken rule is reported with the run that repeats it, and exits with 3" with scenarios {
   (mode, name) = each((Mode.speculate, "seed 7"), (Mode.confirm, "seed 7, confirm first"))
   broken = BrokenRule { violation: :rolled_back, primary: :two_faced, mode, seed: 7 }
-  scenarios.run(() => broken.report(), autostart: false, () => {
+  scenarios.run(() => report_broken(broken), autostart: false, () => {
     expect run_command("") == CommandResult {
       exit_code: 3,
       stderr: "speculate: two-faced, {name}: a completed request was rolled back\n",
@@ -36,28 +36,6 @@ test "by default, the three kinds of primary are compared" with scenarios {
   expect cells(result, "requests completed") == ["60/60", "60/60", "60/60"]
   expect cells(result, "leader replacements") == ["0", "1", "1"]
   expect cells(run_tool("--primary two-faced"), "first primary") == ["two-faced"]
-}
-
-test "--runs adds up the runs of consecutive seeds, which differ" with scenarios {
-  options = "--primary two-faced --documents 3 --trace"
-  singles = [5, 6, 7].map(seed => run_tool("{options} --seed {seed}"))
-  together = run_tool("{options} --seed 5 --runs 3")
-  expect traces(together) == singles.flat_map(traces)
-
-  // The first line only names the seed.
-  expect Set.of(traces(together).map(trace => trace.lines()[1..].join("\n"))).size == 3
-
-  shares = singles.map(single => cells(single, "executions undone")[0].split('/').map(number))
-  expect shares.all(share => share[0] > 0)
-  expect cells(together, "executions undone")
-    == ["{shares.sum(share => share[0])}/{shares.sum(share => share[1])}"]
-}
-
-test "a run past the largest seed can be repeated by the seed that it shows" with scenarios {
-  options = "--primary two-faced --documents 3 --trace"
-  second = traces(run_tool("{options} --seed 4294967295 --runs 2"))[1]
-  [.., seed] = second.lines()[0].words().list() else panic("a trace begins with its seed")
-  expect traces(run_tool("{options} --seed {seed}")) == [second]
 }
 
 test "with both modes, each kind of primary has two columns" with scenarios {
@@ -83,16 +61,6 @@ test "with both modes, each kind of primary has two columns" with scenarios {
 
       """,
   }
-}
-
-test "confirm mode's runs add up" with scenarios {
-  result = run_cleanly("--primary honest --mode confirm --delay 1 --runs 3")
-  expect cells(result, "requests completed") == ["180/180"]
-  expect summary(result) == """
-    honest, confirm: completed 180/180
-      retried 0, replacements 0, undone 0/720, messages 32.0
-      waits: mean 5.0, median 5, 99th 5, longest 5
-    """
 }
 
 test "an unknown mode is refused" with scenarios {
@@ -153,55 +121,4 @@ test "the limits are for one run, so --runs doesn't count toward them" with scen
       retried 0, replacements 0, undone 0/84000, messages 8.0
       waits: fast 3.0, mean 3.0, median 3, 99th 3, longest 3
     """
-}
-
-type SomeStep = Int where 2 <= it <= 5000
-
-test "a column whose waits are counted in steps has the same figures, from fewer counts" (
-  seed: u32,
-  step: SomeStep,
-) {
-  options = Options {
-    documents: 12,
-    delay: 1000,
-    loss: 10,
-    seed,
-    runs: 3,
-    primary: none,
-    trace: false,
-  }
-
-  mode = each(Mode.all)
-  stepped = exact_column(options, :two_faced, mode, step)
-  plain = exact_column(options, :two_faced, mode, 1)
-  expect comparison([stepped]) == comparison([plain])
-
-  // Only the two percentiles' steps are counted by the millisecond.
-  exact = stepped.stats.all_waits().counts.keys().filter(wait => wait % step != 0)
-  expect Set.of(exact.map(wait => wait / step)).size <= 2
-}
-
-test "repeating the runs doesn't repeat their trace" with scenarios {
-  options = Options { documents: 1, primary: none, trace: true }
-  scenarios.run(
-    () => u8(exact_column(options, :honest, :speculate, 7).runs),
-    autostart: false,
-    () => { expect traces(run_command("")).size == 1 },
-  )
-}
-
-test "runs are repeated only past 5,000,000 requests and a delay of 100,000 ms" {
-  most = Options {
-    clients: 1000,
-    documents: 20,
-    delay: 4294967295,
-    runs: 250,
-    primary: none,
-    trace: false,
-  }
-
-  expect most.wait_step() == 1
-  expect Options { ..most, runs: 251 }.wait_step() == 42_950
-  expect Options { ..most, runs: 4294967295, delay: 100_000 }.wait_step() == 1
-  expect Options { ..most, runs: 4294967295, delay: 100_001 }.wait_step() == 2
 }

@@ -53,29 +53,6 @@ pub fn Waits.percentile(self, percent: Percent) -> Milliseconds? {
   none
 }
 
-pub type Step = Int where it >= 1
-
-// Waits are rounded down to a multiple of `step`, except where that multiple is in `exact`.
-pub data Rounding { step: Step, exact: List<Milliseconds> = [] }
-
-fn Rounding.apply(self, wait: Milliseconds) -> Milliseconds {
-  rounded = wait - wait % @step
-  if @exact.has(rounded) { wait } else { rounded }
-}
-
-// Rounding keeps waits in order, so a percentile of rounded waits is the true one, rounded.
-pub proof fn rounding_keeps_order(rounding: Rounding, a: Milliseconds, b: Milliseconds) {
-  require a <= b
-
-  claim rounding.apply(a) <= rounding.apply(b)
-}
-
-fn Waits.round(edit self, rounding: Rounding) {
-  for wait, count in replace(edit @counts, Map()) {
-    @counts.get_or_insert(rounding.apply(wait), 0) += count
-  }
-}
-
 pub data Stats {
   requests: i128 = 0,  // Clients times documents times runs may not fit in an Int.
   fast: Waits = Waits {},
@@ -98,19 +75,6 @@ pub fn Stats.all_waits(self) -> Waits {
   all.add(@certified)
   all.add(@confirmed)
   all
-}
-
-// Returns the percentiles that the table shows.
-pub fn Stats.percentiles(self) -> List<Milliseconds> {
-  [median, tail].filter_map(percent => @all_waits().percentile(percent))
-}
-
-// Leaves fewer different waits to count. Only the percentiles change.
-pub fn Stats.round_waits(edit self, rounding: Rounding) {
-  if rounding.step == 1 { return }
-  @fast.round(rounding)
-  @certified.round(rounding)
-  @confirmed.round(rounding)
 }
 
 spec fn Waits.is_sum_of(self, a: Waits, b: Waits) -> Bool {
