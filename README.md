@@ -153,8 +153,8 @@ In confirm mode:
 In both modes:
 - Matching replies have the same result, view and entire history (src/completion.stet).
 - A new view starts from the evidence in three replicas' reports: their certificates, and the history
-  that each two share. It drops a piece only to keep a conflicting one that ranks at least as high.
-  Evidence from a later view always ranks higher (src/opening.stet).
+  that each two have in common. It drops a piece only to keep a conflicting one that ranks at least as
+  high. Evidence from a later view always ranks higher (src/opening.stet).
 - A node's signing keys are always in its own name (src/client.stet, src/replica.stet,
   src/witness.stet).
 - Every reply that an honest replica signs has the result that its history gives, even after a

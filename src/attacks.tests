@@ -4,7 +4,7 @@ import random
 import ./audit { Audit }
 import ./client { Client }
 import ./fixtures { certificate, endorsement, order, shared, signed, spelled, spelling }
-import ./history { Request, conflict, extends, shared_size }
+import ./history { Request, common_size, conflicts_with, extends }
 import ./messages {
   Complaint, Envelope, Certificate, KeptCertificate, Order, Outbox, Report, SignedOrder,
   SignedReport, ToReplica, View, primary_of,
@@ -84,7 +84,7 @@ fn Arena.deliver(edit self, envelope: Envelope) {
       accepted = copy replica.witness.history
       replica.receive(message, edit outbox)
       witness = replica.witness
-      @dropped += accepted.size - shared_size(accepted, witness.history)
+      @dropped += accepted.size - common_size(accepted, witness.history)
       _ = @audit.see_replica(id, witness.history_view, witness.history, replica.executed())
     }
     :to_client(id, message) => if @clients[id].receive(message) is some(completion) {
@@ -242,7 +242,7 @@ test "in confirm mode, no lie and no schedule makes a replica undo or regret an 
       for replica in arena.replicas {
         executed = replica.witness.history[..replica.executed()]
         for other in arena.replicas {
-          expect not conflict(executed, other.witness.history[..other.executed()])
+          expect not conflicts_with(executed, other.witness.history[..other.executed()])
           if other.witness.history_view > replica.witness.history_view {
             expect extends(other.witness.history, executed)
           }

@@ -1,7 +1,7 @@
 // Watches the honest replicas and the clients from outside. It counts undone work, and stops a run
 // that breaks a rule. No node can see it.
 import ./approvals { Approvals, Outcome }
-import ./history { History, Request, conflict, extends, shared_size }
+import ./history { History, Request, common_size, conflicts_with, extends }
 import ./messages { Reply, View }
 import ./mode { Mode }
 import ./quorum { ReplicaId }
@@ -47,7 +47,7 @@ pub fn Audit.see_replica(
   if view > 0 { @opened_views.add(view) }
 
   edit seen = @replicas.get_or_insert(id, Sighting { view: 0, history: [], executed: 0 })
-  kept = shared_size(seen.history, history)
+  kept = common_size(seen.history, history)
   if view < seen.view or (kept < seen.history.size and view == seen.view) {
     fail Violation.rewritten
   }
@@ -67,7 +67,7 @@ pub fn Audit.see_replica(
 
 pub fn Audit.see_completion(edit self, reply: Reply) {
   history = reply.history.list()
-  if conflict(history, @completed) { fail Violation.conflict }
+  if conflicts_with(history, @completed) { fail Violation.conflict }
   while history.get(@completed.size) is some(request) {
     @completed.push(request)
     if @approvals.execute(request) is some(answer) { @outcomes[request] = answer.outcome }

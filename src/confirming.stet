@@ -71,10 +71,10 @@ fn Replica.check_for_lie(
 ) {
   claim @forges_nothing(outbox, old self, old outbox, none)
 
-  Endorsement { view, history } = endorsement.content
+  view = endorsement.content.view
   if @witness.mode != :confirm or @is_primary() or not @witness.is_active() { return }
   if view != @witness.view or @caught_view == view { return }
-  if not history.conflicts_with(@witness.history) { return }
+  if not endorsement.content.history.conflicts_with(@witness.history) { return }
 
   // A backup's word isn't enough, or one that lies could unseat every honest primary.
   is_signed_by_primary =

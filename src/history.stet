@@ -10,9 +10,11 @@ pub data Vote { number: Size, document: Size, verdict: Verdict }
 // A request keeps its client's signature wherever it goes, so a primary can't make one up.
 pub type Request = Signed<ClientId, Vote>
 
-// Histories are carried and compared whole, so nothing depends on a hash.
+// Histories are carried and compared whole, so nothing depends on a hash. Messages carry them as a
+// SharedHistory, which takes less memory and answers the same questions by the same names.
 pub type History = List<Request>
 
+// True if the history begins with the prefix, or equals it.
 pub fn extends(history: [Request], prefix: [Request]) -> Bool {
   claim result == prefix.is_prefix_of(history)
 
@@ -20,21 +22,23 @@ pub fn extends(history: [Request], prefix: [Request]) -> Bool {
 }
 
 // Two histories conflict if neither can grow into the other.
-pub fn conflict(a: [Request], b: [Request]) -> Bool { not extends(a, b) and not extends(b, a) }
+pub fn conflicts_with(a: [Request], b: [Request]) -> Bool {
+  not extends(a, b) and not extends(b, a)
+}
 
 // True if one history begins with the other.
 pub spec fn agree(a: [Request], b: [Request]) -> Bool { a.is_prefix_of(b) or b.is_prefix_of(a) }
 
-// True if `shared` is the longest history that both begin with.
-pub spec fn is_shared(a: [Request], b: [Request], shared: [Request]) -> Bool {
-  shared.is_prefix_of(a)
-    and shared.is_prefix_of(b)
-    and (shared.size == a.size or shared.size == b.size or a[shared.size] != b[shared.size])
+// True if `common` is the longest history that both begin with.
+pub spec fn is_common_beginning(a: [Request], b: [Request], common: [Request]) -> Bool {
+  common.is_prefix_of(a)
+    and common.is_prefix_of(b)
+    and (common.size == a.size or common.size == b.size or a[common.size] != b[common.size])
 }
 
 // Returns how many requests the two histories have in common before they part.
-pub fn shared_size(a: [Request], b: [Request]) -> Size {
-  claim result <= a.size and is_shared(a, b, a[..result])
+pub fn common_size(a: [Request], b: [Request]) -> Size {
+  claim result <= a.size and is_common_beginning(a, b, a[..result])
 
   var size: Size = 0
   while size < a.size and size < b.size and a[size] == b[size] { size += 1 }

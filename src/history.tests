@@ -6,12 +6,12 @@ test "a history extends itself and its beginnings" {
 }
 
 test "histories conflict when they differ at some position" {
-  expect conflict(spelled("abc"), spelled(each("b", "bac", "abd", "acbd")))
-  expect not conflict(spelled("abc"), spelled(each("", "ab", "abcd")))
+  expect conflicts_with(spelled("abc"), spelled(each("b", "bac", "abd", "acbd")))
+  expect not conflicts_with(spelled("abc"), spelled(each("", "ab", "abcd")))
 }
 
-test "what's shared ends at the first difference" {
-  expect shared_size(spelled("abcd"), spelled("abed")) == 2
-  expect shared_size(spelled("ab"), spelled("abc")) == 2
-  expect shared_size(spelled(""), spelled("a")) == 0
+test "what two histories have in common ends at the first difference" {
+  expect common_size(spelled("abcd"), spelled("abed")) == 2
+  expect common_size(spelled("ab"), spelled("abc")) == 2
+  expect common_size(spelled(""), spelled("a")) == 0
 }

@@ -105,21 +105,12 @@ pub spec fn KeptCertificate.history(self) -> [Request] {
   }
 }
 
-pub fn KeptCertificate.history_size(self) -> Size {
-  claim result == @history().size
+pub fn KeptCertificate.shared_history(self) -> read SharedHistory {
+  claim result.requests() == @history()
 
   match self {
-    :replies(certificate) => certificate.reply.history.size()
-    :endorsements(endorsed, _) => endorsed.history.size()
-  }
-}
-
-pub fn KeptCertificate.acknowledgment(self) -> Acknowledgment {
-  claim result.view == @view() and result.history.requests() == @history()
-
-  match self {
-    :replies(certificate) => certificate.acknowledgment()
-    :endorsements(endorsed, _) => endorsed.acknowledgment()
+    :replies(certificate) => certificate.reply.history
+    :endorsements(endorsed, _) => endorsed.history
   }
 }
 

@@ -1,6 +1,6 @@
 // Chooses the history that a new view opens with, from three replicas' reports. Every replica works
 // this out for itself, so a new primary has no say beyond which reports it shows.
-import ./history { History, Request, agree, extends, is_shared, shared_size }
+import ./history { History, Request, agree, common_size, extends, is_common_beginning }
 import ./messages { Report, SignedReport, View }
 import ./quorum { has_signers, quorum_size }
 
@@ -21,7 +21,7 @@ pub spec fn is_as_strong(a: Evidence, b: Evidence) -> Bool {
 pub spec fn is_agreement_of(a: Report, b: Report, item: Evidence) -> Bool {
   not item.is_certificate
     and item.view == min(a.history_view, b.history_view)
-    and is_shared(a.history.requests(), b.history.requests(), item.history)
+    and is_common_beginning(a.history.requests(), b.history.requests(), item.history)
 }
 
 pub spec fn is_certificate_of(report: Report, item: Evidence) -> Bool {
@@ -64,7 +64,7 @@ fn agreement(a: Report, b: Report) -> Evidence {
     // One of the two may be lying about its view, so only the earlier can be believed.
     view: min(a.history_view, b.history_view),
     is_certificate: false,
-    history: history[..shared_size(history, b.history.list())],
+    history: history[..common_size(history, b.history.list())],
   }
 }
 
@@ -73,7 +73,7 @@ fn certified(report: Report) -> Evidence? {
   Evidence {
     view: certificate.view(),
     is_certificate: true,
-    history: certificate.acknowledgment().history.list(),
+    history: certificate.shared_history().list(),
   }
 }
 

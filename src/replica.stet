@@ -301,7 +301,7 @@ fn Replica.enter_view(edit self, order: SignedOrder, edit outbox: Outbox) {
   claim @forges_nothing(outbox, old self, old outbox, :order(order))
 
   opening = Opening.of(order.content.view, order.content.basis.value) else return
-  if not order.content.history.begins_with(opening.history) { return }
+  if not order.content.history.extends(opening.history) { return }
   if not @witness.keeps_confirmed(opening) { return }
 
   @witness.enter(opening)

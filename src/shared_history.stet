@@ -3,7 +3,7 @@
 //
 // Every message carries its history in this form. Each of 1,000 clients can have dozens on their
 // way at once, and as a plain list, a history of 20,000 requests takes 640 KB.
-import ./history { History, Request, agree, conflict, extends }
+import ./history { History, Request, agree, conflicts_with, extends }
 
 const block_size = 128
 
@@ -84,13 +84,13 @@ pub fn SharedHistory.push(edit self, request: Request) {
   if @rest.size == block_size { @blocks.push(replace(edit @rest, Frozen.of([]))) }
 }
 
-pub fn SharedHistory.is_prefix_of(self, history: [Request]) -> Bool {
+pub fn SharedHistory.is_extended_by(self, history: [Request]) -> Bool {
   claim result == @requests().is_prefix_of(history)
 
   @size() <= history.size and not @conflicts_with(history)
 }
 
-pub fn SharedHistory.begins_with(self, history: [Request]) -> Bool {
+pub fn SharedHistory.extends(self, history: [Request]) -> Bool {
   claim result == history.is_prefix_of(@requests())
 
   history.size <= @size() and not @conflicts_with(history)
@@ -106,5 +106,5 @@ pub fn SharedHistory.conflicts_with(self, history: [Request]) -> Bool {
     if not extends(left, block.value) { return not extends(block.value, left) }
   }
 
-  conflict(@rest.value, history[@blocks.size * block_size..])
+  conflicts_with(@rest.value, history[@blocks.size * block_size..])
 }

@@ -18,8 +18,8 @@ test "each beginning of a history is the same as one that's made from its reques
   whole = SharedHistory.of(history)
   for size in 0..=history.size {
     expect whole.prefix(size) == SharedHistory.of(history[..size])
-    expect whole.begins_with(history[..size])
-    expect whole.prefix(size).begins_with(history) == (size == history.size)
+    expect whole.extends(history[..size])
+    expect whole.prefix(size).extends(history) == (size == history.size)
   }
 
   expect List.filled_by(history.size, at => whole.request_at(at)) == history
@@ -28,12 +28,12 @@ test "each beginning of a history is the same as one that's made from its reques
 test "one request that differs, anywhere, keeps two histories from matching" {
   history = long_history(block_size + 2)
   kept = SharedHistory.of(history)
-  expect kept.is_prefix_of(history) and kept.is_prefix_of(history + history)
+  expect kept.is_extended_by(history) and kept.is_extended_by(history + history)
   for at in 0..history.size {
     var other = copy history
     other[at] = request('z')
-    expect kept != SharedHistory.of(other) and not kept.begins_with(other)
-    expect not kept.is_prefix_of(other) and not kept.is_prefix_of(history[..at])
+    expect kept != SharedHistory.of(other) and not kept.extends(other)
+    expect not kept.is_extended_by(other) and not kept.is_extended_by(history[..at])
   }
 }
 

@@ -20,8 +20,10 @@ pub type Witness {
   pub readonly view: View = 0,
   // The last view whose orders it followed. It's behind `view` during a leader change.
   pub readonly history_view: View = 0,
+  // It keeps its history twice. Messages need the shared form, or each would hold a whole copy.
+  // But that's in blocks, and the replica and the audit read the history as one slice at every
+  // step. Making a list from the blocks each time would copy all of it.
   pub readonly history: History = [],
-  // The same requests, in the form that its messages share.
   pub readonly shared_history: SharedHistory = SharedHistory.of([]),
   // How much of the history that view opened with.
   opening_size: Size = 0,
@@ -211,12 +213,12 @@ pub fn Witness.new(id: ReplicaId, mode: Mode) -> Witness {
 pub fn Witness.is_active(self) -> Bool { @history_view == @view }
 
 // Takes on a history that extends its own, or returns false. Within a view, nothing is taken back.
-pub fn Witness.extend(edit self, history: SharedHistory) -> Bool {
+pub fn Witness.extend(edit self, longer: SharedHistory) -> Bool {
   require @is_active()
 
-  if not history.begins_with(@history) { return false }
-  while @history.size < history.size() { @history.push(history.request_at(@history.size)) }
-  @shared_history = history
+  if not longer.extends(@history) { return false }
+  while @history.size < longer.size() { @history.push(longer.request_at(@history.size)) }
+  @shared_history = longer
   true
 }
 
@@ -258,7 +260,7 @@ pub fn Witness.endorse_next(edit self) -> SignedEndorsement? {
 pub fn Witness.acknowledge(edit self, certificate: Certificate) -> SignedAcknowledgment? {
   certified = certificate.reply
   if @mode != :speculate or not @is_active() or certified.view != @view { return none }
-  if not certified.history.is_prefix_of(@history) or not certificate.is_valid() { return none }
+  if not certified.history.is_extended_by(@history) or not certificate.is_valid() { return none }
 
   @certificates = proof_only(@certificates + [KeptCertificate.replies(certificate)])
   if not @has_certificate_for(certified.history.size()) { @certificate = :replies(certificate) }
@@ -295,7 +297,7 @@ pub fn Witness.confirm(edit self, confirmation: Confirmation) -> Bool {
 
 // True if it keeps a certificate of this view that's at least this long.
 fn Witness.has_certificate_for(self, size: Size) -> Bool {
-  @certificate is some(kept) and kept.view() == @view and kept.history_size() >= size
+  @certificate is some(kept) and kept.view() == @view and kept.shared_history().size() >= size
 }
 
 // True if that's its current view, and it has endorsed this very history in it. A part of the
@@ -304,7 +306,7 @@ fn Witness.has_endorsed(self, view: View, history: SharedHistory) -> Bool {
   @is_active()
     and view == @view
     and max(@opening_size, 1) <= history.size() <= @endorsed.size()
-    and history.is_prefix_of(@history)
+    and history.is_extended_by(@history)
 }
 
 // Stops taking part in every view before this one.

@@ -146,7 +146,8 @@ proof fn certificate_agrees(
   }
 }
 
-// One of the two reports is honest, so what they share can't conflict with the settled history.
+// One of the two reports is honest, so what's common to both can't conflict with the settled
+// history.
 proof fn agreement_agrees(
   world: World,
   settled: Settled,
