@@ -8,7 +8,7 @@ pub type Grounds =
   | two_replies(List<SignedReply>)
 
 pub type Completion { pub readonly reply: Reply, pub readonly grounds: Grounds }
-  claim is_confirmed(@reply, @grounds)
+  claim are_enough_grounds(@reply, @grounds)
   // The same, without the helpers that the code counts with: all four replicas gave this result and
   // this entire history, or else no two are missing from its certificate or its acknowledgments.
   // In confirm mode, and only there, two different replicas gave them.
@@ -46,7 +46,7 @@ spec fn has_acknowledgment(promises: [SignedAcknowledgment], id: Int, reply: Rep
   }
 }
 
-fn is_confirmed(reply: Reply, grounds: Grounds) -> Bool {
+fn are_enough_grounds(reply: Reply, grounds: Grounds) -> Bool {
   match grounds {
     :four_replies(replies) => reply.mode == :speculate and all_signed(replies, replica_count, reply)
     :certificate(certificate, acknowledgments) => certificate.reply == reply
@@ -58,8 +58,8 @@ fn is_confirmed(reply: Reply, grounds: Grounds) -> Bool {
 }
 
 pub fn Completion.of(reply: Reply, grounds: Grounds) -> Completion? {
-  claim (result is not none) == is_confirmed(reply, grounds)
+  claim (result is not none) == are_enough_grounds(reply, grounds)
   claim if result is some(completion) { completion.reply == reply }
 
-  if is_confirmed(reply, grounds) { Completion { reply, grounds } } else { none }
+  if are_enough_grounds(reply, grounds) { Completion { reply, grounds } } else { none }
 }

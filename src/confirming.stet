@@ -102,7 +102,7 @@ fn Replica.on_endorsement(edit self, endorsement: SignedEndorsement, edit outbox
   place = Place.of(endorsed.view, endorsed.history)
   @endorsements.add(place, endorsement)
   endorsements = @endorsements.quorum(place, endorsed) else return
-  promise = @witness.acknowledge_endorsed(endorsed, endorsements) else return
+  promise = @witness.acknowledge(:endorsements(endorsed, endorsements)) else return
   @endorsements.close(place)
   is_covered =
     @longest_acknowledgment is some(longest) and longest.content.history.size() >= place.size

@@ -203,7 +203,7 @@ fn Replica.reply(edit self, answer: Answer, edit outbox: Outbox) {
 fn Replica.on_certificate(edit self, certificate: Certificate, edit outbox: Outbox) {
   claim @forges_nothing(outbox, old self, old outbox, :certificate(certificate))
 
-  acknowledgment = @witness.acknowledge(certificate) else return
+  acknowledgment = @witness.acknowledge(:replies(certificate)) else return
   outbox.send_to_client(certificate.reply.request.signer, :acknowledgment(acknowledgment))
 }
 

@@ -3,8 +3,8 @@
 import ./approvals { Answer }
 import ./history { History, Request, agree, extends }
 import ./messages {
-  Acknowledgment, Certificate, Confirmation, Endorsement, KeptCertificate, Reply, Report,
-  SignedAcknowledgment, SignedEndorsement, SignedReply, SignedReport, View,
+  Acknowledgment, Confirmation, Endorsement, KeptCertificate, Reply, Report, SignedAcknowledgment,
+  SignedEndorsement, SignedReply, SignedReport, View,
 }
 import ./mode { Mode }
 import ./opening { Opening }
@@ -256,31 +256,20 @@ pub fn Witness.endorse_next(edit self) -> SignedEndorsement? {
   @endorsement_key.sign(Endorsement { view: @view, history: @endorsed })
 }
 
-// Acknowledges a certificate of this view, for a history that it has run itself.
-pub fn Witness.acknowledge(edit self, certificate: Certificate) -> SignedAcknowledgment? {
-  certified = certificate.reply
-  if @mode != :speculate or not @is_active() or certified.view != @view { return none }
-  if not certified.history.is_extended_by(@history) or not certificate.is_valid() { return none }
-
-  @certificates = proof_only(@certificates + [KeptCertificate.replies(certificate)])
-  if not @has_certificate_for(certified.history.size()) { @certificate = :replies(certificate) }
-  @acknowledgment_key.sign(certificate.acknowledgment())
-}
-
-// Acknowledges three endorsements of a history that it has endorsed itself.
-pub fn Witness.acknowledge_endorsed(
-  edit self,
-  endorsed: Endorsement,
-  take endorsements: List<SignedEndorsement>,
-) -> SignedAcknowledgment? {
-  certificate: KeptCertificate = :endorsements(endorsed, endorsements)
-  if not @has_endorsed(endorsed.view, endorsed.history) or not certificate.is_valid() {
-    return none
+// Acknowledges a certificate of this view, for a history that it has run or endorsed itself.
+pub fn Witness.acknowledge(edit self, take certificate: KeptCertificate) -> SignedAcknowledgment? {
+  (view, certified) = (certificate.view(), certificate.shared_history())
+  has_vouched = match certificate {
+    :replies(_) => @has_speculated(view, certified)
+    :endorsements(_, _) => @has_endorsed(view, certified)
   }
 
+  if not has_vouched or not certificate.is_valid() { return none }
+
+  promise = Acknowledgment { view, history: certified }
   @certificates = proof_only(@certificates + [certificate])
-  if not @has_certificate_for(endorsed.history.size()) { @certificate = certificate }
-  @acknowledgment_key.sign(endorsed.acknowledgment())
+  if not @has_certificate_for(promise.history.size()) { @certificate = certificate }
+  @acknowledgment_key.sign(promise)
 }
 
 // Takes three acknowledgments as confirming a history that it has endorsed, or returns false.
@@ -298,6 +287,11 @@ pub fn Witness.confirm(edit self, confirmation: Confirmation) -> Bool {
 // True if it keeps a certificate of this view that's at least this long.
 fn Witness.has_certificate_for(self, size: Size) -> Bool {
   @certificate is some(kept) and kept.view() == @view and kept.shared_history().size() >= size
+}
+
+// True if that's its current view, and it has run this history in it speculatively.
+fn Witness.has_speculated(self, view: View, history: SharedHistory) -> Bool {
+  @mode == :speculate and @is_active() and view == @view and history.is_extended_by(@history)
 }
 
 // True if that's its current view, and it has endorsed this very history in it. A part of the
