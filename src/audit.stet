@@ -30,7 +30,7 @@ pub type Audit {
   pub readonly undone: Size = 0,
 }
 
-pub fn Audit.new(mode: Mode = :speculate) -> Audit { Audit { mode } }
+pub fn Audit.new(mode: Mode) -> Audit { Audit { mode } }
 
 pub fn Audit.leader_replacements(self) -> Size { @opened_views.size }
 

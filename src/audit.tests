@@ -1,7 +1,7 @@
 import ./fixtures { reply, spelled }
 
 test "work that's undone in a later view is counted" {
-  var audit = Audit.new()
+  var audit = Audit.new(:speculate)
   expect audit.see_replica(1, 0, spelled("abc"), 3) == 0
   audit.see_completion(reply(0, "a"))
   expect audit.see_replica(1, 2, spelled("acb"), 3) == 2
@@ -10,7 +10,7 @@ test "work that's undone in a later view is counted" {
 }
 
 test "a rollback of completed work is caught, whichever comes first" {
-  var early = Audit.new(), late = Audit.new()
+  var early = Audit.new(:speculate), late = Audit.new(:speculate)
   early.see_completion(reply(0, "a"))
   expect early.see_replica(1, 1, spelled("ba"), 2) fails :rolled_back
 
@@ -19,13 +19,13 @@ test "a rollback of completed work is caught, whichever comes first" {
 }
 
 test "a rollback inside a view is caught" {
-  var audit = Audit.new()
+  var audit = Audit.new(:speculate)
   _ = audit.see_replica(1, 0, spelled("ab"), 2)
   expect audit.see_replica(1, 0, spelled("a"), 1) fails :rewritten
 }
 
 test "conflicting completions and wrong results are caught" {
-  var audit = Audit.new()
+  var audit = Audit.new(:speculate)
   audit.see_completion(reply(0, "a"))
   expect audit.see_completion(reply(1, "ba")) fails :conflict
   expect audit.see_completion(Reply { ..reply(0, "a"), outcome: :approved }) fails :wrong_outcome
@@ -33,13 +33,13 @@ test "conflicting completions and wrong results are caught" {
 }
 
 test "a return to an earlier view is caught" {
-  var audit = Audit.new()
+  var audit = Audit.new(:speculate)
   _ = audit.see_replica(1, 2, spelled("a"), 1)
   expect audit.see_replica(1, 1, spelled("ab"), 2) fails :rewritten
 }
 
 test "a shorter completion that comes later doesn't excuse a rollback of a longer one" {
-  var audit = Audit.new()
+  var audit = Audit.new(:speculate)
   audit.see_completion(reply(0, "abc"))
   audit.see_completion(reply(each(0, 1), "a"))
   expect audit.see_replica(1, 2, spelled("ab"), 2) fails :rolled_back

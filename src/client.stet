@@ -42,7 +42,7 @@ pub type Client {
   claim if @open is some(open) { open.mode == @mode }
   claim every method { @mode == old @mode }
 
-pub fn Client.new(id: ClientId, mode: Mode = :speculate) -> Client {
+pub fn Client.new(id: ClientId, mode: Mode) -> Client {
   claim result.vote_key.owner == id and result.mode == mode
 
   Client { mode, vote_key: Key.new(id), retry_key: Key.new(id) }

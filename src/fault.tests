@@ -11,14 +11,14 @@ fn Faulty.orders_after(edit self, message: ToReplica) -> List<Text> {
 }
 
 test "a two-faced primary tells its victim another order" {
-  var liar = Faulty.of(Replica.new(0), :two_faced, 2) else panic("it has a fault")
+  var liar = Faulty.of(Replica.new(0, :speculate), :two_faced, 2) else panic("it has a fault")
   expect liar.orders_after(:request(request('a'))) == ["a to 1", "a to 3"]
   expect liar.orders_after(:request(request('b'))) == ["b to 2"]
   expect liar.orders_after(retry('a')) == ["a to 1", "a to 3", "ba to 2"]
 }
 
 test "the second face has the clients with odd numbers" {
-  var liar = Faulty.of(Replica.new(0), :two_faced, 2) else panic("it has a fault")
+  var liar = Faulty.of(Replica.new(0, :speculate), :two_faced, 2) else panic("it has a fault")
   expect liar.orders_after(:request(request('c'))) == ["c to 1", "c to 3"]
   expect liar.orders_after(:request(request('d'))) == ["d to 2"]
 }

@@ -66,7 +66,7 @@ pub type Replica {
   claim every method { @witness.view >= old @witness.view }
   claim if @caught_view is some(view) { view <= @witness.view }
 
-pub fn Replica.new(id: ReplicaId, mode: Mode = :speculate) -> Replica {
+pub fn Replica.new(id: ReplicaId, mode: Mode) -> Replica {
   Replica { witness: Witness.new(id, mode), order_key: Key.new(id), complaint_key: Key.new(id) }
 }
 

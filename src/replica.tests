@@ -30,39 +30,39 @@ fn Replica.hear(edit self, message: ToReplica) -> List<Text> {
 fn first_order(letters: Str) -> ToReplica { :order(order(0, letters)) }
 
 test "the primary orders a request once, and answers it at once" {
-  var primary = Replica.new(0)
+  var primary = Replica.new(0, :speculate)
   expect primary.hear(:request(request('a')))
     == ["order a to 1", "order a to 2", "order a to 3", "a is needs_second in 0:a"]
   expect primary.hear(:request(request('a'))).is_empty()
 }
 
 test "a backup orders nothing" {
-  var backup = Replica.new(1)
+  var backup = Replica.new(1, :speculate)
   expect backup.hear(:request(request('a'))).is_empty()
 }
 
 test "a later order makes up for one that's lost or late" {
-  var backup = Replica.new(1)
+  var backup = Replica.new(1, :speculate)
   expect backup.hear(first_order("ab")) == ["a is needs_second in 0:a", "b is approved in 0:ab"]
   expect backup.hear(first_order("a")).is_empty()
   expect spelling(backup.witness.history) == "ab"
 }
 
 test "a primary can't rewrite what it has ordered" {
-  var backup = Replica.new(1)
+  var backup = Replica.new(1, :speculate)
   _ = backup.hear(first_order("ab"))
   _ = backup.hear(first_order("bac"))
   expect spelling(backup.witness.history) == "ab"
 }
 
 test "only the primary's orders count" {
-  var backup = Replica.new(1)
+  var backup = Replica.new(1, :speculate)
   expect backup.hear(:order(signed(2, order(0, "a").content))).is_empty()
 }
 
 // Backup 3, once it has run this history in view 0.
 fn backup_with(letters: Str) -> Replica {
-  var backup = Replica.new(3)
+  var backup = Replica.new(3, :speculate)
   _ = backup.hear(first_order(letters))
   backup
 }
@@ -82,7 +82,7 @@ test "a certificate needs three replicas that said the same" {
 }
 
 test "a retry gets the same reply again, and reaches the primary" {
-  var backup = backup_with("ab"), primary = Replica.new(0)
+  var backup = backup_with("ab"), primary = Replica.new(0, :speculate)
   expect backup.hear(retry('a')) == ["a is needs_second in 0:a", "request to 0"]
   expect backup.hear(retry('c')) == ["request to 0"]
 
@@ -130,7 +130,7 @@ test "a report has the longest certificate that was acknowledged" {
 }
 
 test "a bad report doesn't keep the new primary from opening its view" {
-  var primary = Replica.new(1)
+  var primary = Replica.new(1, :speculate)
   for sent in [report(0, "c", replied(0, "c", [0])), report(2, "a"), report(3, "ab")] {
     expect primary.hear(:report(sent)).is_empty()
   }
@@ -202,7 +202,7 @@ test "replaying an old complaint doesn't take back a later one" {
 }
 
 test "a report for a distant view doesn't keep the new primary from opening this one" {
-  var primary = Replica.new(1)
+  var primary = Replica.new(1, :speculate)
   distant: SignedReport =
     signed(0, Report { view: 5, history_view: 0, history: shared(""), certificate: none })
   for sent in [distant, report(2, "a"), report(3, "a")] { _ = primary.hear(:report(sent)) }
@@ -211,7 +211,7 @@ test "a report for a distant view doesn't keep the new primary from opening this
 }
 
 test "a new primary repeats its opening for a backup that missed it" {
-  var primary = Replica.new(1), outbox = Outbox {}, backup = backup_with("")
+  var primary = Replica.new(1, :speculate), outbox = Outbox {}, backup = backup_with("")
   for signer in [0, 2, 3] { _ = primary.hear(:report(report(signer, "a"))) }
   primary.receive(retry('a'), edit outbox)
   for sent in outbox.envelopes {
@@ -222,7 +222,7 @@ test "a new primary repeats its opening for a backup that missed it" {
 }
 
 test "a lying primary that orders a vote twice gets one answer to it" {
-  var backup = Replica.new(1)
+  var backup = Replica.new(1, :speculate)
   expect backup.hear(first_order("aaba")) == ["a is needs_second in 0:a", "b is approved in 0:aab"]
 }
 
@@ -516,7 +516,7 @@ test "an endorsement of another view isn't checked, nor any during a leader chan
 }
 
 test "the primary doesn't check, and nor does a replica that speculates" {
-  var replica = each(Replica.new(0, :confirm), Replica.new(3))
+  var replica = each(Replica.new(0, :confirm), Replica.new(3, :speculate))
   _ = replica.hear(first_order("a"))
   expect replica.hear(vouched(0, "b")).is_empty()
 }

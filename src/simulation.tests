@@ -207,7 +207,7 @@ test "the audit hears of each honest replica's steps" {
   simulation.deliver_to_replica(id, :order(order(0, "a")))
 
   // The replica forgets what it ran.
-  simulation.replicas[id] = Replica.new(id)
+  simulation.replicas[id] = Replica.new(id, :speculate)
   expect simulation.deliver_to_replica(id, :order(order(0, "b"))) fails :rewritten
 }
 
