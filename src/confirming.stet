@@ -1,145 +1,175 @@
-// The rules that only a replica in confirm mode follows.
-part of replica
+// What a replica keeps and does in confirm mode alone. It trades endorsements and acknowledgments
+// with the others until its witness takes a history as confirmed. The replica then executes that.
+import ./messages {
+  Acknowledgment, Confirmation, Endorsement, Outbox, SignedAcknowledgment, SignedEndorsement,
+  SignedOrder, ToReplica, View, is_from_primary, primary_of,
+}
+import ./poll { Place, Poll }
+import ./statement { Statement }
+import ./witness { Witness }
 
-// Begins the view that it has just entered. What came early for that view is still here.
-fn Replica.start_confirming(edit self, edit outbox: Outbox) {
-  claim @forges_nothing(outbox, old self, old outbox, none)
+pub type Confirmer {
+  endorsements: Poll<Endorsement> = Poll.new(),
+  acknowledgments: Poll<Acknowledgment> = Poll.new(),
+  // The replica's own, of the last view that it entered.
+  longest_endorsement: SignedEndorsement? = none,
+  longest_acknowledgment: SignedAcknowledgment? = none,
+  // The last view whose primary it caught lying.
+  pub readonly caught_view: View? = none,
+}
 
-  @endorsements.forget_before(@witness.view)
-  @acknowledgments.forget_before(@witness.view)
+pub fn Confirmer.new() -> Confirmer { Confirmer {} }
+
+pub spec fn Confirmer.holds(self, statement: Statement) -> Bool {
+  (statement is :endorsement(signed)
+      and (@endorsements.has(signed) or @longest_endorsement == signed))
+    or (statement is :acknowledgment(signed)
+      and (@acknowledgments.has(signed) or @longest_acknowledgment == signed))
+}
+
+// All that one of its steps can change.
+spec data State { confirmer: Confirmer, witness: Witness, outbox: Outbox }
+
+spec fn Confirmer.state(self, witness: Witness, outbox: Outbox) -> State {
+  State { confirmer: self, witness, outbox }
+}
+
+spec fn State.holds(self, statement: Statement) -> Bool {
+  @confirmer.holds(statement) or @witness.holds(statement) or statement.is_in_outbox(@outbox)
+}
+
+// True if a step left the view, the history and the last catch alone, and forged nothing.
+spec fn State.follows(self, earlier: State, heard: ToReplica?) -> Bool {
+  @witness.stands_as(earlier.witness)
+    and @confirmer.caught_view == earlier.confirmer.caught_view
+    and every statement: Statement {
+      if @holds(statement) {
+        earlier.holds(statement)
+          or (heard is some(message) and statement.is_in_message(message))
+          or @witness.has_signed(statement)
+      }
+    }
+}
+
+// What came early for this view is kept.
+pub fn Confirmer.begin_view(edit self, view: View) {
+  @endorsements.forget_before(view)
+  @acknowledgments.forget_before(view)
   @longest_endorsement = none
   @longest_acknowledgment = none
-  @endorse_accepted(edit outbox)
 }
 
-// Endorses whatever it has accepted and not yet endorsed.
-fn Replica.endorse_accepted(edit self, edit outbox: Outbox) {
-  claim @forges_nothing(outbox, old self, old outbox, none)
-
-  while @witness.endorse_next() is some(endorsement) {
-    invariant @forges_nothing(outbox, old self, old outbox, none)
-
-    @longest_endorsement = endorsement
-    outbox.broadcast(:endorsement(endorsement, copy @latest_order), sender: @witness.id)
-    @on_endorsement(endorsement, edit outbox)
-    @execute_if_confirmed(endorsement.content.acknowledgment(), edit outbox)
-  }
-}
-
-// True if the message has this replica's signature on a history of this view that conflicts with
-// the given one.
-spec fn has_signed_against(message: ToReplica, signer: Int, view: Int, history: [Request]) -> Bool {
-  message is :endorsement(endorsement, shown)
-    and ((endorsement.signer == signer
-        and endorsement.content.view == view
-        and not agree(endorsement.content.history.requests(), history))
-      or (shown is some(order)
-        and order.signer == signer
-        and order.content.view == view
-        and not agree(order.content.history.requests(), history)))
-}
-
-spec fn Replica.is_due_to_catch(self, message: ToReplica) -> Bool {
-  view = @witness.view
-  @witness.mode == :confirm
-    and @witness.id != primary_of(view)
-    and @witness.history_view == view
-    and @caught_view != view
-    and message is :endorsement(endorsement, _)
-    and endorsement.content.view == view
-    and not agree(endorsement.content.history.requests(), @witness.history)
-    and has_signed_against(message, primary_of(view), view, @witness.history)
-}
-
-spec fn has_complaint_to_all(outbox: Outbox, sender: Int, view: Int) -> Bool {
-  every other in 0..4 {
-    other == sender or any envelope in outbox.envelopes {
-      envelope is :to_replica(to, :complaints([complaint]))
-        and to == other
-        and complaint.signer == sender
-        and complaint.content.view == view
-    }
-  }
-}
-
-// A backup complains, once in a view, if an endorsement shows that the primary told two stories.
-fn Replica.check_for_lie(
+// Endorses the next history that the witness has accepted, or returns false if none is left.
+pub fn Confirmer.endorse_next(
   edit self,
-  endorsement: SignedEndorsement,
-  shown: SignedOrder?,
+  edit witness: Witness,
+  latest_order: SignedOrder?,
   edit outbox: Outbox,
-) {
-  claim @forges_nothing(outbox, old self, old outbox, none)
+) -> Bool {
+  spec shown = latest_order.map(order => ToReplica.order(order))
+  claim @state(witness, outbox).follows((old self).state(old witness, old outbox), shown)
 
-  view = endorsement.content.view
-  if @witness.mode != :confirm or @is_primary() or not @witness.is_active() { return }
-  if view != @witness.view or @caught_view == view { return }
-  if not endorsement.content.history.conflicts_with(@witness.history) { return }
-
-  // A backup's word isn't enough, or one that lies could unseat every honest primary.
-  is_signed_by_primary =
-    endorsement.signer == primary_of(view) or (shown is some(order) and @is_contradicted_by(order))
-  if not is_signed_by_primary { return }
-
-  @caught_view = view
-  @complain(edit outbox)
+  endorsement = witness.endorse_next() else return false
+  @longest_endorsement = endorsement
+  outbox.broadcast(:endorsement(endorsement, latest_order), sender: witness.id)
+  @on_endorsement(edit witness, endorsement, edit outbox)
+  @try_confirming(edit witness, endorsement.content.acknowledgment())
+  true
 }
 
-// True if its own primary signed this order, for this view, against what it has accepted.
-fn Replica.is_contradicted_by(self, order: SignedOrder) -> Bool {
-  is_from_primary(order)
-    and order.content.view == @witness.view
-    and order.content.history.conflicts_with(@witness.history)
+// Counts an endorsement or an acknowledgment. No other message is evidence in this mode.
+pub fn Confirmer.count(edit self, edit witness: Witness, message: ToReplica, edit outbox: Outbox) {
+  claim @state(witness, outbox).follows((old self).state(old witness, old outbox), message)
+
+  match message {
+    :endorsement(endorsement, _) => @on_endorsement(edit witness, endorsement, edit outbox)
+    :acknowledgment(promise) => @on_acknowledgment(edit witness, promise)
+    else => {}
+  }
 }
 
 // Acknowledges a history once, when it has three endorsements of it and has endorsed it itself.
-fn Replica.on_endorsement(edit self, endorsement: SignedEndorsement, edit outbox: Outbox) {
-  claim @forges_nothing(outbox, old self, old outbox, :endorsement(endorsement, none))
+fn Confirmer.on_endorsement(
+  edit self,
+  edit witness: Witness,
+  endorsement: SignedEndorsement,
+  edit outbox: Outbox,
+) {
+  claim @state(witness, outbox)
+    .follows((old self).state(old witness, old outbox), :endorsement(endorsement, none))
 
   endorsed = endorsement.content
-  if @witness.mode != :confirm or endorsed.view < @witness.view { return }
+  if endorsed.view < witness.view { return }
 
   place = Place.of(endorsed.view, endorsed.history)
   @endorsements.add(place, endorsement)
   endorsements = @endorsements.quorum(place, endorsed) else return
-  promise = @witness.acknowledge(:endorsements(endorsed, endorsements)) else return
+  promise = witness.acknowledge(:endorsements(endorsed, endorsements)) else return
   @endorsements.close(place)
   is_covered =
     @longest_acknowledgment is some(longest) and longest.content.history.size() >= place.size
   if not is_covered { @longest_acknowledgment = promise }
 
-  outbox.broadcast(:acknowledgment(promise), sender: @witness.id)
-  @on_acknowledgment(promise, edit outbox)
+  outbox.broadcast(:acknowledgment(promise), sender: witness.id)
+  @on_acknowledgment(edit witness, promise)
 }
 
-fn Replica.on_acknowledgment(edit self, promise: SignedAcknowledgment, edit outbox: Outbox) {
-  claim @forges_nothing(outbox, old self, old outbox, :acknowledgment(promise))
+fn Confirmer.on_acknowledgment(edit self, edit witness: Witness, promise: SignedAcknowledgment) {
+  claim @state(witness, Outbox {})
+    .follows((old self).state(old witness, Outbox {}), :acknowledgment(promise))
 
   promised = promise.content
-  if @witness.mode != :confirm or promised.view < @witness.view { return }
+  if promised.view < witness.view { return }
 
   @acknowledgments.add(Place.of(promised.view, promised.history), promise)
-  @execute_if_confirmed(promised, edit outbox)
+  @try_confirming(edit witness, promised)
 }
 
 // Its own acknowledgment needn't be one of the three.
-fn Replica.execute_if_confirmed(edit self, promised: Acknowledgment, edit outbox: Outbox) {
-  claim @forges_nothing(outbox, old self, old outbox, none)
+fn Confirmer.try_confirming(edit self, edit witness: Witness, promised: Acknowledgment) {
+  claim @state(witness, Outbox {}).follows((old self).state(old witness, Outbox {}), none)
 
   place = Place.of(promised.view, promised.history)
   promises = @acknowledgments.quorum(place, promised) else return
-  if not @witness.confirm(Confirmation { promise: promised, promises }) { return }
-  @acknowledgments.close(place)
-  @execute_until(@witness.confirmed_size, edit outbox)
+  if witness.confirm(Confirmation { promise: promised, promises }) { @acknowledgments.close(place) }
 }
 
 // The longest of each makes up for any shorter one that was lost.
-fn Replica.repeat_longest(self, edit outbox: Outbox) {
+pub fn Confirmer.repeat_longest(
+  self,
+  witness: Witness,
+  latest_order: SignedOrder?,
+  edit outbox: Outbox,
+) {
   if @longest_endorsement is some(endorsement) {
-    outbox.broadcast(:endorsement(endorsement, @latest_order), sender: @witness.id)
+    outbox.broadcast(:endorsement(endorsement, latest_order), sender: witness.id)
   }
 
   if @longest_acknowledgment is some(promise) {
-    outbox.broadcast(:acknowledgment(promise), sender: @witness.id)
+    outbox.broadcast(:acknowledgment(promise), sender: witness.id)
   }
+}
+
+// Returns true, once in a view, if the message shows a backup that the primary told two stories.
+pub fn Confirmer.catch_lie(edit self, witness: Witness, message: ToReplica) -> Bool {
+  :endorsement(endorsement, shown) = message else return false
+  view = witness.view
+  if witness.id == primary_of(view) or not witness.is_active() { return false }
+  if endorsement.content.view != view or @caught_view == view { return false }
+  if not endorsement.content.history.conflicts_with(witness.history) { return false }
+
+  // A backup's word isn't enough, or one that lies could unseat every honest primary.
+  is_signed_by_primary =
+    endorsement.signer == primary_of(view) or (shown is some(order) and contradicts(order, witness))
+  if not is_signed_by_primary { return false }
+
+  @caught_view = view
+  true
+}
+
+// True if the witness's own primary signed this order, for this view, against what it has accepted.
+fn contradicts(order: SignedOrder, witness: Witness) -> Bool {
+  is_from_primary(order)
+    and order.content.view == witness.view
+    and order.content.history.conflicts_with(witness.history)
 }

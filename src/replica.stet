@@ -1,17 +1,16 @@
 // The rules that each replica follows. A replica has no clock and no network: it takes a message,
 // and puts what it wants sent in an outbox.
-part confirming
+part protocol
 
 import ./approvals { Answer, Approvals }
+import ./confirming { Confirmer }
 import ./history { ClientId, Request, agree }
 import ./messages {
-  Acknowledgment, Basis, Certificate, Complaint, Confirmation, Endorsement, Order, Outbox, Report,
-  Retry, SignedAcknowledgment, SignedComplaint, SignedEndorsement, SignedOrder, SignedReport,
-  SignedRetry, ToReplica, View, is_from_primary, primary_of,
+  Basis, Certificate, Complaint, Order, Outbox, Report, Retry, SignedComplaint, SignedOrder,
+  SignedReport, SignedRetry, ToReplica, View, is_from_primary, primary_of,
 }
 import ./mode { Mode }
 import ./opening { Opening }
-import ./poll { Place, Poll }
 import ./quorum { ReplicaId, Tally }
 import ./shared_history { SharedHistory }
 import ./signing { Key }
@@ -25,6 +24,7 @@ fn patience(view: View) -> Int { 3 + view }
 
 pub type Replica {
   pub readonly witness: Witness,
+  protocol: Protocol,
   approvals: Approvals = Approvals.after([]),
   order_key: Key<ReplicaId, Order>,
   complaint_key: Key<ReplicaId, Complaint>,
@@ -35,15 +35,8 @@ pub type Replica {
   latest_retries: Map<ClientId, Size> = Map(),
   complaints: Tally<Complaint> = Tally.new(),
   reports: Tally<Report> = Tally.new(),
-  // The rest is only used in confirm mode.
-  endorsements: Poll<Endorsement> = Poll.new(),
-  acknowledgments: Poll<Acknowledgment> = Poll.new(),
-  // Its own, of the last view that it entered.
-  longest_endorsement: SignedEndorsement? = none,
-  longest_acknowledgment: SignedAcknowledgment? = none,
-  // The last view whose primary it caught lying.
-  pub readonly caught_view: View? = none,
 }
+  claim (@protocol is :confirm(_)) == (@witness.mode == :confirm)
   // Its answers come from the history that it holds, and never from one that it has rolled back.
   claim @approvals.history.is_prefix_of(@witness.history)
   // In confirm mode, it executes only what's confirmed, and never undoes any of it.
@@ -64,20 +57,22 @@ pub type Replica {
   }
   // It never goes back to a view, so it can't catch the same one's primary again.
   claim every method { @witness.view >= old @witness.view }
-  claim if @caught_view is some(view) { view <= @witness.view }
+  claim if @caught_view() is some(view) { view <= @witness.view }
 
 pub fn Replica.new(id: ReplicaId, mode: Mode) -> Replica {
-  Replica { witness: Witness.new(id, mode), order_key: Key.new(id), complaint_key: Key.new(id) }
+  Replica {
+    witness: Witness.new(id, mode),
+    protocol: Protocol.new(mode),
+    order_key: Key.new(id),
+    complaint_key: Key.new(id),
+  }
 }
 
 pub spec fn Replica.holds(self, statement: Statement) -> Bool {
   @witness.holds(statement)
     or statement.is_in_reports(@basis().value)
     or statement.is_in_reports(@reports.messages)
-    or (statement is :endorsement(signed)
-      and (@endorsements.has(signed) or @longest_endorsement == signed))
-    or (statement is :acknowledgment(signed)
-      and (@acknowledgments.has(signed) or @longest_acknowledgment == signed))
+    or (@protocol is :confirm(confirmer) and confirmer.holds(statement))
 }
 
 // True if all that it now keeps or has put in the outbox was there before, or is in the message
@@ -99,21 +94,53 @@ pub spec fn Replica.forges_nothing(
   }
 }
 
+// True if it has forged nothing, and caught nobody.
+spec fn Replica.is_routine_step(
+  self,
+  outbox: Outbox,
+  earlier: Replica,
+  earlier_outbox: Outbox,
+  heard: ToReplica?,
+) -> Bool {
+  @forges_nothing(outbox, earlier, earlier_outbox, heard)
+    and @caught_view() == earlier.caught_view()
+}
+
+// True if the witness keeps nothing new, and whatever is new in the outbox is in its own record.
+spec fn only_replies(
+  witness: Witness,
+  outbox: Outbox,
+  earlier: Witness,
+  earlier_outbox: Outbox,
+) -> Bool {
+  witness.stands_as(earlier) and every statement: Statement {
+    (if witness.holds(statement) { earlier.holds(statement) })
+      and (if statement.is_in_outbox(outbox) {
+        statement.is_in_outbox(earlier_outbox) or witness.has_signed(statement)
+      })
+  }
+}
+
 pub fn Replica.receive(edit self, message: ToReplica, edit outbox: Outbox) {
   // It speaks in nobody else's name.
   claim @forges_nothing(outbox, old self, old outbox, message)
 
   // It catches the primary just when the rule says so, and then complains to the other three.
-  claim @caught_view
-    == if (old self).is_due_to_catch(message) { old @witness.view } else { old @caught_view }
-  claim if @caught_view != old @caught_view {
+  claim @caught_view()
+    == if (old self).is_due_to_catch(message) {
+      old @witness.view
+    } else {
+      (old self).caught_view()
+    }
+
+  claim if @caught_view() != (old self).caught_view() {
     has_complaint_to_all(outbox, @witness.id, old @witness.view)
   }
 
   // Nobody can frame a primary. One that's caught has signed two conflicting histories in its view.
-  claim if @caught_view != old @caught_view {
+  claim if @caught_view() != (old self).caught_view() {
     old @latest_order is some(accepted)
-      and accepted.content.view == @caught_view
+      and accepted.content.view == @caught_view()
       and has_signed_against(
         message,
         accepted.signer,
@@ -127,12 +154,7 @@ pub fn Replica.receive(edit self, message: ToReplica, edit outbox: Outbox) {
     :request(request) => @on_request(request, edit outbox)
     :retry(retry) => @on_retry(retry, edit outbox)
     :order(order) => @on_order(order, edit outbox)
-    :certificate(certificate) => @on_certificate(certificate, edit outbox)
-    :endorsement(endorsement, shown) => {
-      @check_for_lie(endorsement, shown, edit outbox)
-      @on_endorsement(endorsement, edit outbox)
-    }
-    :acknowledgment(promise) => @on_acknowledgment(promise, edit outbox)
+    :certificate(_) | :endorsement(_, _) | :acknowledgment(_) => @on_evidence(message, edit outbox)
     :complaints(complaints) => @on_complaints(complaints, edit outbox)
     :report(report) => @on_report(report, edit outbox)
   }
@@ -153,7 +175,7 @@ fn Replica.has_accepted(self, request: Request) -> Bool {
 }
 
 fn Replica.on_request(edit self, request: Request, edit outbox: Outbox) {
-  claim @forges_nothing(outbox, old self, old outbox, none)
+  claim @is_routine_step(outbox, old self, old outbox, none)
 
   if not @is_primary() or not @witness.is_active() or @has_accepted(request) { return }
   var history = copy @witness.shared_history
@@ -167,49 +189,49 @@ fn Replica.propose(edit self, take order: Order, edit outbox: Outbox) {
   @on_order(signed, edit outbox)
 }
 
-// In speculate mode, this executes the order at once, without asking what the others were told.
 fn Replica.on_order(edit self, order: SignedOrder, edit outbox: Outbox) {
-  claim @forges_nothing(outbox, old self, old outbox, :order(order))
+  claim @is_routine_step(outbox, old self, old outbox, :order(order))
 
   if not is_from_primary(order) { return }
   if @witness.can_enter(order.content.view) { return @enter_view(order, edit outbox) }
   if order.content.view != @witness.view or not @witness.extend(order.content.history) { return }
 
   @latest_order = order
-  match @witness.mode {
-    :speculate => @execute_until(@witness.history.size, edit outbox)
-    :confirm => @endorse_accepted(edit outbox)
+  @follow_order(edit outbox)
+}
+
+// Executes whatever it hasn't yet of the history's first `size` requests, and replies to each. This
+// takes just the fields that it changes, so that a caller can be editing the Confirmer.
+fn execute_until(
+  size: Size,
+  edit witness: Witness,
+  edit approvals: Approvals,
+  edit outbox: Outbox,
+) {
+  proved require approvals.history.is_prefix_of(witness.history)
+  proved require witness.mode == :speculate or size <= witness.confirmed_size
+  claim only_replies(witness, outbox, old witness, old outbox)
+  claim (old approvals.history).is_prefix_of(approvals.history)
+    and approvals.history.is_prefix_of(witness.history)
+    and approvals.history_size == max(old approvals.history_size, size)
+
+  while approvals.history_size < size {
+    request = witness.history[approvals.history_size]
+    if approvals.execute(request) is some(answer) { send_reply(edit witness, answer, edit outbox) }
   }
 }
 
-// Executes whatever it hasn't yet of the history's first `size` requests, and replies to each.
-fn Replica.execute_until(edit self, size: Size, edit outbox: Outbox) {
-  proved require @witness.mode == :speculate or size <= @witness.confirmed_size
-  claim @forges_nothing(outbox, old self, old outbox, none)
+fn send_reply(edit witness: Witness, answer: Answer, edit outbox: Outbox) {
+  proved require answer.is_given_by(witness.history)
+  proved require witness.mode == :speculate or answer.history_size <= witness.confirmed_size
+  claim only_replies(witness, outbox, old witness, old outbox)
 
-  while @approvals.history_size < size {
-    request = @witness.history[@approvals.history_size]
-    if @approvals.execute(request) is some(answer) { @reply(answer, edit outbox) }
-  }
-}
-
-fn Replica.reply(edit self, answer: Answer, edit outbox: Outbox) {
-  proved require answer.is_given_by(@approvals.history)
-  claim @forges_nothing(outbox, old self, old outbox, none)
-
-  outbox.send_to_client(answer.request.signer, :reply(@witness.reply(answer)))
-}
-
-fn Replica.on_certificate(edit self, certificate: Certificate, edit outbox: Outbox) {
-  claim @forges_nothing(outbox, old self, old outbox, :certificate(certificate))
-
-  acknowledgment = @witness.acknowledge(:replies(certificate)) else return
-  outbox.send_to_client(certificate.reply.request.signer, :acknowledgment(acknowledgment))
+  outbox.send_to_client(answer.request.signer, :reply(witness.reply(answer)))
 }
 
 // Repeats whatever may have been lost, and in the end blames the primary.
 fn Replica.on_retry(edit self, retry: SignedRetry, edit outbox: Outbox) {
-  claim @forges_nothing(outbox, old self, old outbox, none)
+  claim @is_routine_step(outbox, old self, old outbox, none)
 
   // Anyone can send a copy of an old retry, which says nothing about the primary.
   Retry { number, request } = retry.content
@@ -217,7 +239,7 @@ fn Replica.on_retry(edit self, retry: SignedRetry, edit outbox: Outbox) {
   @latest_retries[retry.signer] = number
 
   if @witness.is_active() {
-    @repeat_longest(edit outbox)
+    @repeat_evidence(edit outbox)
     @repeat_for(request, edit outbox)
   } else {
     @announce_change(edit outbox)
@@ -228,10 +250,10 @@ fn Replica.on_retry(edit self, retry: SignedRetry, edit outbox: Outbox) {
 }
 
 fn Replica.repeat_for(edit self, request: Request, edit outbox: Outbox) {
-  claim @forges_nothing(outbox, old self, old outbox, none)
+  claim @is_routine_step(outbox, old self, old outbox, none)
 
   if @approvals.answers.get(request.signer) is some(answer) and answer.request == request {
-    @reply(answer, edit outbox)
+    send_reply(edit @witness, answer, edit outbox)
   }
 
   if not @is_primary() {
@@ -245,7 +267,7 @@ fn Replica.repeat_for(edit self, request: Request, edit outbox: Outbox) {
 
 // A replica that complains goes on working, since it may be the only one.
 fn Replica.complain(edit self, edit outbox: Outbox) {
-  claim @forges_nothing(outbox, old self, old outbox, none)
+  claim @is_routine_step(outbox, old self, old outbox, none)
   claim has_complaint_to_all(outbox, @witness.id, old @witness.view)
 
   complaint = @complaint_key.sign(Complaint { view: @witness.view })
@@ -255,7 +277,7 @@ fn Replica.complain(edit self, edit outbox: Outbox) {
 
 // Leaves a view once two replicas have complained of it, since one of them is honest.
 fn Replica.on_complaints(edit self, complaints: [SignedComplaint], edit outbox: Outbox) {
-  claim @forges_nothing(outbox, old self, old outbox, none)
+  claim @is_routine_step(outbox, old self, old outbox, none)
 
   for complaint in complaints { @complaints.put(complaint, content => content.view) }
   views = @complaints.messages.map(complaint => complaint.content.view).sorted()
@@ -269,7 +291,7 @@ fn Replica.on_complaints(edit self, complaints: [SignedComplaint], edit outbox: 
 
 // Passing the complaints on makes the other replicas follow.
 fn Replica.announce_change(edit self, edit outbox: Outbox) {
-  claim @forges_nothing(outbox, old self, old outbox, none)
+  claim @is_routine_step(outbox, old self, old outbox, none)
 
   outbox.broadcast(:complaints(@complaints.messages), sender: @witness.id)
   report = @witness.report()
@@ -282,7 +304,7 @@ fn Replica.announce_change(edit self, edit outbox: Outbox) {
 
 // The new primary opens its view on the first three valid reports.
 fn Replica.on_report(edit self, report: SignedReport, edit outbox: Outbox) {
-  claim @forges_nothing(outbox, old self, old outbox, :report(report))
+  claim @is_routine_step(outbox, old self, old outbox, :report(report))
 
   view = report.content.view
   if primary_of(view) != @witness.id or not @witness.can_enter(view) { return }
@@ -298,7 +320,7 @@ fn Replica.on_report(edit self, report: SignedReport, edit outbox: Outbox) {
 // Follows a new primary, if its order begins with the history that the evidence calls for.
 fn Replica.enter_view(edit self, order: SignedOrder, edit outbox: Outbox) {
   proved require is_from_primary(order)
-  claim @forges_nothing(outbox, old self, old outbox, :order(order))
+  claim @is_routine_step(outbox, old self, old outbox, :order(order))
 
   opening = Opening.of(order.content.view, order.content.basis.value) else return
   if not order.content.history.extends(opening.history) { return }
@@ -308,14 +330,6 @@ fn Replica.enter_view(edit self, order: SignedOrder, edit outbox: Outbox) {
   _ = @witness.extend(order.content.history)
   @latest_order = order
   @retries.clear()
-  if @witness.mode == :confirm { return @start_confirming(edit outbox) }
-
-  @approvals = Approvals.after(@witness.history)
-
-  // Any of these clients may still be waiting, and replies from different views don't match.
-  for answer in @approvals.answers.values() {
-    invariant @forges_nothing(outbox, old self, old outbox, :order(order))
-
-    @reply(answer, edit outbox)
-  }
+  @protocol.begin_view(edit @witness, edit @approvals, edit outbox)
+  @follow_order(edit outbox)
 }

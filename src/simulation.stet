@@ -232,9 +232,9 @@ fn Simulation.deliver_to_honest(edit self, id: ReplicaId, message: ToReplica, ed
 
   edit replica = @replicas[id]
   (old_view, old_history_view) = (replica.witness.view, replica.witness.history_view)
-  old_caught_view = replica.caught_view
+  old_caught_view = replica.caught_view()
   replica.receive(message, edit outbox)
-  if replica.caught_view is some(view) and view != old_caught_view {
+  if replica.caught_view() is some(view) and view != old_caught_view {
     @news.push(:caught_lie(id, view))
   }
 

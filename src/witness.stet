@@ -160,6 +160,16 @@ pub spec fn Witness.continues(self, earlier: Witness) -> Bool {
   }
 }
 
+// True if it has only signed or confirmed more, with the same view and history.
+pub spec fn Witness.stands_as(self, earlier: Witness) -> Bool {
+  @continues(earlier)
+    and @mode == earlier.mode
+    and @view == earlier.view
+    and @history_view == earlier.history_view
+    and @history == earlier.history
+    and @confirmed_size >= earlier.confirmed_size
+}
+
 pub spec fn Witness.holds(self, statement: Statement) -> Bool {
   statement.is_in_certificate(@certificate)
     or any opening in @openings { statement.is_in_reports(opening.reports) }
