@@ -194,8 +194,10 @@ fn Replica.on_order(edit self, order: SignedOrder, edit outbox: Outbox) {
 
   if not is_from_primary(order) { return }
   if @witness.can_enter(order.content.view) { return @enter_view(order, edit outbox) }
-  if order.content.view != @witness.view or not @witness.extend(order.content.history) { return }
+  if order.content.view != @witness.view { return }
+  if not order.content.history.extends(@witness.history) { return }
 
+  @witness.extend(order.content.history)
   @latest_order = order
   @follow_order(edit outbox)
 }
@@ -327,7 +329,7 @@ fn Replica.enter_view(edit self, order: SignedOrder, edit outbox: Outbox) {
   if not @witness.keeps_confirmed(opening) { return }
 
   @witness.enter(opening)
-  _ = @witness.extend(order.content.history)
+  @witness.extend(order.content.history)
   @latest_order = order
   @retries.clear()
   @protocol.begin_view(edit @witness, edit @approvals, edit outbox)

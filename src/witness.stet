@@ -222,14 +222,13 @@ pub fn Witness.new(id: ReplicaId, mode: Mode) -> Witness {
 
 pub fn Witness.is_active(self) -> Bool { @history_view == @view }
 
-// Takes on a history that extends its own, or returns false. Within a view, nothing is taken back.
-pub fn Witness.extend(edit self, longer: SharedHistory) -> Bool {
+// Takes on a history that extends its own. Within a view, nothing is taken back.
+pub fn Witness.extend(edit self, longer: SharedHistory) {
   require @is_active()
+  proved require @history.is_prefix_of(longer.requests())
 
-  if not longer.extends(@history) { return false }
   while @history.size < longer.size() { @history.push(longer.request_at(@history.size)) }
   @shared_history = longer
-  true
 }
 
 // A reply's history ends at its request. A speculative one goes on to the end of the view's
