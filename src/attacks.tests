@@ -194,7 +194,7 @@ fn Arena.play_view(edit self, view: View) {
     for edit client in @clients {
       if @rng.chance(0.3) { continue }
       if client.is_waiting() {
-        client.on_timeout(edit outbox)
+        _ = client.on_timeout(edit outbox)
       } else {
         client.submit(
           client.submitted,
@@ -260,7 +260,7 @@ test "in confirm mode, no lie and no schedule makes a replica undo or regret an 
 
 fn Arena.time_out(edit self) {
   var outbox = Outbox {}
-  for edit client in @clients { client.on_timeout(edit outbox) }
+  for edit client in @clients { _ = client.on_timeout(edit outbox) }
   @post(outbox)
 }
 
@@ -370,14 +370,14 @@ test "a backup that echoes one retry can't keep a request from completing" {
   var arena = Arena.new(random.new(1), 3, each(Mode.all), is_liar_silent: true)
   var lost = Outbox {}, first_retry = Outbox {}
   arena.clients[0].submit(0, :approve, edit lost)
-  arena.clients[0].on_timeout(edit first_retry)
+  _ = arena.clients[0].on_timeout(edit first_retry)
   arena.post(first_retry)
   arena.flush(1.0)
 
   // Nothing more is lost, but the liar's copies arrive before each thing that the client sends.
   for _ in 0..10 {
     var outbox = Outbox {}
-    arena.clients[0].on_timeout(edit outbox)
+    _ = arena.clients[0].on_timeout(edit outbox)
     for _ in 0..20 { arena.in_flight.extend(first_retry.envelopes) }
     arena.flush(1.0)
     arena.post(outbox)

@@ -57,8 +57,6 @@ pub spec fn Client.holds(self, statement: Statement) -> Bool {
 
 pub fn Client.is_waiting(self) -> Bool { @open is not none }
 
-pub fn Client.has_retried(self) -> Bool { @open is some(open) and open.has_retried }
-
 pub fn Client.submit(edit self, document: Size, verdict: Verdict, edit outbox: Outbox) {
   require not @is_waiting()
   claim every statement: Statement {
@@ -103,8 +101,12 @@ pub fn Client.receive(edit self, take message: ToClient) -> Completion? {
   completion
 }
 
-// Called each time that the client has waited long enough for every reply to have come.
-pub fn Client.on_timeout(edit self, edit outbox: Outbox) {
+// What a client does at a timeout. A retry also repeats any certificate.
+pub type TimeoutAction = new_certificate | first_retry | later_retry
+
+// Called each time that the client has waited long enough for every reply to have come. Returns
+// none if it isn't waiting.
+pub fn Client.on_timeout(edit self, edit outbox: Outbox) -> TimeoutAction? {
   // It never gives up on a request, or takes one as done.
   claim @open?.request == old @open?.request
 
@@ -115,17 +117,18 @@ pub fn Client.on_timeout(edit self, edit outbox: Outbox) {
     }
   }
 
-  edit open = @open else return
+  edit open = try @open
   if open.three_matching() is some(certificate) and certificate.reply != open.certificate?.reply {
     open.certificate = certificate
-  } else {
-    open.has_retried = true
-    retry = @retry_key.sign(Retry { number: @retries_sent, request: open.request })
-    @retries_sent += 1
-    outbox.broadcast(:retry(retry))
+    outbox.broadcast(:certificate(certificate))
+    return :new_certificate
   }
 
+  retry = @retry_key.sign(Retry { number: @retries_sent, request: open.request })
+  @retries_sent += 1
+  outbox.broadcast(:retry(retry))
   if open.certificate is some(certificate) { outbox.broadcast(:certificate(certificate)) }
+  if replace(edit open.has_retried, true) { :later_retry } else { :first_retry }
 }
 
 fn OpenRequest.on_reply(edit self, take reply: SignedReply) -> Completion? {

@@ -26,7 +26,7 @@ fn Client.hear_acknowledgments(edit self, signers: [ReplicaId], of: Certificate)
 // Returns what the client then sends to replica 3.
 fn Client.time_out(edit self) -> List<ToReplica> {
   var outbox = Outbox {}
-  @on_timeout(edit outbox)
+  _ = @on_timeout(edit outbox)
   outbox.envelopes.filter_map(sent => if sent is :to_replica(3, message) { message } else { none })
 }
 
@@ -95,6 +95,15 @@ test "a client that's getting nowhere retries, and repeats any certificate" {
   _ = client.hear_replies([0, 1, 2], reply(0, "a"))
   expect client.time_out() == [:certificate(certificate(0, "a"))]
   expect client.time_out() == [retry('a', 1), :certificate(certificate(0, "a"))]
+}
+
+test "a client says what it did at each timeout" {
+  var client = waiting_client(), outbox = Outbox {}
+  expect client.on_timeout(edit outbox) == :first_retry
+  _ = client.hear_replies([0, 1, 2], reply(0, "a"))
+  expect client.on_timeout(edit outbox) == :new_certificate
+  expect client.on_timeout(edit outbox) == :later_retry
+  expect client.hear_replies([3], reply(0, "a")) and client.on_timeout(edit outbox) is none
 }
 
 test "a client's retries are numbered on from one request to the next" {

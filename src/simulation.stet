@@ -192,15 +192,16 @@ fn Simulation.start_timer(edit self, id: ClientId) {
 
 fn Simulation.time_out(edit self, id: ClientId, request_count: Size) {
   edit client = @reviewers[id].client
-  if client.submitted != request_count or not client.is_waiting() { return }
+  if client.submitted != request_count { return }
 
   var outbox = Outbox {}
-  had_retried = client.has_retried()
-  client.on_timeout(edit outbox)
-  if client.has_retried() and not had_retried { @stats.retried += 1 }
+  action = client.on_timeout(edit outbox) else return
+  if action == :first_retry { @stats.retried += 1 }
+  @news.push(match action {
+    :new_certificate => :sent_certificate(id)
+    :first_retry | :later_retry => :retried(id)
+  })
 
-  is_retry = outbox.envelopes.any(sent => sent is :to_replica(_, :retry(_)))
-  @news.push(if is_retry { :retried(id) } else { :sent_certificate(id) })
   @post(outbox)
   @start_timer(id)
 }
