@@ -54,7 +54,8 @@ pub fn Waits.percentile(self, percent: Percent) -> Milliseconds? {
 }
 
 pub data Stats {
-  requests: i128 = 0,  // Clients times documents times runs may not fit in an Int.
+  // The command's limits keep this within an Int, but a Scenario has no limits of its own.
+  requests: i128 = 0,
   fast: Waits = Waits {},
   certified: Waits = Waits {},
   confirmed: Waits = Waits {},
