@@ -1,8 +1,20 @@
 #!/bin/sh
 # Measures the peak memory of the largest runs with no loss. A column has to fit in 5 GB in speculate
 # mode, and in 2 GB in confirm mode. Run it from the project's top, after `stet build`. It needs GNU
-# time, and takes about a quarter of an hour.
+# time. It also fails unless every request completes and the audit passes.
+#
+#   slow/memory.sh quick   Makes eight of the runs, in about a minute and a half. Use it after any
+#                          change to the nodes or the simulator.
+#   slow/memory.sh         Makes them all, in about a quarter of an hour. Use it after changing what a
+#                          message carries, what a node keeps or how waits are counted.
 set -eu
+
+case ${1:-all} in
+  quick) delays=10 faults=0 ;;
+  # With a delay of 1, all the clients move in step. A late fault changes leader on a long history.
+  all) delays='1 10 4294967295' faults='0 18000 18500' ;;
+  *) echo 'usage: slow/memory.sh [quick]' >&2; exit 2 ;;
+esac
 
 peak=$(mktemp)
 trap 'rm -f "$peak"' EXIT
@@ -29,11 +41,10 @@ measure() {
 
 crowd='--clients 1000 --documents 20'
 for mode in speculate confirm; do
-  # With a delay of 1, all the clients move in step. A late fault changes leader on a long history.
-  for delay in 1 10 4294967295; do
+  for delay in $delays; do
     measure $mode $crowd --delay $delay --primary honest
     for primary in silent two-faced; do
-      for fault_after in 0 18000 18500; do
+      for fault_after in $faults; do
         measure $mode $crowd --delay $delay --primary $primary --fault-after $fault_after
       done
     done
@@ -44,6 +55,8 @@ for mode in speculate confirm; do
 done
 
 # --runs has no limit, and with so long a delay, nearly every wait is different.
-measure confirm --clients 1 --documents 10 --primary honest --delay 4294967295 --runs 2000000
+if [ "${1:-all}" = all ]; then
+  measure confirm --clients 1 --documents 10 --primary honest --delay 4294967295 --runs 2000000
+fi
 
 [ "$failures" -eq 0 ]
