@@ -4,7 +4,7 @@ import ./fault { Behavior }
 import ./mode { Mode }
 import ./simulation { Count, Run, Scenario, Seed, run }
 import ./stats { Stats }
-import ./trace { run_traced }
+import ./trace { run_and_trace }
 
 // The runs to make for one column, which have consecutive seeds.
 pub data Series { scenario: Scenario, first_seed: Seed, runs: Count, is_traced: Bool }
@@ -35,7 +35,7 @@ pub fn Column.of(series: Series, prepare: fn(edit Stats)) -> Column {
   var column = Column { primary, mode }
   for index in 0..series.runs {
     seed = series.first_seed +% u32(index)
-    var finished = series.run_one(seed) catch violation {
+    var finished = run_and_trace(series.scenario, seed, series.is_traced) catch violation {
       fail BrokenRule { violation, primary, mode, seed }
     }
 
@@ -44,14 +44,6 @@ pub fn Column.of(series: Series, prepare: fn(edit Stats)) -> Column {
   }
 
   column
-}
-
-fn Series.run_one(self, seed: Seed) -> Run {
-  if @is_traced {
-    run_traced(@scenario, seed)
-  } else {
-    run(@scenario, seed, (_, _) => {})
-  }
 }
 
 fn Column.add_run(edit self, seed: Seed, finished: Run) {
