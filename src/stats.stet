@@ -23,7 +23,10 @@ pub fn Waits.record(edit self, wait: Milliseconds) {
     @count_of(other) == (old self).count_of(other) + if other == wait { 1 } else { 0 }
   }
 
-  @add(Waits { count: 1, total: wait, longest: wait, counts: Map.of_pairs([(wait, 1)]) })
+  @count += 1
+  @total += wait
+  @longest = max(@longest, wait)
+  @counts.get_or_insert(wait, 0) += 1
 }
 
 fn Waits.add(edit self, other: Waits) {
