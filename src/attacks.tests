@@ -3,11 +3,11 @@
 import random
 import ./audit { Audit }
 import ./client { Client }
-import ./fixtures { certificate, endorsement, order, shared, signed, spelled, spelling }
+import ./fixtures { certificate, endorsement, order, shared, signed, spelling }
 import ./history { Request, common_size, conflicts_with, extends }
 import ./messages {
-  Complaint, Envelope, Certificate, KeptCertificate, Order, Outbox, Report, SignedOrder,
-  SignedReport, ToReplica, View, primary_of,
+  Certificate, Complaint, Envelope, KeptCertificate, Order, Outbox, Report, SignedEndorsement,
+  SignedOrder, SignedReply, SignedReport, ToReplica, View, primary_of,
 }
 import ./mode { Mode }
 import ./opening { Opening }
@@ -16,6 +16,29 @@ import ./replica { Replica }
 import ./shared_history { SharedHistory }
 
 const client_count = 3
+
+// What the liar has read, by kind, in the order that it was sent.
+data Overheard {
+  requests: List<Request> = [],
+  orders: List<SignedOrder> = [],
+  certificates: List<Certificate> = [],
+  // These count toward a quorum, so a repeat is left out.
+  replies: Set<SignedReply> = Set(),
+  endorsements: Set<SignedEndorsement> = Set(),
+  reports: Set<SignedReport> = Set(),
+}
+
+fn Overheard.add(edit self, envelope: Envelope) {
+  match envelope {
+    :to_replica(_, :request(request)) => @requests.push(request)
+    :to_replica(_, :order(sent)) => @orders.push(sent)
+    :to_replica(_, :certificate(sent)) => @certificates.push(sent)
+    :to_client(_, :reply(reply)) => @replies.add(reply)
+    :to_replica(_, :endorsement(sent, _)) => @endorsements.add(sent)
+    :to_replica(_, :report(report)) => @reports.add(report)
+    else => {}
+  }
+}
 
 type Arena {
   rng: random.Rng,
@@ -31,6 +54,7 @@ type Arena {
   in_flight: List<Envelope> = [],
   // All that has ever been sent. The liar has read it, and may deliver any of it again.
   sent: List<Envelope> = [],
+  overheard: Overheard = Overheard {},
 }
 
 fn Arena.new(
@@ -54,6 +78,7 @@ fn Arena.post(edit self, outbox: Outbox) {
   for envelope in outbox.envelopes {
     @in_flight.push(envelope)
     @sent.push(envelope)
+    @overheard.add(envelope)
 
     if @is_liar_silent { continue }
 
@@ -104,45 +129,36 @@ fn Arena.flush(edit self, share: F64) {
   }
 }
 
-fn Arena.requests(self) -> List<Request> {
-  @sent.filter_map(sent => if sent is :to_replica(_, :request(request)) { request } else { none })
+// Returns a certificate that a client has sent.
+fn Arena.stolen_certificate(edit self) -> KeptCertificate? {
+  :replies(try @rng.choice(@overheard.certificates))
 }
 
-// Returns a certificate that a client has sent. In confirm mode, the liar makes its own from two
-// honest endorsements, and tries that with replies too.
-fn Arena.stolen_certificate(edit self) -> KeptCertificate? {
-  if @mode == :speculate {
-    return @rng.choice(@sent.filter_map(sent => {
-      if sent is :to_replica(_, :certificate(seen)) { KeptCertificate.replies(seen) } else { none }
-    }))
-  }
+// Adds the liar's reply to one or two honest ones.
+fn Arena.certificate_from_replies(edit self) -> KeptCertificate? {
+  replies = @overheard.replies.keys()
+  reply = (try @rng.choice(replies)).content
+  :replies(Certificate {
+    reply,
+    replies: matching(replies, reply).first_items(2) + [signed(@liar, reply)],
+  })
+}
 
-  if @rng.chance(0.2) {
-    replies = Set.of(@sent.filter_map(sent => if sent is :to_client(_, :reply(seen)) {
-      seen
-    } else {
-      none
-    })).keys()
-
-    reply = (try @rng.choice(replies)).content
-    return :replies(Certificate {
-      reply,
-      replies: matching(replies, reply).first_items(2) + [signed(@liar, reply)],
-    })
-  }
-
-  endorsements = Set.of(@sent.filter_map(sent => if sent is :to_replica(_, :endorsement(seen, _)) {
-    seen
-  } else {
-    none
-  })).keys()
-
+// Adds the liar's endorsement to two honest ones.
+fn Arena.certificate_from_endorsements(edit self) -> KeptCertificate? {
+  endorsements = @overheard.endorsements.keys()
   endorsed = try @rng.choice(
     endorsements
       .map(seen => seen.content)
       .filter(content => matching(endorsements, content).size >= 2)
   )
   :endorsements(endorsed, matching(endorsements, endorsed)[..2] + [signed(@liar, endorsed)])
+}
+
+// In confirm mode, no client sends a certificate, so the liar has to make its own.
+fn Arena.any_certificate(edit self) -> KeptCertificate? {
+  if @mode == :speculate { return @stolen_certificate() }
+  if @rng.chance(0.2) { @certificate_from_replies() } else { @certificate_from_endorsements() }
 }
 
 // Makes up a report from any replica's history, any view and any certificate that it has seen.
@@ -153,22 +169,20 @@ fn Arena.false_report(edit self, view: View) -> SignedReport {
     view,
     history_view: if @rng.chance(0.5) { view - 1 } else { @rng.below(view) },
     history: SharedHistory.of(history[..size]),
-    certificate: if @rng.chance(0.5) { @stolen_certificate() } else { none },
+    certificate: if @rng.chance(0.5) { @any_certificate() } else { none },
   })
 }
 
 // Gives each backup an order of its own, which may rest on reports of its own.
 fn Arena.lead_falsely(edit self, view: View) {
-  honest_reports = Set.of(@sent.filter_map(sent => {
-    if sent is :to_replica(_, :report(seen)) and seen.content.view == view { seen } else { none }
-  })).keys()
-
+  honest_reports = @overheard.reports.keys().filter(report => report.content.view == view)
   var orders = List<ToReplica>()
   for _ in 0..2 {
     var reports = @rng.sample(honest_reports, 2)
     if view > 0 { reports.push(@false_report(view)) }
     opening = if @rng.chance(0.9) { Opening.of(view, reports)?.history } else { none }
-    history = SharedHistory.of((opening else []) + @rng.sample(@requests(), @rng.between(0, 3)))
+    added = @rng.sample(@overheard.requests, @rng.between(0, 3))
+    history = SharedHistory.of((opening else []) + added)
     orders.push(:order(signed(@liar, Order { view, history, basis: Frozen.of(reports) })))
   }
 
@@ -304,8 +318,8 @@ test "whatever state the enemy leaves, every request completes once messages get
 // the liar's own, and with any real one.
 fn Arena.frame_ups(edit self, view: View) -> List<ToReplica> {
   made_up = signed(@liar, endorsement(view, "z"))
-  real = @sent.filter_map(sent => if sent is :to_replica(_, :order(seen)) { seen } else { none })
-  shown: List<SignedOrder?> = [none, signed(@liar, order(view, "z").content), @rng.choice(real)]
+  real = @rng.choice(@overheard.orders)
+  shown: List<SignedOrder?> = [none, signed(@liar, order(view, "z").content), real]
   shown.map(order => :endorsement(made_up, order))
 }
 
@@ -424,9 +438,7 @@ test "any replica that leads with two stories is replaced, though no client ever
     for to in 0..replica_count { arena.deliver(:to_replica(to, complaints_before(view))) }
   }
 
-  reports = arena.sent.filter_map(sent => {
-    if sent is :to_replica(_, :report(seen)) { seen } else { none }
-  })
+  reports = arena.overheard.reports.keys()
 
   // Each backup has its order before it hears from the others.
   victim = primary_of(view + each(1, 2, 3))
