@@ -1,4 +1,4 @@
-import ./fixtures { request, retry, spelling }
+import ./fixtures { letters_of, request, retry }
 
 // Returns the histories that the replica orders, each with the backup that's told.
 fn Faulty.orders_after(edit self, message: ToReplica) -> List<Text> {
@@ -6,7 +6,7 @@ fn Faulty.orders_after(edit self, message: ToReplica) -> List<Text> {
   @receive(message, edit outbox)
   outbox.envelopes.filter_map(envelope => {
     :to_replica(to, :order(sent)) = envelope else return none
-    "{spelling(sent.content.history.list())} to {to}"
+    "{letters_of(sent.content.history)} to {to}"
   })
 }
 

@@ -39,6 +39,9 @@ pub fn spelling(history: [Request]) -> Text {
   history.map(request => "{Char(u8('a' + request.signer))}").join("")
 }
 
+// The inverse of `shared`.
+pub fn letters_of(history: SharedHistory) -> Text { spelling(history.list()) }
+
 // A reply to request 'a'.
 pub fn reply(view: View, letters: Str, mode: Mode = :speculate) -> Reply {
   Reply { view, history: shared(letters), request: request('a'), outcome: :needs_second, mode }

@@ -1,4 +1,4 @@
-import ./fixtures { endorsed, endorsement, replied, reply, shared, signed, spelled, spelling }
+import ./fixtures { endorsed, endorsement, replied, reply, shared, signed, spelling }
 import ./messages { Certificate, KeptCertificate }
 import ./quorum { ReplicaId }
 
@@ -7,8 +7,8 @@ fn ran(history_view: View, letters: Str, kept: KeptCertificate? = none) -> Repor
   Report { view: 9, history_view, history: shared(letters), certificate: kept }
 }
 
-// Tries both kinds.
-fn certificate(view: View, letters: Str, signers: [ReplicaId] = [0, 1, 2]) -> KeptCertificate {
+// Tries a certificate of replies, and one of endorsements.
+fn either_kind(view: View, letters: Str, signers: [ReplicaId] = [0, 1, 2]) -> KeptCertificate {
   each(replied(view, letters, signers), endorsed(view, letters, signers))
 }
 
@@ -28,28 +28,28 @@ test "with nothing in common, the view opens empty" {
 }
 
 test "in one view, a certificate outranks two matching histories" {
-  expect opens_with(ran(2, "ba", certificate(2, "ba")), ran(2, "ab"), ran(2, "ab")) == "ba"
+  expect opens_with(ran(2, "ba", either_kind(2, "ba")), ran(2, "ab"), ran(2, "ab")) == "ba"
 }
 
 test "matching histories from a later view outrank an earlier certificate" {
-  expect opens_with(ran(0, "ba", certificate(0, "ba")), ran(1, "a"), ran(1, "a")) == "a"
+  expect opens_with(ran(0, "ba", either_kind(0, "ba")), ran(1, "a"), ran(1, "a")) == "a"
 }
 
 test "a later certificate outranks a longer, earlier one" {
-  earlier = ran(0, "bca", certificate(0, "bca"))
-  expect opens_with(earlier, ran(0, "bca"), ran(1, "a", certificate(1, "a"))) == "a"
+  earlier = ran(0, "bca", either_kind(0, "bca"))
+  expect opens_with(earlier, ran(0, "bca"), ran(1, "a", either_kind(1, "a"))) == "a"
 }
 
 test "one replica can't promote old evidence by claiming a later view" {
-  expect opens_with(ran(8, "b"), ran(0, "b"), ran(1, "a", certificate(1, "a"))) == "a"
+  expect opens_with(ran(8, "b"), ran(0, "b"), ran(1, "a", either_kind(1, "a"))) == "a"
 }
 
 test "weaker evidence extends stronger evidence that it agrees with" {
-  expect opens_with(ran(1, "abc", certificate(1, "a")), ran(1, "abc"), ran(0, "")) == "abc"
+  expect opens_with(ran(1, "abc", either_kind(1, "a")), ran(1, "abc"), ran(0, "")) == "abc"
 }
 
 test "a liar can't shorten a certified history by agreeing with part of it" {
-  expect opens_with(ran(2, "bca", certificate(1, "bca")), ran(2, "b"), ran(0, "")) == "bca"
+  expect opens_with(ran(2, "bca", either_kind(1, "bca")), ran(2, "b"), ran(0, "")) == "bca"
 }
 
 fn of_confirmed_replies() -> KeptCertificate {
@@ -64,8 +64,8 @@ test "a bad report is refused" {
   bad = each(
     Report { ..ran(0, "a"), view: 8 },
     ran(9, "a"),
-    ran(0, "a", certificate(9, "a")),
-    ran(0, "a", certificate(0, "a", [0, 1, 1])),
+    ran(0, "a", either_kind(9, "a")),
+    ran(0, "a", either_kind(0, "a", [0, 1, 1])),
     ran(0, "a", of_confirmed_replies()),
     ran(
       0,

@@ -1,6 +1,6 @@
 import ./fixtures {
-  certificate, endorsed, endorsement, order, replied, reply, request, retry, shared, signed,
-  spelled, spelling,
+  certificate, endorsed, endorsement, letters_of, order, replied, reply, request, retry, shared,
+  signed, spelling,
 }
 import ./messages { KeptCertificate }
 
@@ -11,18 +11,18 @@ fn Replica.hear(edit self, message: ToReplica) -> List<Text> {
   outbox.envelopes.map(envelope => match envelope {
     :to_replica(to, :request(_)) => "request to {to}"
     :to_replica(to, :retry(_)) => "retry to {to}"
-    :to_replica(to, :order(sent)) => "order {spelling(sent.content.history.list())} to {to}"
+    :to_replica(to, :order(sent)) => "order {letters_of(sent.content.history)} to {to}"
     :to_replica(to, :certificate(_)) => "certificate to {to}"
     :to_replica(to, :endorsement(sent, _)) =>
-      "endorse {sent.content.view}:{spelling(sent.content.history.list())} to {to}"
+      "endorse {sent.content.view}:{letters_of(sent.content.history)} to {to}"
     :to_replica(to, :acknowledgment(sent)) =>
-      "acknowledge {sent.content.view}:{spelling(sent.content.history.list())} to {to}"
+      "acknowledge {sent.content.view}:{letters_of(sent.content.history)} to {to}"
     :to_replica(to, :complaints(_)) => "complaints to {to}"
-    :to_replica(to, :report(sent)) => "report {spelling(sent.content.history.list())} to {to}"
-    :to_client(_, :acknowledgment(sent)) => "acknowledge {spelling(sent.content.history.list())}"
+    :to_replica(to, :report(sent)) => "report {letters_of(sent.content.history)} to {to}"
+    :to_client(_, :acknowledgment(sent)) => "acknowledge {letters_of(sent.content.history)}"
     :to_client(_, :reply(sent)) => {
       said = sent.content
-      "{spelling([said.request])} is {said.outcome.name} in {said.view}:{spelling(said.history.list())}"
+      "{spelling([said.request])} is {said.outcome.name} in {said.view}:{letters_of(said.history)}"
     }
   })
 }
@@ -60,29 +60,29 @@ test "only the primary's orders count" {
   expect backup.hear(:order(signed(2, order(0, "a").content))).is_empty()
 }
 
-// Backup 3, once it has run this history in view 0.
-fn backup_with(letters: Str) -> Replica {
-  var backup = Replica.new(3, :speculate)
+// Backup 3, once it has accepted this history in view 0.
+fn backup_with(mode: Mode, letters: Str) -> Replica {
+  var backup = Replica.new(3, mode)
   _ = backup.hear(first_order(letters))
   backup
 }
 
 test "a certificate is acknowledged only for a history that the replica ran in that view" {
-  var backup = backup_with("bac")
+  var backup = backup_with(:speculate, "bac")
   expect backup.hear(:certificate(certificate(0, "ba"))) == ["acknowledge ba"]
   expect backup.hear(:certificate(certificate(0, each("a", "bacd")))).is_empty()
   expect backup.hear(:certificate(certificate(1, "ba"))).is_empty()
 }
 
 test "a certificate needs three replicas that said the same" {
-  var backup = backup_with("ba"), mixed = certificate(0, "ba")
+  var backup = backup_with(:speculate, "ba"), mixed = certificate(0, "ba")
   mixed.replies[2] = signed(2, reply(0, "ca"))
   bad = each(mixed, certificate(0, "ba", [0, 1]), certificate(0, "ba", [0, 1, 0]))
   expect backup.hear(:certificate(bad)).is_empty()
 }
 
 test "a retry gets the same reply again, and reaches the primary" {
-  var backup = backup_with("ab"), primary = Replica.new(0, :speculate)
+  var backup = backup_with(:speculate, "ab"), primary = Replica.new(0, :speculate)
   expect backup.hear(retry('a')) == ["a is needs_second in 0:a", "request to 0"]
   expect backup.hear(retry('c')) == ["request to 0"]
 
@@ -106,14 +106,14 @@ fn second_order(letters: Str) -> ToReplica {
 }
 
 test "a replica complains at the third retry, and goes on working" {
-  var backup = backup_with("")
+  var backup = backup_with(:speculate, "")
   for number in 0..2 { expect backup.hear(retry('a', number)) == ["request to 0"] }
   expect backup.hear(retry('a', 2)).has("complaints to 1")
   expect backup.hear(first_order("a")) == ["a is needs_second in 0:a"]
 }
 
 test "it takes two replicas' complaints to leave a view, which then gets no more help" {
-  var backup = backup_with("a")
+  var backup = backup_with(:speculate, "a")
   expect backup.hear(complaint(0, 7)).is_empty() and backup.hear(complaint(0, 8)).is_empty()
   expect backup.hear(complaint(2, 0))
     == ["complaints to 0", "complaints to 1", "complaints to 2", "report a to 1"]
@@ -122,7 +122,7 @@ test "it takes two replicas' complaints to leave a view, which then gets no more
 }
 
 test "a report has the longest certificate that was acknowledged" {
-  var backup = backup_with("abc"), outbox = Outbox {}
+  var backup = backup_with(:speculate, "abc"), outbox = Outbox {}
   for letters in ["a", "abc", "ab"] { _ = backup.hear(:certificate(certificate(0, letters))) }
   _ = backup.hear(complaint(0, 0))
   backup.receive(complaint(1, 0), edit outbox)
@@ -140,20 +140,20 @@ test "a bad report doesn't keep the new primary from opening its view" {
 }
 
 test "a new view undoes other work, and its replies cover its whole opening" {
-  var backup = backup_with("cb")
+  var backup = backup_with(:speculate, "cb")
   expect backup.hear(second_order("abd"))
     == ["a is needs_second in 1:ab", "b is approved in 1:ab", "d is already_approved in 1:abd"]
 }
 
 test "a new primary can't leave out what the evidence calls for" {
-  var backup = backup_with("ab")
+  var backup = backup_with(:speculate, "ab")
   expect backup.hear(second_order(each("", "a", "ba"))).is_empty()
   expect backup.hear(:order(order(1, "ab"))).is_empty()
   expect backup.witness.view == 0
 }
 
 test "only a view's primary can open it, or order in it" {
-  var backup = backup_with("a")
+  var backup = backup_with(:speculate, "a")
   reports = [report(0, ""), report(1, "ab"), report(2, "ab")]
   expect backup.hear(:order(signed(2, order(1, "ab", reports).content))).is_empty()
   for sent in reports { expect backup.hear(:report(sent)).is_empty() }
@@ -177,7 +177,7 @@ fn Replica.retries_until_complaint(edit self) -> Int? {
 }
 
 test "each view has one more retry than the last, and earlier views' retries don't count" {
-  var changing = backup_with("")
+  var changing = backup_with(:speculate, "")
   for number in 0..2 { _ = changing.hear(retry('c', number)) }
   var entered = copy changing
   _ = entered.hear(second_order("ab"))
@@ -188,7 +188,7 @@ test "each view has one more retry than the last, and earlier views' retries don
 }
 
 test "a copy of a retry, or an earlier one, is ignored in every view" {
-  var backup = backup_with("")
+  var backup = backup_with(:speculate, "")
   for number in [1, 3] { _ = backup.hear(retry('c', number)) }
   if each(false, true) { _ = backup.hear(second_order("ab")) }
   for number in 0..=3 { expect backup.hear(retry('c', number)).is_empty() }
@@ -196,7 +196,7 @@ test "a copy of a retry, or an earlier one, is ignored in every view" {
 }
 
 test "replaying an old complaint doesn't take back a later one" {
-  var backup = backup_with("")
+  var backup = backup_with(:speculate, "")
   for sent in [complaint(0, 4), complaint(0, 0), complaint(1, 4)] { _ = backup.hear(sent) }
   expect backup.witness.view == 5
 }
@@ -211,7 +211,7 @@ test "a report for a distant view doesn't keep the new primary from opening this
 }
 
 test "a new primary repeats its opening for a backup that missed it" {
-  var primary = Replica.new(1, :speculate), outbox = Outbox {}, backup = backup_with("")
+  var primary = Replica.new(1, :speculate), outbox = Outbox {}, backup = backup_with(:speculate, "")
   for signer in [0, 2, 3] { _ = primary.hear(:report(report(signer, "a"))) }
   primary.receive(retry('a'), edit outbox)
   for sent in outbox.envelopes {
@@ -233,15 +233,8 @@ fn to_all(lines: [Str]) -> List<Text> {
   lines.flat_map(line => [0, 1, 2].map(to => "{line} to {to}"))
 }
 
-// Backup 3, once it has accepted this history in view 0.
-fn confirming_with(letters: Str) -> Replica {
-  var backup = Replica.new(3, :confirm)
-  _ = backup.hear(first_order(letters))
-  backup
-}
-
 test "in confirm mode, each request that's added is endorsed once, and not executed" {
-  var backup = confirming_with("a")
+  var backup = backup_with(:confirm, "a")
   expect backup.hear(first_order("abc")) == to_all(["endorse 0:ab", "endorse 0:abc"])
   expect backup.hear(first_order(each("ab", "abc", "acbd"))).is_empty()
   expect backup.executed() == 0
@@ -259,7 +252,7 @@ test "the primary endorses its own order, and doesn't order what it has yet to e
 }
 
 test "an opening is endorsed as one, unless it's empty, and then each request after it" {
-  var backup = confirming_with("cb"), other = copy backup
+  var backup = backup_with(:confirm, "cb"), other = copy backup
   expect backup.hear(second_order("abde"))
     == to_all(["endorse 1:ab", "endorse 1:abd", "endorse 1:abde"])
 
@@ -279,7 +272,7 @@ fn Replica.hear_endorsements(
 }
 
 test "three matching endorsements, counting its own, are acknowledged once" {
-  var backup = confirming_with("cba")
+  var backup = backup_with(:confirm, "cba")
   expect backup.hear_endorsements([0, 0, 3], 0, "cba").is_empty()
   expect backup.hear_endorsements([1], 0, each("bca", "cb", "cbad")).is_empty()
   expect backup.hear_endorsements([1], 1, "cba").is_empty()
@@ -288,7 +281,7 @@ test "three matching endorsements, counting its own, are acknowledged once" {
 }
 
 test "a history that it hasn't endorsed in its current view gets no acknowledgment" {
-  var backup = confirming_with("ab")
+  var backup = backup_with(:confirm, "ab")
   expect backup.hear_endorsements([0, 1, 2], 0, each("", "abc")).is_empty()
   expect backup.hear_endorsements([0, 1, 2], 0, "b") == to_all(["complaints"])
 
@@ -302,7 +295,7 @@ test "a history that it hasn't endorsed in its current view gets no acknowledgme
 }
 
 test "endorsements that come before their order, or their view, are kept" {
-  var backup = confirming_with("")
+  var backup = backup_with(:confirm, "")
   expect backup.hear_endorsements([0, 1, 2], 0, "c").is_empty()
   expect backup.hear_endorsements([1, 2], 1, "ab").is_empty()
   expect backup.hear(first_order("c")) == to_all(["endorse 0:c", "acknowledge 0:c"])
@@ -310,7 +303,7 @@ test "endorsements that come before their order, or their view, are kept" {
 }
 
 test "each history is acknowledged in any order, and a report has the longest one's certificate" {
-  var backup = confirming_with("abc"), outbox = Outbox {}
+  var backup = backup_with(:confirm, "abc"), outbox = Outbox {}
   for letters in ["a", "abc", "ab"] {
     expect backup.hear_endorsements([0, 1], 0, letters) == to_all(["acknowledge 0:{letters}"])
   }
@@ -322,7 +315,7 @@ test "each history is acknowledged in any order, and a report has the longest on
 }
 
 test "each mode ignores the other's evidence" {
-  var speculating = backup_with("a"), confirming = confirming_with("a")
+  var speculating = backup_with(:speculate, "a"), confirming = backup_with(:confirm, "a")
   expect speculating.hear_endorsements([0, 1, 2], 0, "a").is_empty()
   expect speculating.hear_acknowledgments([0, 1, 2], 0, "a").is_empty()
   expect confirming.hear(:certificate(certificate(0, "a"))).is_empty()
@@ -340,7 +333,7 @@ fn Replica.hear_acknowledgments(
 }
 
 test "three matching acknowledgments have it execute that history, and no more, once" {
-  var backup = confirming_with("abc")
+  var backup = backup_with(:confirm, "abc")
   expect backup.hear_acknowledgments([0, 1, 1], 0, "ab").is_empty()
   expect backup.hear_acknowledgments([2], 0, each("a", "cb", "abc")).is_empty()
   expect backup.hear_acknowledgments([2], 1, "ab").is_empty()
@@ -351,7 +344,7 @@ test "three matching acknowledgments have it execute that history, and no more, 
 }
 
 test "its own acknowledgment counts, and is still sent if the history was confirmed without it" {
-  var backup = confirming_with("ab")
+  var backup = backup_with(:confirm, "ab")
   expect backup.hear_acknowledgments([0, 1], 0, "a").is_empty()
   expect backup.hear_endorsements([0, 1], 0, "a")
     == to_all(["acknowledge 0:a"]) + ["a is needs_second in 0:a"]
@@ -360,7 +353,7 @@ test "its own acknowledgment counts, and is still sent if the history was confir
 }
 
 test "a history that it hasn't endorsed in its current view isn't confirmed" {
-  var backup = confirming_with("ab")
+  var backup = backup_with(:confirm, "ab")
   expect backup.hear_acknowledgments([0, 1, 2], 0, each("b", "abc")).is_empty()
   _ = backup.hear(second_order("ab"))
   expect backup.hear_acknowledgments([0, 1, 2], 1, "a").is_empty()
@@ -370,7 +363,7 @@ test "a history that it hasn't endorsed in its current view isn't confirmed" {
 }
 
 test "acknowledgments that come before their order, or their view, are kept" {
-  var backup = confirming_with("")
+  var backup = backup_with(:confirm, "")
   expect backup.hear_acknowledgments([0, 1, 2], 0, "a").is_empty()
   expect backup.hear_acknowledgments([0, 1, 2], 1, "ab").is_empty()
   expect backup.hear(first_order("a")) == to_all(["endorse 0:a"]) + ["a is needs_second in 0:a"]
@@ -379,7 +372,7 @@ test "acknowledgments that come before their order, or their view, are kept" {
 
 test "a backup that's far behind catches up on one order, and sees no lie in that" {
   letters = "abcdefg".repeat(50)
-  var backup = confirming_with("a")
+  var backup = backup_with(:confirm, "a")
   for size in 2..=letters.size {
     expect backup.hear_endorsements([0, 1, 2], 0, letters[..size]).is_empty()
     expect backup.hear_acknowledgments([0, 1, 2], 0, letters[..size]).is_empty()
@@ -390,26 +383,26 @@ test "a backup that's far behind catches up on one order, and sees no lie in tha
 }
 
 test "a new view drops what wasn't executed, and a reply in it ends at its request" {
-  var backup = confirming_with("cb")
+  var backup = backup_with(:confirm, "cb")
   _ = backup.hear(second_order("ab"))
   expect backup.hear_acknowledgments([0, 1, 2], 1, "ab")
     == ["a is needs_second in 1:a", "b is approved in 1:ab"]
 }
 
 test "a vote that's ordered twice is endorsed twice, and answered once" {
-  var backup = confirming_with("a")
+  var backup = backup_with(:confirm, "a")
   expect backup.hear(first_order("aa")) == to_all(["endorse 0:aa"])
   expect backup.hear_acknowledgments([0, 1, 2], 0, "aa") == ["a is needs_second in 0:a"]
 }
 
 test "even forged reports can't make it undo what it has executed" {
-  var backup = confirming_with("c")
+  var backup = backup_with(:confirm, "c")
   expect backup.hear_acknowledgments([0, 1, 2], 0, "c") == ["c is needs_second in 0:c"]
   expect backup.hear(second_order("ab")).is_empty() and spelling(backup.witness.history) == "c"
 }
 
 test "a retry gets the longest endorsement and acknowledgment, and a reply only once it's executed" {
-  var backup = confirming_with("")
+  var backup = backup_with(:confirm, "")
   expect backup.hear(retry('a', 0)) == ["request to 0"]
   _ = backup.hear(first_order("abc"))
   expect backup.hear(retry('b', 0)) == to_all(["endorse 0:abc"]) + ["request to 0"]
@@ -423,7 +416,7 @@ test "a retry gets the longest endorsement and acknowledgment, and a reply only 
 }
 
 test "nothing of an earlier view is repeated, and a reply bears the current one" {
-  var backup = confirming_with("a")
+  var backup = backup_with(:confirm, "a")
   _ = backup.hear_endorsements([0, 1], 0, "a")
   _ = backup.hear_acknowledgments([0, 1], 0, "a")
   for signer in [0, 1] { _ = backup.hear(complaint(signer, 0)) }
@@ -435,13 +428,13 @@ test "nothing of an earlier view is repeated, and a reply bears the current one"
 }
 
 test "after an empty opening, there's no endorsement to repeat" {
-  var backup = confirming_with("a")
+  var backup = backup_with(:confirm, "a")
   _ = backup.hear(:order(order(1, "", [report(0, ""), report(1, ""), report(2, "")])))
   expect backup.hear(retry('a')) == ["request to 1"]
 }
 
 test "an endorsement comes with the latest order that was accepted, and so does its repeat" {
-  var backup = confirming_with("a"), first = Outbox {}, repeat = Outbox {}
+  var backup = backup_with(:confirm, "a"), first = Outbox {}, repeat = Outbox {}
   latest = order(0, "abc")
   backup.receive(:order(latest), edit first)
   expect first.envelopes.has(:to_replica(1, :endorsement(signed(3, endorsement(0, "ab")), latest)))
@@ -454,7 +447,7 @@ test "an endorsement comes with the latest order that was accepted, and so does 
 }
 
 test "an order that comes with an endorsement isn't followed" {
-  var backup = confirming_with("a")
+  var backup = backup_with(:confirm, "a")
   expect backup.hear(:endorsement(signed(1, endorsement(0, "ab")), order(0, "ab"))).is_empty()
   expect spelling(backup.witness.history) == "a"
 }
@@ -465,7 +458,7 @@ fn vouched(view: View, letters: Str) -> ToReplica {
 }
 
 test "a backup that hears a conflicting endorsement complains at once, and goes on working" {
-  var backup = confirming_with("ab"), outbox = Outbox {}, usual = Outbox {}
+  var backup = backup_with(:confirm, "ab"), outbox = Outbox {}, usual = Outbox {}
   backup.receive(vouched(0, each("b", "ac", "bac", "acb")), edit outbox)
   usual.broadcast(complaint(3, 0), sender: 3)
   expect outbox.envelopes == usual.envelopes
@@ -473,14 +466,14 @@ test "a backup that hears a conflicting endorsement complains at once, and goes 
 }
 
 test "being ahead or behind is no conflict, whatever order comes with it" {
-  var backup = confirming_with("ab")
+  var backup = backup_with(:confirm, "ab")
   letters = each("", "a", "ab", "abc")
   shown = order(0, each(letters, "ac"))
   expect backup.hear(:endorsement(signed(2, endorsement(0, letters)), shown)).is_empty()
 }
 
 test "a conflict counts only if the primary signed it, in an order or an endorsement" {
-  var backup = confirming_with("ab")
+  var backup = backup_with(:confirm, "ab")
   unsigned: List<SignedOrder?> = [
     none,
     order(0, "a"),
@@ -498,7 +491,7 @@ test "a conflict counts only if the primary signed it, in an order or an endorse
 }
 
 test "an endorsement is checked only as it arrives" {
-  var backup = confirming_with("")
+  var backup = backup_with(:confirm, "")
   for view in [0, 1] { expect backup.hear(vouched(view, "c")).is_empty() }
   expect backup.hear(first_order("a")) == to_all(["endorse 0:a"])
   expect backup.hear(second_order("ab")) == to_all(["endorse 1:ab"])
@@ -508,7 +501,7 @@ test "an endorsement is checked only as it arrives" {
 }
 
 test "an endorsement of another view isn't checked, nor any during a leader change" {
-  var backup = confirming_with("a")
+  var backup = backup_with(:confirm, "a")
   _ = backup.hear(second_order("ab"))
   expect backup.hear(vouched(each(0, 2, 5), "c")).is_empty()
   for signer in [0, 1] { _ = backup.hear(complaint(signer, 1)) }
@@ -522,7 +515,7 @@ test "the primary doesn't check, and nor does a replica that speculates" {
 }
 
 test "a backup catches each view's primary once, whatever retries do before or after" {
-  var backup = confirming_with("a")
+  var backup = backup_with(:confirm, "a")
   is_retried_first = each(false, true)
   if is_retried_first { expect backup.retries_until_complaint() == 3 }
   expect backup.hear(vouched(0, "b")) == to_all(["complaints"])
@@ -535,7 +528,7 @@ test "a backup catches each view's primary once, whatever retries do before or a
 }
 
 test "a catch and one other replica's complaint end the view, in either order" {
-  var first = confirming_with("a"), second = copy first
+  var first = backup_with(:confirm, "a"), second = copy first
   leaving = to_all(["complaints"]) + ["report a to 1"]
   _ = first.hear(vouched(0, "b"))
   expect first.hear(complaint(1, 0)) == leaving
