@@ -30,7 +30,7 @@ test "by default, the three kinds of primary are compared" with scenarios {
   expect cells(run_tool("--primary two-faced"), "first primary") == ["two-faced"]
 }
 
-// This is the one test that has a whole table, so it's the one to edit for a new row.
+// This is the only test with a whole table. The command's other tests find their rows by label.
 test "with both modes, each kind of primary has two columns" with scenarios {
   result = run_tool("--mode both --delay 1 --clients 1 --documents 2")
   expect result == CommandResult {

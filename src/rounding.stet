@@ -6,7 +6,7 @@
 // same seeds, and leaves the waits in just those steps as they are. The table is then exact.
 import ./column { Column, Series }
 import ./network { Milliseconds }
-import ./stats { Stats, Waits, median, tail }
+import ./stats { Waits, median, tail }
 
 // A count of each different wait fits in memory unless both the requests and the delay pass these.
 const max_counted_requests = 5_000_000

@@ -1,9 +1,9 @@
 import server/scenarios { run_command }
 import ./command { traces }
 import ./mode { Mode }
+import ./network { MaxDelay }
 import ./report { comparison }
 import ./simulation { Count, Scenario }
-import ./network { MaxDelay }
 
 const calm = Scenario {
   mode: :speculate,
