@@ -30,7 +30,7 @@ These hold in both modes, with one faulty replica at most, and clients that foll
   and repeats any certificate that it has sent.
 - A client signs and numbers its retries. A replica ignores one unless it's the client's latest yet.
 - A replica complains once it has heard one request retried 3 times in view 0, 4 times in view 1, and
-  so on. Two replicas' complaints end a view, so even 5% loss can unseat an honest primary.
+  so on. Even 5% loss can therefore unseat an honest primary.
 - The primary of view v is replica v mod 4.
 - Within one view, a certificate outranks two replicas' matching histories.
 - A reply bears the current view, and its history ends at its request. In speculate mode, it goes on to
@@ -60,7 +60,6 @@ These hold in both modes, with one faulty replica at most, and clients that foll
 - `--fault-after` counts the requests in the history that replica 0 has accepted, even if it has been
   replaced by then. It turns bad at the next message that reaches it, even one that comes after the
   last completion. If none does, the run counts as "never went bad".
-- A run is given up after 1,000 timeouts' worth of simulated time with no completion.
 - With `--runs`, the seed after 4294967295 is 0.
 - If both limits are passed, the one on clients is named. A number past 2^63 is only "out of range".
 
@@ -69,14 +68,8 @@ These hold in both modes, with one faulty replica at most, and clients that foll
 - A confirm run's trace heading ends ", confirm first", as does its name in a broken rule's message.
 - A trace shows each catch by an honest replica as "replica 2 catches replica 0 lying", before any line
   about that replica leaving or entering a view in the same step.
-- "Fast" counts every completion on four matching replies, even after a retry or a leader change.
-- A confirm column shows "-" in the four rows about fast and certificate completions.
-- "Requests retried" counts a request once, at its first retry, even if it never completes.
-- "Leader replacements" counts the views after 0 that an honest replica entered.
-- "Executions undone" is out of all executions, at replicas that were honest at the time. Neither
-  rebuilding the state from the history that's kept nor dropping an unexecuted request is counted.
-- The waits are those of all runs' requests together, and a mean of none shows "-".
-- The median is the smallest wait that at least half of the waits don't exceed, and likewise for 99%.
+- "Executions undone" counts neither rebuilding the state from the history that's kept, nor dropping
+  a request that wasn't executed.
 - Standard error has the line "gave up after 1000 timeouts with no completion" once, and then a line for
   each column that was given up, in the columns' order. Its "first" seed is the first that ran.
   The "never went bad" lines follow, in the same order.

@@ -1,19 +1,13 @@
 # speculate
 
-Shows what speculative replication costs, and what it saves. Four replicas run document approvals in
-the primary's order, in one of two modes.
-- **Speculate.** They execute at once, and reply with their results and histories. A client finishes
-  on four matching replies. If only three match, it sends them out as a certificate and finishes on
-  three acknowledgments. If it's stuck, the replicas replace the primary, and roll back work that
-  nobody relied on. The protocol is Zyzzyva's, with a leader change that ranks evidence by view first.
-- **Confirm.** They first endorse the order to each other, and acknowledge three matching
-  endorsements. A replica executes only on three matching acknowledgments, and a client finishes on
-  two matching replies. A backup that hears an endorsement conflicting with its own history has caught
-  the primary lying, and complains at once. The leader change is the same, and no execution is ever
-  undone.
+This simulator is for a team that wants document approvals which no single server can tamper with, and
+has to choose how its servers will agree. They can answer first and confirm later, or confirm first.
+Answering first is quicker while all is well, but it costs waits and undone work when a server stops
+or lies. The program runs the same votes both ways on a simulated network, and prints what each cost.
 
 ## Running it
-Build it with `stet build`, which writes tmp/main. `--mode` is `speculate` by default.
+Build it with `stet build`, which writes tmp/main. This compares the two ways, with three clients who
+each vote on 20 documents:
 
     $ tmp/main --mode both
     first primary                   honest   honest     silent   silent  two-faced  two-faced
@@ -32,16 +26,60 @@ Build it with `stet build`, which writes tmp/main. `--mode` is `speculate` by de
     longest wait (ms)                   29       31        172      239        117         78
     messages per completion            8.0     32.0       16.1     27.2       10.0       33.1
 
-Each column is a run with the same votes, in simulated time. A silent primary stops for good. A
-two-faced one tells one backup a different order from the other two.
+Without `--mode`, it shows only the speculate columns. Here are some other things to try:
 
     tmp/main --mode both --loss 10 --runs 100                        # a lossy network, over 100 seeds
     tmp/main --primary two-faced --clients 2 --documents 2 --trace   # watch one lie play out
     tmp/main --help                                                  # every option
 
-It exits with 0 if every request completed, 1 if a run was given up, 2 for a bad option, and 3 if
-the audit saw a rule broken. If any run of a column was given up, its six wait rows show "-", and
-standard error says which seed to look at:
+## What it simulates
+Four servers, the *replicas*, each keep a copy of the approvals, and one of them may go bad. A *client*
+sends each vote as a *request* to the replica that leads, the *primary*. That puts the requests in
+order, and tells the other three, the *backups*. The ordered list is a *history*, and two histories
+*conflict* if neither begins with the other.
+
+There are two modes:
+- **Speculate.** The replicas execute a request at once, and reply with its result and their history.
+  A client finishes on four matching replies. If only three match, it sends those three to the replicas
+  as a *certificate*, which shows that most of them agree. It then finishes on three
+  *acknowledgments*, which are promises to keep that history. This is the Zyzzyva protocol, except that
+  its leader change ranks later evidence first.
+- **Confirm.** The replicas first *endorse* the history, by telling each other what the primary told
+  them, and each acknowledges three matching endorsements. A replica executes only on three matching
+  acknowledgments, so it never has to undo anything. A client finishes on two matching replies.
+
+A *view* is one replica's turn as the primary. The replicas complain of a primary if a client keeps
+retrying, or in confirm mode if an endorsement shows that it lied, and two replicas' complaints end its
+view. Each then sends the next primary a *report* of its history and its latest certificate, and the new
+view starts from three reports. In speculate mode, that can roll back work that no client relied on.
+
+The *audit* is a part of the simulator that watches every run from outside. It stops the program if a
+completed request is ever rolled back, conflicts with another or has the wrong result.
+
+## Reading the table
+Each column has the same votes, and adds up all its runs if you give `--runs`. A wait is the simulated
+time from a client's sending a request to its finishing.
+
+| Row | What it shows |
+|-|-|
+| first primary | An honest one follows the rules, and a silent one stops for good. A two-faced one tells one backup a different order from the other two. |
+| mode | This says whether the replicas speculate or confirm first. |
+| requests completed | This is how many requests finished, out of all that the clients had to make. |
+| fast, on four replies | These finished on four matching replies, even if that took a retry or a leader change. |
+| on a certificate | These finished on three acknowledgments of a certificate. |
+| requests retried | A request counts once, at its first retry, even if it never completes. |
+| leader replacements | This counts the views after the first that an honest replica entered. |
+| executions undone | This is how many executions were rolled back, out of all that replicas made while they were honest. Four replicas that run one request make four executions. |
+| mean wait | The three rows are for the fast requests, those on a certificate, and all of them. |
+| median wait, 99th percentile wait | Each is the smallest wait that at least half, or 99%, of the waits don't exceed. |
+| longest wait | No request waited longer than this. |
+| messages per completion | This is all the messages that were sent, even lost ones, divided by the requests completed. |
+
+A "-" means that there's no figure. That's so for a mean of no requests, and for a confirm column's four
+rows about fast and certificate completions.
+
+A run is *given up* after 1,000 timeouts' worth of simulated time with no completion. Its column's six
+wait rows then show "-", and standard error says which seed to look at:
 
     speculate: silent, confirm: 32 of 50 runs given up, the first with seed 1
 
@@ -50,25 +88,11 @@ figures, so standard error says so for each silent or two-faced column that has 
 
     speculate: two-faced, speculate: the primary never went bad in 1 of 1 runs
 
-**A run can have up to 1,000 clients and 20,000 requests,** which is clients times documents. A larger
-one is refused with exit code 2, and `--runs` doesn't count toward either limit.
-
-With no loss, a column has to fit in 5 GB in speculate mode and 2 GB in confirm mode. These are the
-most that slow/memory.sh measured for 20,000 requests, over each kind of primary, short and long
-delays, and early and late faults:
-
-| | Speculate | Confirm |
-|-|-|-|
-| 1,000 clients | 50 MB, 4 s | 100 MB, 23 s |
-| 1 client, and a two-faced primary | 10 MB, 3 s | 300 MB, 12 s |
-
-Messages share their histories but are compared whole, so the time grows with the square of a run's
-requests. For large totals, use `--runs`, which adds up only the figures and a count of each different
-wait. That took 650 MB for 5,000,000 requests with the longest delay. Past that many requests, with a
-`--delay` over 100,000, a column goes through its runs twice, to find its percentiles in less memory.
+The program exits with 0 if every request completed, 1 if a run was given up, 2 for a bad option, and 3
+if the audit saw a rule broken.
 
 ## Which mode is quicker
-That depends on the run's length and on loss, so try figures like your own.
+Which mode is quicker depends on the run's length and on loss, so try figures like your own.
 
     $ tmp/main --mode both --runs 200 | grep -E 'first|mode|four|^mean wait [(]|99th|messages'
     first primary                     honest       honest       silent       silent    two-faced    two-faced
@@ -87,6 +111,14 @@ against 76 ms.
 
 **A liar that only keeps one backup in the dark isn't caught this way,** since being behind is no
 conflict. With `--clients 1` and no loss, the two-faced primary does just that, and keeps its job.
+
+**A liar that starts near the very end can keep its job too,** even with several clients, since the
+run is over before a conflict shows. Here it lies only about the last of three clients' 60 requests:
+
+    $ tmp/main --mode both --primary two-faced --fault-after 59 | grep -E 'first|mode|replacements'
+    first primary                two-faced  two-faced
+    mode                         speculate    confirm
+    leader replacements                  0          0
 
 **The two-faced figures favor speculation because a replaced liar does no more harm as a backup.** It
 answers like an honest one, so 11,199 of those 12,000 requests are fast. For a replica that goes on
@@ -109,7 +141,30 @@ A fast completion needs all four replies, where a confirmed one needs any two.
     mode                           speculate      confirm    speculate      confirm    speculate      confirm
     mean wait (ms)                      35.2         34.0         86.3         63.0         39.8         36.4
 
+## Limits
+**A run can have up to 1,000 clients and 20,000 requests,** which is clients times documents. A larger
+one is refused with exit code 2, and `--runs` doesn't count toward either limit.
+
+With no loss, a column has to fit in 5 GB in speculate mode and 2 GB in confirm mode. These are the
+most that slow/memory.sh measured for 20,000 requests, over each kind of primary, short and long
+delays, and early and late faults:
+
+| | Speculate | Confirm |
+|-|-|-|
+| 1,000 clients | 50 MB, 4 s | 100 MB, 23 s |
+| 1 client, and a two-faced primary | 10 MB, 3 s | 300 MB, 12 s |
+
+Messages share their histories but are compared whole, so the time grows with the square of a run's
+requests. For large totals, use `--runs`, which adds up only the figures and a count of each different
+wait. That took 650 MB for 5,000,000 requests with the longest delay. Past that many requests, with a
+`--delay` over 100,000, a column goes through its runs twice, to find its percentiles in less memory.
+
+**Heavy loss is slow with many clients or many requests.** For example, `--primary two-faced --clients
+1000 --documents 1 --loss 95` takes about 40 seconds, and is then given up.
+
 ## What's proved
+The compiler proves the rules in this section for every input, each time that `stet prove` runs.
+
 ### With one faulty replica at most
 These hold for any messages in any order, whatever one replica does. They assume that the other three
 replicas' replies, endorsements, acknowledgments and reports aren't forged (src/safety.stet).
@@ -146,7 +201,7 @@ In confirm mode:
   a lie when an endorsement of its current view conflicts with its history, and the primary signed
   either that endorsement or a conflicting order that came with it. It catches each view's primary once
   at most, and never during a leader change. Nothing else counts as a catch, and there are none in
-  speculate mode (src/replica.stet, src/confirming.stet).
+  speculate mode (src/replica.stet, src/protocol.stet).
 - **A primary that's caught has signed two conflicting histories** in its view (the same files). That
   doesn't prove that an honest primary keeps its job: see "Needless complaints" below.
 
@@ -166,9 +221,9 @@ In both modes:
   no table or warning (src/simulation.stet, src/main.stet).
 - A wait row shows "-" if its column's figures have fewer completions than requests (src/report.stet).
 - No run starts with more than 1,000 clients or 20,000 requests (src/main.stet).
-- Adding one run's figures to the total loses none of them. Where a column is run twice, its waits are
-  rounded first, and that keeps them in order (src/stats.stet). That its table is still exact is only
-  tested.
+- Adding one run's figures to the total loses none of them (src/stats.stet, src/column.stet). Where a
+  column is run twice, its waits are rounded first, and that keeps them in order (src/rounding.stet).
+  That its table is still exact is only tested.
 
 The proofs stop there. They don't say that any request completes, or that the program never panics or
 runs out of memory.
@@ -202,7 +257,14 @@ These apply to both modes, unless they say otherwise.
   published attack on Zyzzyva's own leader change.
 
 ## Where things are
-The nodes' rules are in src/client.stet and src/replica.stet, and those of confirm mode alone in
-src/confirming.stet and src/poll.stet. The part of a replica that safety rests on is src/witness.stet.
-The simulator is src/simulation.stet, with src/network.stet and src/fault.stet. Only proofs use
-src/safety.stet, src/results.stet, src/statement.stet and src/proofs/. NOTES.md has the smaller rules.
+- src/main.stet is the command, and src/options.stet has its options.
+- src/column.stet makes a column's runs and adds them up, and src/report.stet lays out the table.
+  src/trace.stet prints a trace, and src/rounding.stet says why a column may run twice.
+- The simulator is src/simulation.stet, with src/network.stet, src/fault.stet and src/audit.stet.
+- The nodes' rules are in src/client.stet and src/replica.stet. A replica's two modes part in
+  src/protocol.stet, and src/confirming.stet has what only confirm mode needs. The part of a replica
+  that safety rests on is src/witness.stet.
+- Only proofs use src/safety.stet, src/results.stet, src/statement.stet and src/proofs/.
+- `stet test --scripts` runs the tests. Those of the whole command use the helpers in
+  src/command.tests, and those of the nodes use src/fixtures.tests.
+- NOTES.md has the rules that must always hold, and the smaller ones.
