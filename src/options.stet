@@ -41,13 +41,21 @@ pub data Options {
 
 pub Options is cli.Cli { mode as "--mode", primary as "--primary" }
 
+spec fn is_within_limits(scenario: Scenario) -> Bool {
+  scenario.clients <= max_clients and scenario.clients * scenario.documents <= max_requests
+}
+
 // Returns the runs to make for each column, in the table's order.
 pub fn Options.all_series(self) -> List<Series> {
+  claim every series in result { is_within_limits(series.scenario) }
+
   primaries = Behavior.all.filter(primary => @primary is none or @primary == primary)
   primaries.flat_map(primary => @mode.modes().map(mode => @series(primary, mode)))
 }
 
 fn Options.series(self, primary: Behavior, mode: Mode) -> Series {
+  claim is_within_limits(result.scenario)
+
   scenario = Scenario {
     mode,
     clients: u32(@clients),
