@@ -89,11 +89,7 @@ fn execute_afresh(edit witness: Witness, edit approvals: Approvals, edit outbox:
   approvals = Approvals.after(witness.history)
 
   // Any of these clients may still be waiting, and replies from different views don't match.
-  for answer in approvals.answers.values() {
-    invariant only_replies(witness, outbox, old witness, old outbox)
-
-    send_reply(edit witness, answer, edit outbox)
-  }
+  for answer in approvals.answers.values() { send_reply(edit witness, answer, edit outbox) }
 }
 
 fn Replica.on_certificate(edit self, certificate: Certificate, edit outbox: Outbox) {

@@ -184,6 +184,12 @@ fn Replica.on_request(edit self, request: Request, edit outbox: Outbox) {
 }
 
 fn Replica.propose(edit self, take order: Order, edit outbox: Outbox) {
+  proved require every statement: Statement {
+    if statement.is_in_reports(order.basis.value) { @holds(statement) }
+  }
+
+  claim @is_routine_step(outbox, old self, old outbox, none)
+
   signed = @order_key.sign(order)
   outbox.broadcast(:order(signed), sender: @witness.id)
   @on_order(signed, edit outbox)
